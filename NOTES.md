@@ -1,0 +1,17 @@
+# Notes
+
+## Open questions about the spec
+- **May a dose be planned for today if today isn't a clinic day?** We say no. The reply says what is due today in any case, but the calendar starts on the next clinic day. Otherwise a dose that had to wait for the clinic would make every later date too early.
+- **How exact is "an age"?** "14 months" is a range of about thirty birthdays, and the rules are in exact days. So the phone may also send days or a birth date, and a rough age has to be safe for every birthday that it could mean.
+- **Is a dose that was given too early repeated?** Programs differ, so the child is referred.
+- **How long may a dose wait, to save a visit?** The fewest visits of all would leave a baby unprotected for months. The program's tables set the limit.
+- **Does a child who starts late need fewer doses,** as some programs say of Hib and PCV? The spec names no such rule. The tables can drop the rest of a series at a maximum age, but can't choose a shorter series by the age at its first dose.
+
+## Rules that must always hold
+1. No dose is proposed before the child is old enough for it, or too soon after another dose, counted in exact days.
+2. A combined dose counts toward each of its components, and has to be allowed for each of them.
+3. A card that the tables don't cover gets a referral, and never a calendar.
+4. Every visit is on one of the village's clinic days, and none is in the past.
+5. No dose that the child still needs is left out without a word, and no injection is proposed that the child doesn't need.
+6. Nothing about a child is stored or logged.
+7. The server can't be used to flood someone else.
