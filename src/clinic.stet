@@ -1,0 +1,35 @@
+// The days on which a village has a clinic.
+import json { Json }
+import time { Date, DayNumber }
+
+pub type Weekday = mon | tue | wed | thu | fri | sat | sun
+
+// Week 2 is the 8th to the 14th, so it has a month's second Tuesday.
+pub type WeekOfMonth = Int where 1 <= it <= 5
+
+pub data Village is Json {
+  weekdays: List<Weekday> = [],
+  weeks: List<WeekOfMonth> = [1, 2, 3, 4, 5],  // the weeks in which `weekdays` applies
+  dates: List<Date> = [],                      // clinic days apart from the regular ones
+  closed: List<Date> = [],                     // days with no clinic, whatever the rest says
+}
+
+pub fn Village.has_clinic_on(self, day: DayNumber) -> Bool {
+  date = Date.from_day_number(day)
+  is_regular =
+    @weekdays.any(weekday => Int(weekday) + 1 == date.weekday()) and @weeks.has((date.day + 6) / 7)
+  (is_regular or @dates.has(date)) and not @closed.has(date)
+}
+
+// Returns the first clinic day on or after `start`, or none if the clinic days have run out.
+pub fn Village.next_clinic_day(self, start: DayNumber) -> DayNumber? {
+  if @weekdays.is_empty() or @weeks.is_empty() {
+    days = @dates.map(date => date.day_number())
+    return days.filter(day => day >= start and @has_clinic_on(day)).min()
+  }
+
+  var day = start
+  while not @has_clinic_on(day) { day = try DayNumber.of(day + 1) }
+
+  day
+}

@@ -1,0 +1,74 @@
+// These tests run the real main on a simulated network and clock.
+import time
+import server/scenarios {
+  checkpoint, move_clock, run_command, send_sigterm, udp_connect_to, write_bytes,
+}
+import ./helpers { example_json }
+
+with scenarios
+
+fn set_clock(timestamp: Str) {
+  moment = time.parse(timestamp) else panic("that's a timestamp")
+  move_clock(moment - Moment.from_ms(checkpoint().at))
+}
+
+// Starts the server on a Friday morning.
+fn with_server(scenario: fn()) {
+  scenarios.run(
+    main,
+    settings: ["--listen", "127.0.0.1:8090", "--tables", "tables.json"],
+    files: [("tables.json", example_json)],
+    () => {
+      set_clock("2027-01-08T09:00:00+03:00")
+      scenario()
+    },
+  )
+}
+
+// Returns the reply, which is empty if there's none.
+fn send(phone: Str, request: Str) -> Text {
+  udp_connect_to(phone, 8090)
+  write_bytes(phone, request, 1s).bytes().utf8_lossy()
+}
+
+test "a request gets its village's next clinic day" {
+  with_server(() => {
+    expect send("phone", "card 7 ridge") == "PLAN 7 2027-01-08\n2027-01-12\n"
+    expect send("phone", "CARD 8 NOWHERE") == "ERROR 8 unknown village\n"
+    expect send("phone", "CARD AMINA KALO") == "ERROR - send a tag of 1 to 9 digits after CARD\n"
+  })
+}
+
+test "today changes at midnight in the program's time zone" {
+  with_server(() => {
+    set_clock("2027-01-08T20:59:00Z")
+    expect send("phone", "CARD 1 KALO").starts_with("PLAN 1 2027-01-08")
+    set_clock("2027-01-08T21:00:00Z")
+    expect send("phone", "CARD 1 KALO").starts_with("PLAN 1 2027-01-09")
+  })
+}
+
+test "a datagram that isn't a request gets no reply" {
+  with_server(() => {
+    for text in ["GET / HTTP/1.1", " ", "ERROR 8 unknown village\n", "PLAN 7 2027-01-08\n"] {
+      expect send("phone", text) == ""
+    }
+  })
+}
+
+test "the server doesn't start with tables that it can't use" {
+  misspelled = example_json.replace("closed", "closde")
+  scenarios.run(main, autostart: false, files: [("bad.json", misspelled)], () => {
+    refused = run_command("--listen 127.0.0.1:8090 --tables bad.json")
+    expect refused.exit_code == 2 and refused.stderr.contains("closde")
+    expect run_command("--listen 127.0.0.1:8090 --tables missing.json").exit_code == 2
+  })
+}
+
+test "SIGTERM stops the server cleanly" {
+  with_server(() => {
+    since = checkpoint()
+    send_sigterm()
+    expect since.exit_codes() == [0]
+  })
+}
