@@ -1,12 +1,11 @@
 // What several modules' tests share.
-import json
 import time { Date, DayNumber }
 import ./tables { Tables }
 
 pub const example_json: [u8] = embed "../example/tables.json"
 
 pub fn example_tables() -> Tables {
-  json.decode_strict<Tables>(example_json) catch e { panic("the example can't be read: {e}") }
+  tables.parse(example_json) catch e { panic("the example can't be read: {e}") }
 }
 
 pub fn date(text: Str) -> Date { Date.parse(text) else panic("{text} isn't a date") }

@@ -4,7 +4,6 @@
 
 import cli
 import io
-import json
 import net
 import serving
 import tasks
@@ -52,9 +51,7 @@ fn serve(socket: net.Socket, tables: Tables) -> Bool {
 // The exit code is 2 for bad options or tables, and 1 for any other failure.
 fn main() -> u8 {
   options = cli.read<Options>("doses") catch e { return cli.report(e) }
-
-  // An unknown key is always refused, since a misspelled rule would otherwise go unapplied.
-  tables = json.decode_strict<Tables>(io.read(options.tables.path())) catch e {
+  schedule = tables.parse(io.read(options.tables.path())) catch e {
     return io.report(2, "doses: can't use {options.tables}: {e}")
   }
 
@@ -62,6 +59,6 @@ fn main() -> u8 {
   socket = net.listen_udp(options.listen.host, options.listen.port)
   Console.line("listening on {options.listen}")
   was_told_to_stop =
-    tasks.cancel_when(() => serve(socket, tables), () => { _ = Signal.wait_for_term() })
+    tasks.cancel_when(() => serve(socket, schedule), () => { _ = Signal.wait_for_term() })
   if was_told_to_stop { 0 } else { io.report(1, "doses: the socket failed") }
 }

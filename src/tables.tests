@@ -1,0 +1,62 @@
+import ./helpers { example_json, example_tables }
+
+// Says what's wrong with the example once `before` is changed to `after`.
+fn mistake_with(before: Str, after: Str) -> Text {
+  expect example_json.contains(before)
+  _ = parse(example_json.replace(before, after)) catch e { return "{e}" }
+  "nothing"
+}
+
+test "the example can be read" {
+  tables = parse(example_json)
+  expect tables.vaccine("MR")?.components == ["MEASLES", "RUBELLA"]
+  expect tables.vaccine("MMR") is none
+}
+
+test "a series has a rule for each dose, and then only for extra ones" {
+  tables = example_tables()
+  (dtp, hepb) = (try tables.series.get("DTP"), try tables.series.get("HEPB"))
+  expect dtp.rule_after(1) == DoseRule { min_age_days: 70, min_interval_days: 28 }
+  expect dtp.rule_after(3) is none
+  expect hepb.rule_after(3) == hepb.extra and hepb.rule_after(9) == hepb.extra
+}
+
+test "a forgotten or misspelled interval is refused" {
+  expect mistake_with(`70, "min_interval_days": 28`, "70")
+    == "dose 2 of POLIO needs a min_interval_days"
+  expect mistake_with(`270, "min_interval_days": 28`, "270")
+    == "dose 2 of RUBELLA needs a min_interval_days"
+  expect mistake_with(
+    `"doses": [{ "min_age_days": 0 }]`,
+    `"doses": [], "extra": { "min_age_days": 0 }`,
+  ) == "dose 2 of BCG needs a min_interval_days"
+  expect mistake_with("min_interval_days", "min_interval").contains("min_interval")
+}
+
+test "ages have to make sense" {
+  expect mistake_with(`"max_age_days": 730`, `"max_age_days": 41`)
+    == "dose 1 of ROTA has its maximum age below its minimum"
+  expect mistake_with(`"min_age_days": 42`, `"min_age_days": -42`).contains("min_age_days")
+}
+
+test "every name has to lead somewhere" {
+  expect mistake_with(`"HEPB", "HIB"]`, `"HEPB", "HIV"]`) == "in PENTA, HIV isn't a series"
+  expect mistake_with(`"HEPB", "HIB"]`, `"HIB", "HIB"]`) == "in PENTA, HIB is named twice"
+  expect mistake_with(`["RUBELLA", "YF"]`, `["MR", "YF"]`) == "in spacing, MR isn't a series"
+  expect mistake_with(`["HIB"]`, "[]") == "vaccine HIB has no components"
+  expect mistake_with(`"name": "HIB"`, `"name": "HEPB"`) == "two vaccines are named HEPB"
+  expect mistake_with(`["YF"]`, `["YF"], "card_only": true`) == "no vaccine is offered for YF"
+  expect mistake_with("Africa/Nairobi", "Nairobi").contains("must be a zone")
+}
+
+test "a name has to be one that a phone can send" {
+  expect mistake_with("KALO", each("Kalo", "KALO WEST", "4KALO", "", "K".repeat(17)))
+    .contains("capital letters")
+}
+
+test "tables may have 100 doses, and no more" {
+  first = `"doses": [{ "min_age_days": 270 }] }`
+  later = `, { "min_age_days": 0, "min_interval_days": 1 }`
+  expect mistake_with(first, first.replace("]", "{later.repeat(80)}]")) == "nothing"
+  expect mistake_with(first, first.replace("]", "{later.repeat(81)}]")).contains("over 100")
+}
