@@ -70,6 +70,15 @@ pub fn Series.rule_after(self, doses_given: Size) -> DoseRule? {
   if doses_given < @doses.size { @doses[doses_given] } else { @extra }
 }
 
+// Returns the series that this rule keeps apart from `series`, if it's about that one at all.
+pub fn Spacing.partner_of(self, series: Name) -> read Name? {
+  from self
+
+  if @between.0 == series { return @between.1 }
+  if @between.1 == series { return @between.0 }
+  none
+}
+
 pub data Mistake { reason: LogLine }
 
 pub Mistake is Shown {

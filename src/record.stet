@@ -1,0 +1,77 @@
+// A child's doses, both given and planned, and the one place that decides whether another may
+// follow. A dose on the card and a dose in the calendar pass the same test.
+import time { DayNumber }
+import ./age { Birth }
+import ./tables { DoseRule, Name, Spacing, Tables, Vaccine }
+
+pub data Dose { vaccine: read Vaccine, day: DayNumber }
+
+pub fn Dose.counts_toward(self, series: Name) -> Bool { @vaccine.components.has(series) }
+
+pub type Record {
+  pub readonly tables: read Tables,
+  pub readonly birth: Birth,
+  pub readonly doses: List<Dose>,
+}
+
+pub fn Record.new(tables: Tables, birth: Birth) -> Record { Record { tables, birth, doses: [] } }
+
+// `age_unclear` means that the answer depends on a birthday that we don't know.
+pub type Reason = too_many | too_soon | too_close | too_young | too_old | age_unclear
+
+// Why a dose isn't allowed, and for which of its components.
+pub data Objection { series: Name, reason: Reason }
+
+// Adds the dose, or else says why not.
+pub fn Record.add(edit self, dose: Dose) -> Objection? {
+  from dose
+
+  if @objection(dose) is some(objection) { return objection }
+  @doses.push(dose)
+  none
+}
+
+pub fn Record.objection(self, dose: Dose) -> Objection? {
+  for series in dose.vaccine.components {
+    if @reason_against(series, dose.day) is some(reason) { return Objection { series, reason } }
+  }
+
+  none
+}
+
+pub fn Record.reason_against(self, series: Name, day: DayNumber) -> Reason? {
+  rule = @next_rule(series) else return :too_many
+  if @is_too_soon(series, day, rule.min_interval_days) { return :too_soon }
+  if @tables.spacing.any(spacing => @is_too_close(series, day, spacing)) { return :too_close }
+  reason_by_age(rule, @birth, day)
+}
+
+pub fn Record.dose_count(self, series: Name) -> Size {
+  @doses.count(dose => dose.counts_toward(series))
+}
+
+// Returns the rule for the series' next dose, or none if there mustn't be another.
+pub fn Record.next_rule(self, series: Name) -> DoseRule? {
+  (try @tables.series.get(series)).rule_after(@dose_count(series))
+}
+
+fn Record.is_too_soon(self, series: Name, day: DayNumber, min_days: Int) -> Bool {
+  @doses.any(dose => day - dose.day < max(min_days, 1) and dose.counts_toward(series))
+}
+
+fn Record.is_too_close(self, series: Name, day: DayNumber, spacing: Spacing) -> Bool {
+  other = spacing.partner_of(series) else return false
+  @doses.any(
+    dose => dose.day != day and day - dose.day < spacing.min_days and dose.counts_toward(other)
+  )
+}
+
+fn reason_by_age(rule: DoseRule, birth: Birth, day: DayNumber) -> Reason? {
+  (youngest, oldest) = (day - birth.latest, day - birth.earliest)
+  if oldest < rule.min_age_days { return :too_young }
+  if rule.max_age_days is some(max_age) and oldest > max_age {
+    return if youngest > max_age { :too_old } else { :age_unclear }
+  }
+
+  if youngest < rule.min_age_days { :age_unclear } else { none }
+}
