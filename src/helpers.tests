@@ -11,3 +11,9 @@ pub fn example_tables() -> Tables {
 pub fn date(text: Str) -> Date { Date.parse(text) else panic("{text} isn't a date") }
 
 pub fn day(text: Str) -> DayNumber { date(text).day_number() }
+
+// Returns the example, with one piece of its text changed wherever it appears.
+pub fn example_with(before: Str, after: Str) -> Tables {
+  expect example_json.contains(before)
+  tables.parse(example_json.replace(before, after)) catch e { panic("that change is refused: {e}") }
+}

@@ -2,7 +2,7 @@
 // follow. A dose on the card and a dose in the calendar pass the same test.
 import time { DayNumber }
 import ./age { Birth }
-import ./tables { DoseRule, Name, Spacing, Tables, Vaccine }
+import ./tables { Days, DoseRule, Name, Spacing, Tables, Vaccine }
 
 pub data Dose { vaccine: read Vaccine, day: DayNumber }
 
@@ -39,7 +39,7 @@ pub fn Record.objection(self, dose: Dose) -> Objection? {
   none
 }
 
-pub fn Record.reason_against(self, series: Name, day: DayNumber) -> Reason? {
+fn Record.reason_against(self, series: Name, day: DayNumber) -> Reason? {
   rule = @next_rule(series) else return :too_many
   if @is_too_soon(series, day, rule.min_interval_days) { return :too_soon }
   if @tables.spacing.any(spacing => @is_too_close(series, day, spacing)) { return :too_close }
@@ -55,6 +55,38 @@ pub fn Record.next_rule(self, series: Name) -> DoseRule? {
   (try @tables.series.get(series)).rule_after(@dose_count(series))
 }
 
+// Whether the child still lacks some of the series' doses. An extra one is never needed.
+pub fn Record.needs(self, series: Name) -> Bool {
+  @tables.series.get(series) is some(rules) and @dose_count(series) < rules.doses.size
+}
+
+// Returns the day from which the series' own minimum age and interval allow its next dose.
+pub fn Record.due_day(self, series: Name) -> Int? {
+  rule = try @next_rule(series)
+  max(@birth.latest + rule.min_age_days, @days_after_last(series, rule.min_interval_days))
+}
+
+// Returns the day from which no dose so far, and no minimum age, stands in the vaccine's way. It's
+// only a hint of where to look, since `objection` decides.
+pub fn Record.earliest_day(self, vaccine: Vaccine) -> Int? {
+  var day = Int(@birth.latest)
+  for series in vaccine.components {
+    day = max(day, try @due_day(series))
+    for spacing in @tables.spacing {
+      other = spacing.partner_of(series) else continue
+      day = max(day, @days_after_last(other, spacing.min_days))
+    }
+  }
+
+  day
+}
+
+// With no dose of the series to wait for, it returns the birthday.
+fn Record.days_after_last(self, series: Name, days: Days) -> Int {
+  last = @doses.last_where(dose => dose.counts_toward(series)) else return @birth.latest
+  last.day + days
+}
+
 fn Record.is_too_soon(self, series: Name, day: DayNumber, min_days: Int) -> Bool {
   @doses.any(dose => day - dose.day < max(min_days, 1) and dose.counts_toward(series))
 }
@@ -66,7 +98,7 @@ fn Record.is_too_close(self, series: Name, day: DayNumber, spacing: Spacing) -> 
   )
 }
 
-fn reason_by_age(rule: DoseRule, birth: Birth, day: DayNumber) -> Reason? {
+pub fn reason_by_age(rule: DoseRule, birth: Birth, day: DayNumber) -> Reason? {
   (youngest, oldest) = (day - birth.latest, day - birth.earliest)
   if oldest < rule.min_age_days { return :too_young }
   if rule.max_age_days is some(max_age) and oldest > max_age {

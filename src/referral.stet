@@ -9,6 +9,8 @@ pub type Referral =
   | unknown_vaccine(Name)
   | undated_dose(Name)
   | dose_outside_rules(vaccine: Name, day: DayNumber, objection: Objection)
+  | series_unclear(Name)
+  | series_unfinished(Name)
 
 const rough_age: Str = "can't be judged from a rough age; send the birth date if it's known"
 
@@ -20,6 +22,8 @@ pub fn Referral.explanation(self) -> Text {
     :undated_dose(name) => "{name} has no date"
     :dose_outside_rules(name, day, objection) =>
       "{name} on {Date.from_day_number(day)} {fault(objection)}"
+    :series_unclear(series) => "{series} {rough_age}"
+    :series_unfinished(series) => "no way was found to finish {series}"
   }
 }
 

@@ -1,0 +1,112 @@
+import time { Date }
+import ./age { Birth }
+import ./card
+import ./helpers { example_tables, example_with }
+import ./tables { Tables }
+
+const every_day: Village = Village { weekdays: [:mon, :tue, :wed, :thu, :fri, :sat, :sun] }
+
+fn on_days(days: [DayNumber]) -> Village {
+  Village { dates: days.map(day => Date.from_day_number(day)) }
+}
+
+fn names(doses: [Dose]) -> Text { doses.map(dose => dose.vaccine.name).join(" ") }
+
+// Shows the calendar as "due today | day: vaccines | …". By default, a day is an age too.
+fn shown(
+  today: DayNumber,
+  doses: [(Str, DayNumber)] = [],
+  village: Village = every_day,
+  tables: Tables = example_tables(),
+  birth: Birth = Birth.on(0),
+) -> Text {
+  entries = doses.map(((vaccine, day)) => card.Entry { vaccine, day })
+  calendar = make(card.read(tables, birth, entries, today), village, today) catch e {
+    return e.explanation()
+  }
+
+  var parts: List<Text> = [names(calendar.due_today)]
+  for visit in calendar.doses.chunks_by(dose => dose.day) {
+    parts.push("{visit[0].day}: {names(visit)}")
+  }
+
+  for series in calendar.too_old { parts.push("too old {series}") }
+  for series in calendar.undated { parts.push("undated {series}") }
+  parts.join(" | ")
+}
+
+test "a newborn gets the routine schedule" {
+  expect shown(0)
+    == "BCG OPV0 HEPB | 0: BCG OPV0 HEPB | 42: PENTA OPV ROTA | 70: PENTA OPV ROTA | "
+      + "98: PENTA OPV | 270: MR YF | 450: MR"
+}
+
+test "a child with a long gap goes on from where the card stops" {
+  expect shown(500, [("BCG", 0), ("OPV0", 0), ("PENTA", 45), ("OPV", 45), ("ROTA", 45)])
+    == "PENTA MR OPV ROTA YF | 500: PENTA MR OPV ROTA YF | 528: PENTA OPV MR"
+}
+
+const early_doses: List<(Str, DayNumber)> = [
+  ("BCG", 0),
+  ("OPV0", 0),
+  ("OPV", 42),
+  ("OPV", 70),
+  ("OPV", 98),
+  ("ROTA", 42),
+  ("ROTA", 70),
+]
+
+const penta_doses: List<(Str, DayNumber)> = [("PENTA", 42), ("PENTA", 70), ("PENTA", 98)]
+const later_doses: List<(Str, DayNumber)> = [("MR", 270), ("YF", 270), ("MR", 450)]
+
+test "a full card leaves nothing to do" {
+  expect shown(500, early_doses + penta_doses + later_doses) == ""
+}
+
+test "single vaccines finish what a combined one would overdo" {
+  expect shown(500, early_doses + later_doses + [("DTP", 42), ("DTP", 70)])
+    == "PENTA | 500: PENTA | 528: HEPB HIB | 556: HEPB HIB"
+}
+
+test "a spaced vaccine can still be given on the same day, and after that it waits" {
+  doses = early_doses + penta_doses + [("MR", 300)]
+  expect shown(300, doses) == "YF | 300: YF | 450: MR"
+  expect shown(301, doses) == " | 328: YF | 450: MR"
+}
+
+test "what's due today waits for a clinic, and intervals count from there" {
+  expect shown(500, early_doses + later_doses, on_days([499, 510, 537, 538, 565, 570]))
+    == "PENTA | 510: PENTA | 538: PENTA | 570: PENTA"
+}
+
+test "a series that the child is too old for is named" {
+  doses = [("BCG", 0), ("OPV", 42), ("OPV", 70), ("OPV", 98)] + penta_doses + later_doses
+  expect shown(702, doses) == "ROTA | 702: ROTA | 730: ROTA | too old POLIO-BIRTH"
+  expect shown(703, doses) == "ROTA | 703: ROTA | too old POLIO-BIRTH | too old ROTA"
+  expect shown(730, doses, on_days([731])) == "ROTA | too old POLIO-BIRTH | too old ROTA"
+}
+
+test "so is a series that goes on after the last clinic day" {
+  expect shown(300, early_doses + penta_doses, on_days([310]))
+    == "MR YF | 310: MR YF | undated MEASLES"
+  expect shown(300, early_doses + penta_doses, on_days([]))
+    == "MR YF | undated MEASLES | undated RUBELLA | undated YF"
+}
+
+test "a rough age waits for its latest birthday, and can't decide a maximum age" {
+  month = Birth { earliest: -30, latest: 0 }
+  expect shown(260, early_doses[2..] + penta_doses, birth: month)
+    == "BCG | 260: BCG | 270: MR YF | 450: MR | too old POLIO-BIRTH"
+  expect shown(10, birth: month).starts_with("POLIO-BIRTH can't be judged from a rough age")
+}
+
+test "a series that no vaccine can finish is referred" {
+  tables = example_with(`["HIB"] }`, `["HIB"], "card_only": true }`)
+  expect shown(500, [("DTP", 42)], tables: tables) == "no way was found to finish HIB"
+}
+
+test "so is one that another vaccine would hold up for too long" {
+  tables =
+    example_with(`[{ "min_age_days": 270 }] }`, `[{ "min_age_days": 270, "max_age_days": 310 }] }`)
+  expect shown(301, [("MR", 300)], tables: tables) == "no way was found to finish YF"
+}
