@@ -1,4 +1,5 @@
 // These tests run the real main on a simulated network and clock.
+import tasks
 import time
 import server/scenarios {
   checkpoint, move_clock, run_command, send_sigterm, udp_connect_to, write_bytes,
@@ -31,20 +32,44 @@ fn send(phone: Str, request: Str) -> Text {
   write_bytes(phone, request, 1s).bytes().utf8_lossy()
 }
 
-test "a request gets its village's next clinic day" {
+test "a request gets a calendar, a referral or an error" {
   with_server(() => {
-    expect send("phone", "card 7 ridge") == "PLAN 7 2027-01-08\n2027-01-12\n"
-    expect send("phone", "CARD 8 NOWHERE") == "ERROR 8 unknown village\n"
-    expect send("phone", "CARD AMINA KALO") == "ERROR - send a tag of 1 to 9 digits after CARD\n"
+    expect send("phone", "CARD 7 KALO 0D").contains("\nDUE BCG OPV0 HEPB\n")
+    expect send("phone", "CARD 8 KALO 9Y").starts_with("REFER 8 ")
+    expect send("phone", "CARD 9 NOWHERE 0D") == "ERROR 9 unknown village\n"
+  })
+}
+
+test "phones that ask at once each get their own child's calendar" {
+  with_server(() => {
+    replies =
+      simulate(only: [], () => tasks.map_index(3, i => send("phone-{i}", "CARD {i} KALO {i}D")))
+    for i, reply in replies {
+      expect reply.starts_with("PLAN {i} 2027-01-08 KALO age {i} days\n")
+    }
+  })
+}
+
+test "a request leaves nothing behind" {
+  with_server(() => {
+    since = checkpoint()
+    first = send("phone", "CARD 1 KALO 2026-06-17")
+    for card in ["BCG 2026-06-17", "BCG 2026-06-16", "BCG 17/6/26"] {
+      expect send("phone", "CARD 1 KALO 2026-06-17 {card}") != first
+    }
+
+    expect send("phone", "CARD 1 KALO 2026-06-17") == first
+    expect since.log_lines().is_empty() and since.output() == ""
+    expect scenarios.count_files_containing("2026-06-17") == 0
   })
 }
 
 test "today changes at midnight in the program's time zone" {
   with_server(() => {
     set_clock("2027-01-08T20:59:00Z")
-    expect send("phone", "CARD 1 KALO").starts_with("PLAN 1 2027-01-08")
+    expect send("phone", "CARD 1 KALO 0D").starts_with("PLAN 1 2027-01-08")
     set_clock("2027-01-08T21:00:00Z")
-    expect send("phone", "CARD 1 KALO").starts_with("PLAN 1 2027-01-09")
+    expect send("phone", "CARD 1 KALO 0D").starts_with("PLAN 1 2027-01-09")
   })
 }
 

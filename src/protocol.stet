@@ -1,7 +1,14 @@
 // Turns a request's datagram into its reply. README.md describes both.
 import time { Date }
+import ./age { Birth }
+import ./calendar { Calendar }
+import ./card
+import ./record { Dose }
+import ./referral { Referral }
+import ./request { Typo }
 import ./tables { Tables }
 
+const max_request_size = 4096  // room for over 350 dates
 const max_tag_size = 9
 
 // Returns none for a datagram that isn't a request. No reply is a request, so two servers can't be
@@ -11,12 +18,18 @@ pub fn reply_to(tables: Tables, today: Date, datagram: [u8]) -> Text? uses nothi
   text = datagram.upper_ascii().utf8_lossy()
   words = text.words().list()
   if words.first() != "CARD" { return none }
-  rest = words[1..]
-  if not is_tag(rest.first() else "") { return "ERROR - send a tag of 1 to 9 digits after CARD\n" }
-  tag = rest[0]
-  village = tables.villages.get(rest.get(1) else "") else return "ERROR {tag} unknown village\n"
-  day = village.next_clinic_day(today.day_number()) else return "PLAN {tag} {today}\n"
-  "PLAN {tag} {today}\n{Date.from_day_number(day)}\n"
+  if not is_tag(words.get(1) else "") { return "ERROR - send a tag of 1 to 9 digits after CARD\n" }
+  tag = words[1]
+  if datagram.size > max_request_size { return "ERROR {tag} over {max_request_size} bytes\n" }
+
+  plan = plan_for(tables, today, words[2..]) catch e {
+    return match e {
+      Typo(typo) => "ERROR {tag} {typo.explanation()}\n"
+      Referral(reason) => "REFER {tag} see a clinician: {reason.explanation()}\n"
+    }
+  }
+
+  "PLAN {tag} {plan}"
 }
 
 // The phone chooses a tag and the reply repeats it, so that a late reply isn't read as another
@@ -24,3 +37,35 @@ pub fn reply_to(tables: Tables, today: Date, datagram: [u8]) -> Text? uses nothi
 fn is_tag(word: Str) -> Bool {
   1 <= word.size <= max_tag_size and word.bytes.all(byte => byte.is_digit())
 }
+
+fn plan_for(tables: Tables, today: Date, words: [Str]) -> Text fails Typo | Referral {
+  asked = request.parse(words, today)
+  village = tables.villages.get(asked.village) else fail Typo.unknown_village
+  history = card.read(tables, asked.birth, asked.entries, today.day_number())
+  plan = calendar.make(history, village, today.day_number())
+  "{today} {asked.village} age {age_text(history.birth, today)} days\n{calendar_text(plan)}"
+}
+
+// The worker sees the age that was used, and so can catch a slip in typing it.
+fn age_text(birth: Birth, today: Date) -> Text {
+  (youngest, oldest) = (today.day_number() - birth.latest, today.day_number() - birth.earliest)
+  if youngest == oldest { "{youngest}" } else { "{youngest}-{oldest}" }
+}
+
+fn calendar_text(plan: Calendar) -> Text {
+  var text = if plan.due_today.is_empty() {
+    "DUE nothing\n"
+  } else {
+    "DUE {names(plan.due_today)}\n"
+  }
+
+  for visit in plan.doses.chunks_by(dose => dose.day) {
+    text.add("{Date.from_day_number(visit[0].day)} {names(visit)}\n")
+  }
+
+  if not plan.too_old.is_empty() { text.add("TOO-OLD {plan.too_old.join(" ")}\n") }
+  if not plan.undated.is_empty() { text.add("UNDATED {plan.undated.join(" ")}\n") }
+  text
+}
+
+fn names(doses: [Dose]) -> Text { doses.map(dose => dose.vaccine.name).join(" ") }

@@ -1,0 +1,83 @@
+import ./helpers { date, example_tables }
+
+fn ask(datagram: [u8]) -> Text {
+  reply_to(example_tables(), date("2027-01-08"), datagram) else "no reply"
+}
+
+test "a card with a long gap gets a calendar" {
+  expect ask("CARD 17 KALO 14M BCG 2025-10-20 PENTA 2025-12-05 OPV 2025-12-05") == """
+    PLAN 17 2027-01-08 KALO age 445-456 days
+    DUE PENTA MR OPV ROTA YF
+    2027-01-08 PENTA MR OPV ROTA YF
+    2027-02-05 PENTA OPV ROTA MR
+    TOO-OLD POLIO-BIRTH
+
+    """
+}
+
+test "with no clinic today, the calendar starts at the next one" {
+  expect ask("CARD 1 ISLAND 2026-10-01 BCG 2026-10-01 OPV0 2026-10-01 ROTA 2026-11-12 2026-12-10")
+    == """
+      PLAN 1 2027-01-08 ISLAND age 99 days
+      DUE PENTA OPV
+      2027-01-20 PENTA OPV
+      2027-03-03 PENTA OPV
+      UNDATED POLIO DTP HEPB HIB MEASLES RUBELLA YF
+
+      """
+}
+
+test "a dose that was given today isn't due again" {
+  expect ask("CARD 1 KALO 0D BCG 2027-01-08 OPV0 2027-01-08 HEPB 2027-01-08")
+    .contains("DUE nothing\n")
+}
+
+test "case, spacing and the order of the card don't matter" {
+  expect ask(" card 1\tkalo 400d opv 2026-06-01\r\nbcg 2026-01-01  opv 2026-03-01\n")
+    == ask("CARD 1 KALO 400D BCG 2026-01-01 OPV 2026-03-01 2026-06-01")
+}
+
+test "a dose with no date, or an unknown vaccine, is referred" {
+  (words, reason) = each(
+    ("BCG", "BCG has no date"),
+    ("BCG OPV 2026-06-01", "BCG has no date"),
+    ("OPV 2026-06-01 ?", "OPV has no date"),
+    ("OPV 2026-06-01 OPV", "OPV has no date"),
+    ("PENTA1 2026-06-01", "PENTA1 isn't in the tables"),
+    ("OPV 2026-06-01 2026-06-28", "OPV on 2026-06-28 was too soon after another dose of POLIO"),
+  )
+  expect ask("CARD 5 KALO 400D {words}") == "REFER 5 see a clinician: {reason}\n"
+}
+
+test "a typo gets an error, and no word is skipped" {
+  bad_age = "send an age such as 45D, 6W, 14M or 3Y, or a birth date"
+  bad_date = "a word after BCG isn't a vaccine or a date as YYYY-MM-DD"
+  (words, reason) = each(
+    ("", "unknown village"),
+    ("14M", "unknown village"),
+    ("KALO", bad_age[..]),
+    ("KALO 2027-01-09", bad_age[..]),
+    ("KALO 1Y 2M", "the word after the age isn't a vaccine"),
+    ("KALO 400D 2026-06-01", "name each vaccine before its dates"),
+    ("KALO 400D BCG 2027-01-09", "2027-01-09 is after today"),
+    ("KALO 400D BCG 2026-02-29", bad_date[..]),
+    ("KALO 400D BCG 2026-02-28 1/6/26", bad_date[..]),
+  )
+  expect ask("CARD 5 {words}") == "ERROR 5 {reason}\n"
+}
+
+test "bytes that aren't text are a typo too" {
+  expect ask(concat(["CARD 5 KALO 400D BCG 2026-06-01", [0xff]]))
+    .starts_with("ERROR 5 a word after")
+}
+
+test "a tag is 1 to 9 digits" {
+  expect ask("CARD 012345678 KALO 0D").starts_with("PLAN 012345678 ")
+  expect ask("CARD {each("", "AMINA KALO 0D", "0123456789 KALO 0D")}")
+    == "ERROR - send a tag of 1 to 9 digits after CARD\n"
+}
+
+test "a request may have 4096 bytes" {
+  expect ask("CARD 5 KALO 0D".pad_end(4096)).starts_with("PLAN 5 ")
+  expect ask("CARD 5 KALO 0D".pad_end(4097)) == "ERROR 5 over 4096 bytes\n"
+}
