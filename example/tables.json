@@ -2,6 +2,7 @@
   "title": "An example for trying the server. It isn't medical guidance.",
   "time_zone": "Africa/Nairobi",
   "max_age_days": 1825,
+  "max_hold_days": 14,
   "series": {
     "BCG": { "doses": [{ "min_age_days": 0 }] },
     "POLIO-BIRTH": { "doses": [{ "min_age_days": 0, "max_age_days": 14 }] },

@@ -14,9 +14,10 @@ pub data Calendar {
 }
 
 pub fn make(history: Record, village: Village, today: DayNumber) -> Calendar fails Referral {
-  var plan = Draft(history, village, today)
-  if village.next_clinic_day(today) is some(day) { plan.visit(day) }
-  plan.finish()
+  // Nothing is held back at the next clinic, since the child may not come to another.
+  var start = Draft(history, village, today)
+  if village.next_clinic_day(today) is some(day) { start.visit(day) }
+  plan = with_few_visits(start)
 
   var too_old = List<Name>(), undated = List<Name>()
   for series, _ in history.tables.series {
@@ -36,6 +37,46 @@ fn due_on(history: Record, day: DayNumber) -> List<Dose> {
   var after = copy history
   draft.give_what_is_due(edit after, day)
   after.doses[history.doses.size..]
+}
+
+// Starts from the plan that gives each dose as soon as it can. Then it takes each visit in turn,
+// and tries putting it off until another vaccine is ready. That finds few visits, though not
+// always the fewest, in a time that can't grow exponentially.
+fn with_few_visits(take start: Draft) -> Draft {
+  var soonest = copy start
+  soonest.finish()
+
+  var best = copy soonest, settled = start
+  while best.planned().get(settled.planned().size)?.day is some(first) {
+    var chosen = first
+    for day in Set.of(settled.ready_days().sorted()) {
+      if not (first < day <= first + settled.record.tables.max_hold_days) { continue }
+      var attempt = copy settled
+      attempt.visit(day)
+      attempt.finish()
+      if attempt.visit_count() < best.visit_count() and keeps_up(attempt, soonest) {
+        best = attempt
+        chosen = day
+      }
+    }
+
+    settled.visit(chosen)
+  }
+
+  best
+}
+
+// Whether saving visits has cost the child no dose, and has delayed none by more than the tables
+// allow. Each dose is compared with the soonest plan's, so short holds can't add up to a long one.
+fn keeps_up(plan: Draft, soonest: Draft) -> Bool {
+  tables = soonest.record.tables
+  tables.series.all((series, rules) => {
+    days = plan.record.days_of(series).first_items(rules.doses.size)
+    soonest_days = soonest.record.days_of(series).first_items(rules.doses.size)
+    days.size >= soonest_days.size
+      and every at in 0..soonest_days.size { days[at] <= soonest_days[at] + tables.max_hold_days }
+      and (not plan.record.needs(series) or outcome(plan, series) == outcome(soonest, series))
+  })
 }
 
 type Outcome = finished | too_old | undated | age_unclear | stuck

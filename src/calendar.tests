@@ -110,3 +110,39 @@ test "so is one that another vaccine would hold up for too long" {
     example_with(`[{ "min_age_days": 270 }] }`, `[{ "min_age_days": 270, "max_age_days": 310 }] }`)
   expect shown(301, [("MR", 300)], tables: tables) == "no way was found to finish YF"
 }
+
+fn holding(days: Int) -> Tables {
+  example_with(`"max_hold_days": 14`, `"max_hold_days": ` + "{days}")
+}
+
+test "a dose waits to share a visit, but no longer than the tables allow" {
+  doses = early_doses + [("PENTA", 42), ("PENTA", 228)]
+  expect shown(250, doses, tables: holding(14)) == " | 270: PENTA MR YF | 450: MR"
+  expect shown(250, doses, tables: holding(13)) == " | 256: PENTA | 270: MR YF | 450: MR"
+}
+
+test "a dose that's due at the next clinic never waits" {
+  expect shown(269, early_doses + penta_doses[..2]) == "PENTA | 269: PENTA | 270: MR YF | 450: MR"
+}
+
+test "two series that are out of step fall into step" {
+  doses = early_doses[..2] + early_doses[5..] + [("OPV", 100), ("PENTA", 105)]
+  expect shown(110, doses) == " | 133: PENTA OPV | 161: PENTA OPV | 270: MR YF | 450: MR"
+}
+
+test "a dose doesn't wait past its maximum age" {
+  doses = early_doses[..5] + later_doses + [("PENTA", 42)]
+  expect shown(710, doses + [("ROTA", 700), ("PENTA", 702)]) == " | 730: PENTA ROTA"
+  expect shown(710, doses + [("ROTA", 700), ("PENTA", 703)]) == " | 728: ROTA | 731: PENTA"
+}
+
+test "a dose doesn't wait if that would delay a later one too much, or leave it no clinic" {
+  doses = early_doses[..2]
+    + early_doses[5..]
+    + later_doses
+    + [("OPV", 472), ("PENTA", 42), ("PENTA", 480)]
+  expect shown(490, doses, on_days([490, 500, 508, 528, 542])) == " | 508: PENTA OPV | 542: OPV"
+  expect shown(490, doses, on_days([490, 500, 508, 528, 543]))
+    == " | 500: OPV | 508: PENTA | 528: OPV"
+  expect shown(490, doses, on_days([490, 500, 508, 528])) == " | 500: OPV | 508: PENTA | 528: OPV"
+}

@@ -18,6 +18,8 @@ pub fn Draft.new(take history: Record, village: Village, today: DayNumber) -> Dr
 
 pub fn Draft.planned(self) -> [Dose] { @record.doses[@card_size..] }
 
+pub fn Draft.visit_count(self) -> Size { @planned().chunks_by(dose => dose.day).size }
+
 // Plans all that the child can have on that clinic day, which may be nothing.
 pub fn Draft.visit(edit self, day: DayNumber) {
   require day >= @today and @village.has_clinic_on(day)

@@ -50,6 +50,10 @@ pub fn Record.dose_count(self, series: Name) -> Size {
   @doses.count(dose => dose.counts_toward(series))
 }
 
+pub fn Record.days_of(self, series: Name) -> List<DayNumber> {
+  @doses.filter(dose => dose.counts_toward(series)).map(dose => dose.day)
+}
+
 // Returns the rule for the series' next dose, or none if there mustn't be another.
 pub fn Record.next_rule(self, series: Name) -> DoseRule? {
   (try @tables.series.get(series)).rule_after(@dose_count(series))

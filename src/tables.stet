@@ -48,7 +48,8 @@ pub data Spacing { between: (Name, Name), min_days: Days }
 pub data Tables is Json {
   title: Text = "",
   time_zone: ZoneName,
-  max_age_days: Days,  // the oldest child that the tables cover
+  max_age_days: Days,   // the oldest child that the tables cover
+  max_hold_days: Days,  // how much later a dose may come, if that saves a visit
   series: Map<Name, Series>,
   vaccines: List<Vaccine>,  // in order of preference
   spacing: List<Spacing>,
