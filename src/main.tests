@@ -26,10 +26,10 @@ fn with_server(scenario: fn()) {
   )
 }
 
-// Returns the reply, which is empty if there's none.
+// Pads the request, and returns the reply, which is empty if there's none.
 fn send(phone: Str, request: Str) -> Text {
   udp_connect_to(phone, 8090)
-  write_bytes(phone, request, 1s).bytes().utf8_lossy()
+  write_bytes(phone, request.pad_end(200), 1s).bytes().utf8_lossy()
 }
 
 test "a request gets a calendar, a referral or an error" {

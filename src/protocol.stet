@@ -11,6 +11,10 @@ import ./tables { Tables }
 const max_request_size = 4096  // room for over 350 dates
 const max_tag_size = 9
 
+// A datagram's sender can be forged, so a long reply to a short request could flood a stranger.
+// This is the ratio that QUIC allows, and keeping to it needs no state.
+const max_amplification = 3
+
 // Returns none for a datagram that isn't a request. No reply is a request, so two servers can't be
 // made to answer each other forever.
 pub fn reply_to(tables: Tables, today: Date, datagram: [u8]) -> Text? uses nothing {
@@ -18,11 +22,28 @@ pub fn reply_to(tables: Tables, today: Date, datagram: [u8]) -> Text? uses nothi
   text = datagram.upper_ascii().utf8_lossy()
   words = text.words().list()
   if words.first() != "CARD" { return none }
-  if not is_tag(words.get(1) else "") { return "ERROR - send a tag of 1 to 9 digits after CARD\n" }
-  tag = words[1]
-  if datagram.size > max_request_size { return "ERROR {tag} over {max_request_size} bytes\n" }
+  tag = words.get(1) else ""
+  if not is_tag(tag) {
+    return fitted("ERROR - send a tag of 1 to 9 digits after CARD\n", "-", datagram.size)
+  }
 
-  plan = plan_for(tables, today, words[2..]) catch e {
+  if datagram.size > max_request_size {
+    return fitted("ERROR {tag} over {max_request_size} bytes\n", tag, datagram.size)
+  }
+
+  fitted(full_reply(tables, today, tag, words[2..]), tag, datagram.size)
+}
+
+// In place of a reply that's too long, tells the phone how many bytes to pad its request to.
+fn fitted(take reply: Text, tag: Str, request_size: Size) -> Text? {
+  needed = reply.size.ceil_div(max_amplification)
+  if request_size >= needed { return reply }
+  notice = "PAD {tag} {needed}\n"
+  if notice.size <= max_amplification * request_size { notice } else { none }
+}
+
+fn full_reply(tables: Tables, today: Date, tag: Str, words: [Str]) -> Text {
+  plan = plan_for(tables, today, words) catch e {
     return match e {
       Typo(typo) => "ERROR {tag} {typo.explanation()}\n"
       Referral(reason) => "REFER {tag} see a clinician: {reason.explanation()}\n"

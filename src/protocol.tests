@@ -1,6 +1,11 @@
 import ./helpers { date, example_tables }
 
-fn ask(datagram: [u8]) -> Text {
+// Pads the request with spaces, as a phone does.
+fn ask(request: [u8]) -> Text {
+  ask_unpadded(concat([request, " ".repeat(max(200 - request.size, 0))]))
+}
+
+fn ask_unpadded(datagram: [u8]) -> Text {
   reply_to(example_tables(), date("2027-01-08"), datagram) else "no reply"
 }
 
@@ -80,4 +85,24 @@ test "a tag is 1 to 9 digits" {
 test "a request may have 4096 bytes" {
   expect ask("CARD 5 KALO 0D".pad_end(4096)).starts_with("PLAN 5 ")
   expect ask("CARD 5 KALO 0D".pad_end(4097)) == "ERROR 5 over 4096 bytes\n"
+}
+
+test "a short request is told exactly how far to pad" {
+  request = "CARD 5 KALO 0D"
+  reply = ask(request)
+  expect reply.size == 181 and ask_unpadded(request) == "PAD 5 61\n"
+  expect ask_unpadded(request.pad_end(60)) == "PAD 5 61\n"
+  expect ask_unpadded(request.pad_end(61)) == reply
+}
+
+test "even the shortest requests have room for that" {
+  expect ask_unpadded("CARD") == "PAD - 16\n"
+  expect ask_unpadded("CARD 5") == "PAD 5 8\n"
+}
+
+test "any request gets a reply, which is short enough and isn't a request" (rest: [u8]) {
+  request = concat([each("CARD ", "CARD 5 KALO ", "CARD 5 KALO 9M OPV "), rest])
+  reply = ask_unpadded(request)
+  expect reply != "no reply" and reply.size <= 3 * request.size
+  expect ask_unpadded(reply) == "no reply"
 }
