@@ -1,0 +1,259 @@
+// Tries random tables and cards against a plain reading of the rules. It sees only the tables'
+// JSON, a request's text and the reply's, and shares no code with the server.
+import json { Json }
+import random { Rng }
+import time { Date }
+import ./protocol
+import ./tables
+
+const today = 20_826  // 2027-01-08
+const horizon = 400   // No random calendar lasts this long.
+const series_names: List<Text> = ["A", "B", "C", "D"]
+
+data Rule { min_age_days: Int, min_interval_days: Int, max_age_days: Int? }
+data Series { doses: List<Rule>, extra: Rule? }
+data Vaccine { name: Text, components: List<Text>, card_only: Bool }
+data Spacing { between: (Text, Text), min_days: Int }
+data Village { dates: List<Date> }
+
+data Program is Json {
+  time_zone: Text = "UTC",
+  max_age_days: Int = 1000,
+  max_hold_days: Int,
+  series: Map<Text, Series>,
+  vaccines: List<Vaccine>,
+  spacing: List<Spacing>,
+  villages: Map<Text, Village>,
+}
+
+// A vaccine's name lists its components, so AC counts toward A and C.
+data Shot { vaccine: Text, day: Int }
+
+fn date_of(day: Int) -> Date {
+  Date.from_day_number(time.DayNumber.of(day) else panic("it's near today"))
+}
+
+fn random_rule(edit rng: Rng, position: Int) -> Rule {
+  min_age_days = 8 * position + rng.below(25)
+  max_age_days = if rng.below(8) == 0 { min_age_days + rng.below(60) } else { none }
+  Rule { min_age_days, min_interval_days: 1 + rng.below(12), max_age_days }
+}
+
+fn random_program(edit rng: Rng) -> Program {
+  var series = Map<Text, Series>(), vaccines = List<Vaccine>(), spacing = List<Spacing>()
+  for name in series_names {
+    var doses = List<Rule>()
+    for position in 0..=rng.below(3) { doses.push(random_rule(edit rng, position)) }
+    extra = if rng.below(2) == 0 { random_rule(edit rng, 3) } else { none }
+    series[name] = Series { doses, extra }
+  }
+
+  for name in ["AB", "A", "B", "C", "D", "BC", "ABD"] {
+    components = series_names.filter(each => name.contains(each))
+    card_only = name is not "AB" | "C" | "D" and rng.below(3) == 0
+    vaccines.push(Vaccine { name, components, card_only })
+  }
+
+  for between in [("C", "D"), ("D", "A")] {
+    if rng.below(2) == 0 { spacing.push(Spacing { between, min_days: rng.below(15) }) }
+  }
+
+  var dates = List<Date>()
+  (rarity, last) = (1 + rng.below(6), if rng.below(5) == 0 { rng.below(40) } else { 250 })
+  for day in -3..last {
+    if rng.below(rarity) == 0 { dates.push(date_of(today + day)) }
+  }
+
+  villages: Map<Text, Village> = Map.of_pairs([("V", Village { dates })])
+  Program { max_hold_days: rng.below(15), series, vaccines, spacing, villages }
+}
+
+fn days_toward(shots: [Shot], series: Str) -> List<Int> {
+  shots.filter(shot => shot.vaccine.contains(series)).map(shot => shot.day).sorted()
+}
+
+// Judges each series by itself, from its dates alone.
+fn Program.allows(self, shots: [Shot], born: Int) -> Bool {
+  for name, series in @series {
+    days = days_toward(shots, name)
+    for at, day in days {
+      rule = if at < series.doses.size { series.doses[at] } else { series.extra else return false }
+      if day - born < rule.min_age_days { return false }
+      if rule.max_age_days is some(max_age) and day - born > max_age { return false }
+      if at > 0 and day - days[at - 1] < rule.min_interval_days { return false }
+    }
+  }
+
+  @spacing.all(spacing => days_toward(shots, spacing.between.0).all(one => {
+    days_toward(shots, spacing.between.1)
+      .all(other => one == other or (one - other).abs() >= spacing.min_days)
+  }))
+}
+
+fn Program.lacks(self, shots: [Shot], name: Str) -> Bool {
+  @series.get(name) is some(series) and days_toward(shots, name).size < series.doses.size
+}
+
+fn Program.is_wanted(self, shots: [Shot], name: Str) -> Bool {
+  @vaccines.any(
+    vaccine => vaccine.name == name
+      and not vaccine.card_only
+      and vaccine.components.any(series => @lacks(shots, series))
+  )
+}
+
+fn Program.has_clinic(self, day: Int) -> Bool {
+  @villages.any((_, village) => village.dates.has(date_of(day)))
+}
+
+data Child { birthdays: List<Int>, age: Text, card: List<Shot> }
+
+fn Program.suits(self, shots: [Shot], child: Child) -> Bool {
+  child.birthdays.all(born => @allows(shots, born))
+}
+
+fn Program.could_add(self, shots: [Shot], day: Int, child: Child) -> Bool {
+  @vaccines.any(
+    vaccine => @is_wanted(shots, vaccine.name)
+      and @suits(shots + [Shot { vaccine: vaccine.name, day }], child)
+  )
+}
+
+// Most of the card follows the rules, or nearly every child would be referred.
+fn random_child(edit rng: Rng, program: Program) -> Child {
+  days_old = rng.below(60)
+  born = today - days_old
+  var card = List<Shot>()
+  for _ in 0..rng.below(12) {
+    shot = Shot {
+      vaccine: program.vaccines[rng.below(7)].name,
+      day: born + rng.below(days_old + 1),
+    }
+
+    if program.allows(card + [shot], born) or rng.below(25) == 0 { card.push(shot) }
+  }
+
+  if rng.below(3) > 0 { return Child { birthdays: [born], age: "{days_old}D", card } }
+  week = List.filled_by(7, extra => today - days_old / 7 * 7 - extra)
+  birthdays = week.filter(day => card.all(shot => day <= shot.day))
+  Child { birthdays, age: "{days_old / 7}W", card }
+}
+
+data Plan {
+  due: List<Shot>,
+  shots: List<Shot>,
+  visits: Int,
+  too_old: List<Text>,
+  undated: List<Text>,
+}
+
+fn reply_for(program: Program, child: Child) -> Text {
+  loaded = tables.parse(json.encode(program)) catch e { panic("the tables are refused: {e}") }
+  card = child.card.map(shot => "{shot.vaccine} {date_of(shot.day)}").join(" ")
+  protocol.reply_to(loaded, date_of(today), "CARD 1 V {child.age} {card}".pad_end(400))
+    else panic("there's no reply")
+}
+
+fn plan_in(reply: Str) -> Plan? {
+  if not reply.starts_with("PLAN ") { return none }
+  var plan = Plan { due: [], shots: [], visits: 0, too_old: [], undated: [] }
+  for line in reply.lines()[1..] {
+    words = line.words().list()
+    names: List<Text> = words[1..].filter(word => word != "nothing").map(word => "{word}")
+    match words[0] {
+      "DUE" => plan.due = names.map(vaccine => Shot { vaccine, day: today })
+      "TOO-OLD" => plan.too_old = names
+      "UNDATED" => plan.undated = names
+      else => {
+        day = (Date.parse(words[0]) else panic("a visit begins with its date")).day_number()
+        plan.shots += names.map(vaccine => Shot { vaccine, day })
+        plan.visits += 1
+      }
+    }
+  }
+
+  plan
+}
+
+fn check_is_safe_and_whole(program: Program, child: Child, plan: Plan) {
+  for proposed in [plan.due, plan.shots] {
+    expect program.suits(child.card + proposed, child)
+    for at, shot in proposed {
+      expect program.is_wanted(child.card + proposed[..at], shot.vaccine)
+    }
+  }
+
+  expect not program.could_add(child.card + plan.due, today, child)
+  expect plan.shots.all(shot => shot.day >= today and program.has_clinic(shot.day))
+  expect plan.shots.map(shot => shot.day).is_sorted()
+  if program.has_clinic(today) {
+    expect plan.shots.filter(shot => shot.day == today) == plan.due
+  }
+
+  shots = child.card + plan.shots
+  for name, series in program.series {
+    expect program.lacks(shots, name) == (plan.too_old + plan.undated).has(name)
+    if plan.too_old.has(name) {
+      expect series.doses[days_toward(shots, name).size].max_age_days is not none
+    }
+  }
+}
+
+// No clinic day is passed over on which the child could have had something more.
+fn check_is_soonest(program: Program, child: Child, plan: Plan) {
+  for day in today..today + horizon {
+    so_far = child.card + plan.shots.filter(shot => shot.day <= day)
+    if program.has_clinic(day) { expect not program.could_add(so_far, day, child) }
+  }
+}
+
+fn check_keeps_up(program: Program, child: Child, plan: Plan, soonest: Plan) {
+  expect plan.visits < soonest.visits or plan == soonest
+  for name, series in program.series {
+    days = days_toward(child.card + plan.shots, name)
+    for at, day in days_toward(child.card + soonest.shots, name).first_items(series.doses.size) {
+      expect at < days.size and days[at] <= day + program.max_hold_days
+    }
+  }
+}
+
+// Returns the kind of reply that it checked.
+fn check_random_case(seed: u64) -> Str {
+  var rng = random.new(seed)
+  program = random_program(edit rng)
+  child = random_child(edit rng, program)
+  reply = reply_for(program, child)
+  if not program.suits(child.card, child) {
+    expect reply.starts_with("REFER 1 ") and reply.contains(" on 20")
+    return "bad card"
+  }
+
+  plan = plan_in(reply) else {
+    expect reply.contains("no way was found")
+      or child.birthdays.size > 1 and reply.contains("rough")
+    expect not reply.contains(" on 20")
+
+    // A series can't be stuck if it has a vaccine to itself, and nothing to keep apart from.
+    has_singles = program.vaccines.all(vaccine => vaccine.name.size > 1 or not vaccine.card_only)
+    if has_singles and program.spacing.is_empty() { expect not reply.contains("no way") }
+    return "no calendar"
+  }
+
+  check_is_safe_and_whole(program, child, plan)
+
+  // Now and then, a hold gets around what the soonest plan is stuck on.
+  soonest = plan_in(reply_for(Program { ..program, max_hold_days: 0 }, child)) else return "rescued"
+  check_is_soonest(program, child, soonest)
+  check_keeps_up(program, child, plan, soonest)
+  if plan.visits < soonest.visits { "fewer visits" } else { "soonest" }
+}
+
+test "a reply agrees with the rules" (seed: u64) { _ = check_random_case(seed) }
+
+test "the random cases reach each kind of reply" {
+  var kinds = Map<Text, Int>()
+  for seed in 0..u64(600) { kinds.increment(check_random_case(seed)) }
+  for kind in ["bad card", "no calendar", "fewer visits", "soonest"] {
+    expect (kinds.get(kind) else 0) >= 30
+  }
+}
