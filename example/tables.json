@@ -44,13 +44,15 @@
     },
     "MEASLES": {
       "doses": [{ "min_age_days": 270 }, { "min_age_days": 450, "min_interval_days": 28 }],
-      "extra": { "min_age_days": 450, "min_interval_days": 28 }
+      "extra": { "min_age_days": 450, "min_interval_days": 28 },
+      "min_days_after": { "YF": 28 }
     },
     "RUBELLA": {
       "doses": [{ "min_age_days": 270 }],
-      "extra": { "min_age_days": 270, "min_interval_days": 28 }
+      "extra": { "min_age_days": 270, "min_interval_days": 28 },
+      "min_days_after": { "YF": 28 }
     },
-    "YF": { "doses": [{ "min_age_days": 270 }] }
+    "YF": { "doses": [{ "min_age_days": 270 }], "min_days_after": { "MEASLES": 28, "RUBELLA": 28 } }
   },
   "vaccines": [
     { "name": "BCG", "components": ["BCG"] },
@@ -64,10 +66,6 @@
     { "name": "MR", "components": ["MEASLES", "RUBELLA"] },
     { "name": "MEASLES", "components": ["MEASLES"], "card_only": true },
     { "name": "YF", "components": ["YF"] }
-  ],
-  "spacing": [
-    { "between": ["MEASLES", "YF"], "min_days": 28 },
-    { "between": ["RUBELLA", "YF"], "min_days": 28 }
   ],
   "villages": {
     "TOWN": { "weekdays": ["mon", "tue", "wed", "thu", "fri"] },

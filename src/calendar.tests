@@ -106,8 +106,7 @@ test "a series that no vaccine can finish is referred" {
 }
 
 test "so is one that another vaccine would hold up for too long" {
-  tables =
-    example_with(`[{ "min_age_days": 270 }] }`, `[{ "min_age_days": 270, "max_age_days": 310 }] }`)
+  tables = example_with(`270 }], "min_days_after"`, `270, "max_age_days": 310 }], "min_days_after"`)
   expect shown(301, [("MR", 300)], tables: tables) == "no way was found to finish YF"
 }
 

@@ -11,9 +11,8 @@ const horizon = 400   // No random calendar lasts this long.
 const series_names: List<Text> = ["A", "B", "C", "D"]
 
 data Rule { min_age_days: Int, min_interval_days: Int, max_age_days: Int? }
-data Series { doses: List<Rule>, extra: Rule? }
+data Series { doses: List<Rule>, extra: Rule?, min_days_after: Map<Text, Int> = Map() }
 data Vaccine { name: Text, components: List<Text>, card_only: Bool }
-data Spacing { between: (Text, Text), min_days: Int }
 data Village { dates: List<Date> }
 
 data Program is Json {
@@ -22,7 +21,6 @@ data Program is Json {
   max_hold_days: Int,
   series: Map<Text, Series>,
   vaccines: List<Vaccine>,
-  spacing: List<Spacing>,
   villages: Map<Text, Village>,
 }
 
@@ -40,7 +38,7 @@ fn random_rule(edit rng: Rng, position: Int) -> Rule {
 }
 
 fn random_program(edit rng: Rng) -> Program {
-  var series = Map<Text, Series>(), vaccines = List<Vaccine>(), spacing = List<Spacing>()
+  var series = Map<Text, Series>(), vaccines = List<Vaccine>()
   for name in series_names {
     var doses = List<Rule>()
     for position in 0..=rng.below(3) { doses.push(random_rule(edit rng, position)) }
@@ -54,8 +52,12 @@ fn random_program(edit rng: Rng) -> Program {
     vaccines.push(Vaccine { name, components, card_only })
   }
 
-  for between in [("C", "D"), ("D", "A")] {
-    if rng.below(2) == 0 { spacing.push(Spacing { between, min_days: rng.below(15) }) }
+  for (one, other) in [("C", "D"), ("D", "A")] {
+    if rng.below(2) == 0 { continue }
+    for (name, earlier) in [(one, other), (other, one)] {
+      edit spaced = series.get(name) else panic("it was added above")
+      spaced.min_days_after[earlier] = rng.below(15)
+    }
   }
 
   var dates = List<Date>()
@@ -65,7 +67,7 @@ fn random_program(edit rng: Rng) -> Program {
   }
 
   villages: Map<Text, Village> = Map.of_pairs([("V", Village { dates })])
-  Program { max_hold_days: rng.below(15), series, vaccines, spacing, villages }
+  Program { max_hold_days: rng.below(15), series, vaccines, villages }
 }
 
 fn days_toward(shots: [Shot], series: Str) -> List<Int> {
@@ -81,13 +83,13 @@ fn Program.allows(self, shots: [Shot], born: Int) -> Bool {
       if day - born < rule.min_age_days { return false }
       if rule.max_age_days is some(max_age) and day - born > max_age { return false }
       if at > 0 and day - days[at - 1] < rule.min_interval_days { return false }
+      for other, min_days in series.min_days_after {
+        if days_toward(shots, other).any(earlier => 0 < day - earlier < min_days) { return false }
+      }
     }
   }
 
-  @spacing.all(spacing => days_toward(shots, spacing.between.0).all(one => {
-    days_toward(shots, spacing.between.1)
-      .all(other => one == other or (one - other).abs() >= spacing.min_days)
-  }))
+  true
 }
 
 fn Program.lacks(self, shots: [Shot], name: Str) -> Bool {
@@ -235,7 +237,8 @@ fn check_random_case(seed: u64) -> Str {
 
     // A series can't be stuck if it has a vaccine to itself, and nothing to keep apart from.
     has_singles = program.vaccines.all(vaccine => vaccine.name.size > 1 or not vaccine.card_only)
-    if has_singles and program.spacing.is_empty() { expect not reply.contains("no way") }
+    has_spacing = program.series.any((_, series) => not series.min_days_after.is_empty())
+    if has_singles and not has_spacing { expect not reply.contains("no way") }
     return "no calendar"
   }
 

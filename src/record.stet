@@ -2,7 +2,7 @@
 // follow. A dose on the card and a dose in the calendar pass the same test.
 import time { DayNumber }
 import ./age { Birth }
-import ./tables { Days, DoseRule, Name, Spacing, Tables, Vaccine }
+import ./tables { Days, DoseRule, Name, Tables, Vaccine }
 
 pub data Dose { vaccine: read Vaccine, day: DayNumber }
 
@@ -40,9 +40,13 @@ pub fn Record.objection(self, dose: Dose) -> Objection? {
 }
 
 fn Record.reason_against(self, series: Name, day: DayNumber) -> Reason? {
-  rule = @next_rule(series) else return :too_many
+  rules = @tables.series.get(series) else return :too_many
+  rule = rules.rule_after(@dose_count(series)) else return :too_many
   if @is_too_soon(series, day, rule.min_interval_days) { return :too_soon }
-  if @tables.spacing.any(spacing => @is_too_close(series, day, spacing)) { return :too_close }
+  if rules.min_days_after.any((other, min_days) => @is_too_close(other, day, min_days)) {
+    return :too_close
+  }
+
   reason_by_age(rule, @birth, day)
 }
 
@@ -76,9 +80,8 @@ pub fn Record.earliest_day(self, vaccine: Vaccine) -> Int? {
   var day = Int(@birth.latest)
   for series in vaccine.components {
     day = max(day, try @due_day(series))
-    for spacing in @tables.spacing {
-      other = spacing.partner_of(series) else continue
-      day = max(day, @days_after_last(other, spacing.min_days))
+    for other, min_days in (try @tables.series.get(series)).min_days_after {
+      day = max(day, @days_after_last(other, min_days))
     }
   }
 
@@ -95,11 +98,8 @@ fn Record.is_too_soon(self, series: Name, day: DayNumber, min_days: Int) -> Bool
   @doses.any(dose => day - dose.day < max(min_days, 1) and dose.counts_toward(series))
 }
 
-fn Record.is_too_close(self, series: Name, day: DayNumber, spacing: Spacing) -> Bool {
-  other = spacing.partner_of(series) else return false
-  @doses.any(
-    dose => dose.day != day and day - dose.day < spacing.min_days and dose.counts_toward(other)
-  )
+fn Record.is_too_close(self, other: Name, day: DayNumber, min_days: Int) -> Bool {
+  @doses.any(dose => dose.day != day and day - dose.day < min_days and dose.counts_toward(other))
 }
 
 pub fn reason_by_age(rule: DoseRule, birth: Birth, day: DayNumber) -> Reason? {

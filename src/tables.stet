@@ -6,8 +6,9 @@ import ./clinic { Village }
 
 const max_name_size = 16
 
-// The most series, vaccines, spacing rules and doses in all. It bounds a reply's size and its cost.
-const max_entries = 100
+// These bound a reply's size and its cost.
+const max_entries = 100  // series, vaccines, and doses in all
+const max_links = 10     // a vaccine's components, and the series that one is kept apart from
 
 // A name is one word that's easy to type on a phone, and can't be taken for a date or an age.
 pub fn is_name(word: Str) -> Bool {
@@ -34,6 +35,9 @@ pub data DoseRule {
 pub data Series {
   doses: List<DoseRule>,
   extra: DoseRule? = none,  // the rule for any further dose, if one is allowed at all
+
+  // How long a dose has to wait after one of another series, unless they're given on the same day.
+  min_days_after: Map<Name, Days> = Map(),
 }
 
 pub data Vaccine {
@@ -42,9 +46,6 @@ pub data Vaccine {
   card_only: Bool = false,  // It counts on a card, but is never proposed.
 }
 
-// Doses of these two series go on the same day, or else at least this far apart.
-pub data Spacing { between: (Name, Name), min_days: Days }
-
 pub data Tables is Json {
   title: Text = "",
   time_zone: ZoneName,
@@ -52,7 +53,6 @@ pub data Tables is Json {
   max_hold_days: Days,  // how much later a dose may come, if that saves a visit
   series: Map<Name, Series>,
   vaccines: List<Vaccine>,  // in order of preference
-  spacing: List<Spacing>,
   villages: Map<Name, Village>,
 }
 
@@ -71,15 +71,6 @@ pub fn Series.rule_after(self, doses_given: Size) -> DoseRule? {
   if doses_given < @doses.size { @doses[doses_given] } else { @extra }
 }
 
-// Returns the series that this rule keeps apart from `series`, if it's about that one at all.
-pub fn Spacing.partner_of(self, series: Name) -> read Name? {
-  from self
-
-  if @between.0 == series { return @between.1 }
-  if @between.1 == series { return @between.0 }
-  none
-}
-
 pub data Mistake { reason: LogLine }
 
 pub Mistake is Shown {
@@ -92,18 +83,16 @@ pub fn parse(source: [u8]) -> Tables {
   check_size(tables)
   for name, series in tables.series { check_series(tables, name, series) }
   for vaccine in tables.vaccines { check_vaccine(tables, vaccine) }
-  for spacing in tables.spacing {
-    check_series_names(tables, "spacing", [spacing.between.0, spacing.between.1])
-  }
+  for name, series in tables.series { check_spacing(tables, name, series) }
 
   tables
 }
 
 fn check_size(tables: Tables) {
   doses = tables.series.values().sum(series => series.doses.size)
-  sizes = [doses, tables.series.size, tables.vaccines.size, tables.spacing.size]
+  sizes = [doses, tables.series.size, tables.vaccines.size]
   if sizes.any(size => size > max_entries) {
-    fail Mistake { reason: "there are over {max_entries} series, doses, vaccines or spacing rules" }
+    fail Mistake { reason: "there are over {max_entries} series, doses or vaccines" }
   }
 }
 
@@ -140,7 +129,25 @@ fn check_vaccine(tables: Tables, vaccine: Vaccine) {
   check_series_names(tables, vaccine.name, vaccine.components)
 }
 
+// A rule that's written for one order only would let the other order through, so both are needed.
+fn check_spacing(tables: Tables, name: Str, series: Series) {
+  check_series_names(tables, name, series.min_days_after.keys())
+  for other, _ in series.min_days_after {
+    if other == name {
+      fail Mistake { reason: "series {name} can't be kept apart from itself" }
+    }
+
+    if tables.series.get(other)?.min_days_after.get(name) is none {
+      fail Mistake { reason: "series {other} needs a min_days_after for {name}" }
+    }
+  }
+}
+
 fn check_series_names(tables: Tables, owner: Str, names: [Name]) {
+  if names.size > max_links {
+    fail Mistake { reason: "in {owner}, over {max_links} series are named" }
+  }
+
   for at, name in names {
     if not tables.series.has(name) { fail Mistake { reason: "in {owner}, {name} isn't a series" } }
     if names[..at].has(name) { fail Mistake { reason: "in {owner}, {name} is named twice" } }

@@ -42,11 +42,24 @@ test "ages have to make sense" {
 test "every name has to lead somewhere" {
   expect mistake_with(`"HEPB", "HIB"]`, `"HEPB", "HIV"]`) == "in PENTA, HIV isn't a series"
   expect mistake_with(`"HEPB", "HIB"]`, `"HIB", "HIB"]`) == "in PENTA, HIB is named twice"
-  expect mistake_with(`["RUBELLA", "YF"]`, `["MR", "YF"]`) == "in spacing, MR isn't a series"
+  expect mistake_with(`{ "YF": 28 }`, `{ "MR": 28 }`) == "in MEASLES, MR isn't a series"
   expect mistake_with(`["HIB"]`, "[]") == "vaccine HIB has no components"
   expect mistake_with(`"name": "HIB"`, `"name": "HEPB"`) == "two vaccines are named HEPB"
   expect mistake_with(`["YF"]`, `["YF"], "card_only": true`) == "no vaccine is offered for YF"
   expect mistake_with("Africa/Nairobi", "Nairobi").contains("must be a zone")
+}
+
+test "spacing has to be given for both orders" {
+  expect mistake_with(`, "RUBELLA": 28`, "") == "series YF needs a min_days_after for RUBELLA"
+  expect mistake_with(`"RUBELLA": 28`, `"RUBELLA": 0`) == "nothing"
+  expect mistake_with(`"RUBELLA": 28`, `"RUBELLA": 28, "YF": 28`)
+    == "series YF can't be kept apart from itself"
+}
+
+test "a vaccine may have 10 components, and no more" {
+  all = example_tables().series.keys()
+  expect all.size == 10 and mistake_with(`["DTP"]`, json.encode(all)) == "nothing"
+  expect mistake_with(`["DTP"]`, json.encode(all + ["MUMPS"])) == "in DTP, over 10 series are named"
 }
 
 test "a name has to be one that a phone can send" {
@@ -55,7 +68,7 @@ test "a name has to be one that a phone can send" {
 }
 
 test "tables may have 100 doses, and no more" {
-  first = `"doses": [{ "min_age_days": 270 }] }`
+  first = `"YF": { "doses": [{ "min_age_days": 270 }]`
   later = `, { "min_age_days": 0, "min_interval_days": 1 }`
   expect mistake_with(first, first.replace("]", "{later.repeat(80)}]")) == "nothing"
   expect mistake_with(first, first.replace("]", "{later.repeat(81)}]")).contains("over 100")
