@@ -6,15 +6,17 @@ import ./tables { Days, DoseRule, Name, Tables, Vaccine }
 
 pub data Dose { vaccine: read Vaccine, day: DayNumber }
 
-pub fn Dose.counts_toward(self, series: Name) -> Bool { @vaccine.components.has(series) }
-
 pub type Record {
   pub readonly tables: read Tables,
   pub readonly birth: Birth,
   pub readonly doses: List<Dose>,
+  // the same doses by series, so that a rule needn't scan them all
+  days: Map<Name, List<DayNumber>>,
 }
 
-pub fn Record.new(tables: Tables, birth: Birth) -> Record { Record { tables, birth, doses: [] } }
+pub fn Record.new(tables: Tables, birth: Birth) -> Record {
+  Record { tables, birth, doses: [], days: Map() }
+}
 
 // `age_unclear` means that the answer depends on a birthday that we don't know.
 pub type Reason = too_many | too_soon | too_close | too_young | too_old | age_unclear
@@ -28,6 +30,8 @@ pub fn Record.add(edit self, dose: Dose) -> Objection? {
 
   if @objection(dose) is some(objection) { return objection }
   @doses.push(dose)
+  for series in dose.vaccine.components { @days.get_or_insert(series, []).push(dose.day) }
+
   none
 }
 
@@ -41,7 +45,7 @@ pub fn Record.objection(self, dose: Dose) -> Objection? {
 
 fn Record.reason_against(self, series: Name, day: DayNumber) -> Reason? {
   rules = @tables.series.get(series) else return :too_many
-  rule = rules.rule_after(@dose_count(series)) else return :too_many
+  rule = rules.rule_after(@days_of(series).size) else return :too_many
   if @is_too_soon(series, day, rule.min_interval_days) { return :too_soon }
   if rules.min_days_after.any((other, min_days) => @is_too_close(other, day, min_days)) {
     return :too_close
@@ -50,22 +54,20 @@ fn Record.reason_against(self, series: Name, day: DayNumber) -> Reason? {
   reason_by_age(rule, @birth, day)
 }
 
-pub fn Record.dose_count(self, series: Name) -> Size {
-  @doses.count(dose => dose.counts_toward(series))
-}
+pub fn Record.days_of(self, series: Name) -> [DayNumber] {
+  from self
 
-pub fn Record.days_of(self, series: Name) -> List<DayNumber> {
-  @doses.filter(dose => dose.counts_toward(series)).map(dose => dose.day)
+  if @days.get(series) is some(days) { days } else { [] }
 }
 
 // Returns the rule for the series' next dose, or none if there mustn't be another.
 pub fn Record.next_rule(self, series: Name) -> DoseRule? {
-  (try @tables.series.get(series)).rule_after(@dose_count(series))
+  (try @tables.series.get(series)).rule_after(@days_of(series).size)
 }
 
 // Whether the child still lacks some of the series' doses. An extra one is never needed.
 pub fn Record.needs(self, series: Name) -> Bool {
-  @tables.series.get(series) is some(rules) and @dose_count(series) < rules.doses.size
+  @tables.series.get(series) is some(rules) and @days_of(series).size < rules.doses.size
 }
 
 // Returns the day from which the series' own minimum age and interval allow its next dose.
@@ -90,16 +92,16 @@ pub fn Record.earliest_day(self, vaccine: Vaccine) -> Int? {
 
 // With no dose of the series to wait for, it returns the birthday.
 fn Record.days_after_last(self, series: Name, days: Days) -> Int {
-  last = @doses.last_where(dose => dose.counts_toward(series)) else return @birth.latest
-  last.day + days
+  last = @days_of(series).last() else return @birth.latest
+  last + days
 }
 
 fn Record.is_too_soon(self, series: Name, day: DayNumber, min_days: Int) -> Bool {
-  @doses.any(dose => day - dose.day < max(min_days, 1) and dose.counts_toward(series))
+  @days_of(series).last() is some(last) and day - last < max(min_days, 1)
 }
 
 fn Record.is_too_close(self, other: Name, day: DayNumber, min_days: Int) -> Bool {
-  @doses.any(dose => dose.day != day and day - dose.day < min_days and dose.counts_toward(other))
+  @days_of(other).any(earlier => earlier != day and day - earlier < min_days)
 }
 
 pub fn reason_by_age(rule: DoseRule, birth: Birth, day: DayNumber) -> Reason? {
