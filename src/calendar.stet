@@ -6,6 +6,9 @@ import ./record { Dose, Record }
 import ./referral { Referral }
 import ./tables { Name }
 
+// The most plans that are tried for one child, so that the largest tables still answer in seconds.
+const max_attempts = 50
+
 pub data Calendar {
   due_today: List<Dose>,  // what could be given now, whether or not there's a clinic
   doses: List<Dose>,      // in order of their days
@@ -41,16 +44,18 @@ fn due_on(history: Record, day: DayNumber) -> List<Dose> {
 
 // Starts from the plan that gives each dose as soon as it can. Then it takes each visit in turn,
 // and tries putting it off until another vaccine is ready. That finds few visits, though not
-// always the fewest, in a time that can't grow exponentially.
+// always the fewest.
 fn with_few_visits(take start: Draft) -> Draft {
   var soonest = copy start
   soonest.finish()
 
-  var best = copy soonest, settled = start
+  var best = copy soonest, settled = start, attempts = 0
   while best.planned().get(settled.planned().size)?.day is some(first) {
     var chosen = first
     for day in Set.of(settled.ready_days().sorted()) {
       if not (first < day <= first + settled.record.tables.max_hold_days) { continue }
+      if attempts == max_attempts { return best }
+      attempts += 1
       var attempt = copy settled
       attempt.visit(day)
       attempt.finish()

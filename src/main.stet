@@ -3,6 +3,7 @@
 // A stateless UDP server that turns a child's age and vaccination card into a catch-up calendar.
 
 import cli
+import cores
 import io
 import net
 import serving
@@ -31,7 +32,10 @@ fn next_datagram(socket: net.Socket) -> tasks.Next<Datagram> {
 
 fn answer(socket: net.Socket, tables: Tables, local_zone: zone.Zone, datagram: Datagram) {
   today = local_zone.to_local(Clock.now()).date
-  reply = protocol.reply_to(tables, today, datagram.bytes) else return
+
+  // With large tables a calendar takes a while, and other phones shouldn't wait for it.
+  some(some(reply)) =
+    cores.compute(() => protocol.reply_to(tables, today, datagram.bytes)) else return
 
   // A reply that can't be sent is as good as lost, and the phone asks again.
   _ = Udp.reply(socket, datagram.sender, reply)

@@ -1,0 +1,107 @@
+#!/usr/bin/env python3
+"""Runs the built server on a real socket, with the largest tables and requests that it allows."""
+import contextlib
+import datetime
+import json
+import os
+import socket
+import subprocess
+import time
+
+PORT = int(os.environ["PORT"])
+MAX_REQUEST = 4096
+EVERY_DAY = {"weekdays": ["mon", "tue", "wed", "thu", "fri", "sat", "sun"]}
+
+
+@contextlib.contextmanager
+def serving(series, vaccines, max_hold_days=0):
+    tables = {
+        "time_zone": "UTC",
+        "max_age_days": 50_000,
+        "max_hold_days": max_hold_days,
+        "series": series,
+        "vaccines": [{"name": name, "components": parts} for name, parts in vaccines],
+        "villages": {f"V{n}": EVERY_DAY for n in range(1000)},
+    }
+    with open("tables.json", "w") as file:
+        json.dump(tables, file)
+
+    command = [os.environ["PROGRAM"], "--listen", f"127.0.0.1:{PORT}", "--tables", "tables.json"]
+    server = subprocess.Popen(command, stdout=subprocess.PIPE, stderr=subprocess.PIPE)
+    try:
+        assert server.stdout.readline().startswith(b"listening on"), server.stderr.read()
+        yield
+    finally:
+        server.terminate()
+        output, log = server.communicate(timeout=20)
+    assert (server.returncode, output, log) == (0, b"", b""), (server.returncode, output, log)
+    assert os.listdir() == ["tables.json"]
+
+
+def send(request, size=MAX_REQUEST):
+    phone = socket.socket(socket.AF_INET, socket.SOCK_DGRAM)
+    phone.settimeout(20)
+    phone.sendto(request.ljust(size).encode(), ("127.0.0.1", PORT))
+    return phone
+
+
+def receive(phone):
+    with phone:
+        return phone.recv(65_535).decode()
+
+
+def planned_doses(label, request):
+    began = time.monotonic()
+    reply = receive(send(request))
+    print(f"{label}: {len(reply)} bytes in {time.monotonic() - began:.3f} s")
+    assert reply.startswith("PLAN 1 "), reply
+    return [name for line in reply.splitlines()[2:] for name in line.split()[1:]]
+
+
+def rule(min_age, min_interval=1):
+    return {"min_age_days": min_age, "min_interval_days": min_interval}
+
+
+def longest_name(n):
+    return f"S{n:015}"
+
+
+def many_phones_and_an_oversized_request():
+    with serving({"A": {"doses": [rule(0)]}}, [("A", ["A"])]):
+        phones = [send(f"CARD {n} V{n} {n}D", 100) for n in range(100)]
+        for n, phone in enumerate(phones):
+            words = receive(phone).split()
+            assert words[:2] + words[3:9] == f"PLAN {n} V{n} age {n} days DUE A".split(), words
+        assert receive(send("CARD 1 V1 0D", 65_507)) == "ERROR 1 over 4096 bytes\n"
+
+
+def largest_tables(series_count, max_hold_days, card_size):
+    """Has 100 doses and 100 vaccines, with as many components and spacing rules as can be."""
+    names = [longest_name(n) for n in range(series_count)]
+    series = {
+        name: {
+            "doses": [rule(1000 + 3 * n, 40 + n)] * (100 // series_count),
+            "extra": rule(0),
+            "min_days_after": {names[(n + step) % series_count]: 2 for step in range(-5, 6) if step},
+        }
+        for n, name in enumerate(names)
+    }
+    series[names[0]]["doses"] = [rule(0)] * (100 // series_count)
+    vaccines = [(name, [name]) for name in names]
+    vaccines += [(longest_name(n), names[-10:]) for n in range(series_count, 100)]
+
+    past = [datetime.date.today() - datetime.timedelta(days=5 + n) for n in range(card_size)]
+    card = " ".join([names[0], *map(str, past)]) if past else ""
+    with serving(series, vaccines, max_hold_days):
+        label = f"{series_count} series, hold {max_hold_days}, {card_size} on the card"
+        doses = planned_doses(label, f"CARD 1 V1 999D {card}")
+        components = dict(vaccines)
+        for name in names[1 if past else 0 :]:
+            assert sum(name in components[dose] for dose in doses) >= 100 // series_count, name
+
+
+many_phones_and_an_oversized_request()
+for series_count in [20, 50, 100]:
+    for max_hold_days in [0, 14, 50_000]:
+        for card_size in [0, 369]:
+            largest_tables(series_count, max_hold_days, card_size)
