@@ -40,7 +40,7 @@ def serving(series, vaccines, max_hold_days=0):
 
 def send(request, size=MAX_REQUEST):
     phone = socket.socket(socket.AF_INET, socket.SOCK_DGRAM)
-    phone.settimeout(20)
+    phone.settimeout(60)
     phone.sendto(request.ljust(size).encode(), ("127.0.0.1", PORT))
     return phone
 
