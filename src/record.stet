@@ -2,6 +2,7 @@
 // follow. A dose on the card and a dose in the calendar pass the same test.
 import time { DayNumber }
 import ./age { Birth }
+import ./rules { days_toward, follow_tables, may_follow, suits }
 import ./tables { Days, DoseRule, Name, Tables, Vaccine }
 
 pub data Dose { vaccine: read Vaccine, day: DayNumber }
@@ -13,6 +14,8 @@ pub type Record {
   // the same doses by series, so that a rule needn't scan them all
   days: Map<Name, List<DayNumber>>,
 }
+  claim follow_tables(@tables, @birth, @doses)
+  claim every series: Name { (@days.get(series) else []) == days_toward(@doses, series) }
 
 pub fn Record.new(tables: Tables, birth: Birth) -> Record {
   Record { tables, birth, doses: [], days: Map() }
@@ -27,15 +30,36 @@ pub data Objection { series: Name, reason: Reason }
 // Adds the dose, or else says why not.
 pub fn Record.add(edit self, dose: Dose) -> Objection? {
   from dose
+  claim (result is none) == may_follow(@tables, @birth, old @doses, dose)
+  claim identical(@doses, if result is none { old @doses + [dose] } else { old @doses })
+  claim identical(@tables, old @tables) and @birth == old @birth
 
   if @objection(dose) is some(objection) { return objection }
   @doses.push(dose)
-  for series in dose.vaccine.components { @days.get_or_insert(series, []).push(dose.day) }
-
+  add_day(edit @days, dose.vaccine.components, dose.day)
   none
 }
 
+fn add_day(edit days: Map<Name, List<DayNumber>>, components: Set<Name>, day: DayNumber) {
+  claim every series: Name {
+    (days.get(series) else [])
+      == ((old days).get(series) else []) + if components.has(series) { [day] } else { [] }
+  }
+
+  for series in components {
+    invariant every name: Name {
+      (days.get(name) else [])
+        == ((old days).get(name) else [])
+          + if components.has(name) and not _rest.has(name) { [day] } else { [] }
+    }
+
+    days.get_or_insert(series, []).push(day)
+  }
+}
+
 pub fn Record.objection(self, dose: Dose) -> Objection? {
+  claim (result is none) == may_follow(@tables, @birth, @doses, dose)
+
   for series in dose.vaccine.components {
     if @reason_against(series, dose.day) is some(reason) { return Objection { series, reason } }
   }
@@ -44,6 +68,8 @@ pub fn Record.objection(self, dose: Dose) -> Objection? {
 }
 
 fn Record.reason_against(self, series: Name, day: DayNumber) -> Reason? {
+  claim (result is none) == suits(@tables, @birth, @doses, series, day)
+
   rules = @tables.series.get(series) else return :too_many
   rule = rules.rule_after(@days_of(series).size) else return :too_many
   if @is_too_soon(series, day, rule.min_interval_days) { return :too_soon }
@@ -56,6 +82,7 @@ fn Record.reason_against(self, series: Name, day: DayNumber) -> Reason? {
 
 pub fn Record.days_of(self, series: Name) -> [DayNumber] {
   from self
+  claim result == days_toward(@doses, series)
 
   if @days.get(series) is some(days) { days } else { [] }
 }
@@ -97,7 +124,7 @@ fn Record.days_after_last(self, series: Name, days: Days) -> Int {
 }
 
 fn Record.is_too_soon(self, series: Name, day: DayNumber, min_days: Int) -> Bool {
-  @days_of(series).last() is some(last) and day - last < max(min_days, 1)
+  @days_of(series).any(earlier => day - earlier < max(min_days, 1))
 }
 
 fn Record.is_too_close(self, other: Name, day: DayNumber, min_days: Int) -> Bool {

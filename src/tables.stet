@@ -42,7 +42,7 @@ pub data Series {
 
 pub data Vaccine {
   name: Name,
-  components: List<Name>,   // the series that a dose counts toward
+  components: Set<Name>,    // the series that a dose counts toward
   card_only: Bool = false,  // It counts on a card, but is never proposed.
 }
 
@@ -126,7 +126,7 @@ fn check_vaccine(tables: Tables, vaccine: Vaccine) {
     fail Mistake { reason: "vaccine {vaccine.name} has no components" }
   }
 
-  check_series_names(tables, vaccine.name, vaccine.components)
+  check_series_names(tables, vaccine.name, vaccine.components.keys())
 }
 
 // A rule that's written for one order only would let the other order through, so both are needed.
@@ -148,8 +148,7 @@ fn check_series_names(tables: Tables, owner: Str, names: [Name]) {
     fail Mistake { reason: "in {owner}, over {max_links} series are named" }
   }
 
-  for at, name in names {
+  for name in names {
     if not tables.series.has(name) { fail Mistake { reason: "in {owner}, {name} isn't a series" } }
-    if names[..at].has(name) { fail Mistake { reason: "in {owner}, {name} is named twice" } }
   }
 }

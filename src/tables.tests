@@ -9,7 +9,7 @@ fn mistake_with(before: Str, after: Str) -> Text {
 
 test "the example can be read" {
   tables = parse(example_json)
-  expect tables.vaccine("MR")?.components == ["MEASLES", "RUBELLA"]
+  expect tables.vaccine("MR")?.components.keys() == ["MEASLES", "RUBELLA"]
   expect tables.vaccine("MMR") is none
 }
 
@@ -41,7 +41,8 @@ test "ages have to make sense" {
 
 test "every name has to lead somewhere" {
   expect mistake_with(`"HEPB", "HIB"]`, `"HEPB", "HIV"]`) == "in PENTA, HIV isn't a series"
-  expect mistake_with(`"HEPB", "HIB"]`, `"HIB", "HIB"]`) == "in PENTA, HIB is named twice"
+  expect mistake_with(`"HEPB", "HIB"]`, `"HIB", "HIB"]`)
+    == `"vaccines[3].components[2]": appears twice`
   expect mistake_with(`{ "YF": 28 }`, `{ "MR": 28 }`) == "in MEASLES, MR isn't a series"
   expect mistake_with(`["HIB"]`, "[]") == "vaccine HIB has no components"
   expect mistake_with(`"name": "HIB"`, `"name": "HEPB"`) == "two vaccines are named HEPB"
