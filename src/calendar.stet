@@ -4,6 +4,7 @@ import ./clinic { Village }
 import ./draft { Draft }
 import ./record { Dose, Record }
 import ./referral { Referral }
+import ./rules { are_wanted, follow_tables, lacks }
 import ./tables { Name }
 
 // The most plans that are tried for one child, so that the largest tables still answer in seconds.
@@ -16,7 +17,32 @@ pub data Calendar {
   undated: List<Name>,    // series that go on after the village's clinic days run out
 }
 
+pub spec fn is_safe_and_wanted(history: Record, proposed: [Dose]) -> Bool {
+  follow_tables(history.tables, history.birth, history.doses + proposed)
+    and are_wanted(history.tables, history.doses + proposed, history.doses.size)
+}
+
 pub fn make(history: Record, village: Village, today: DayNumber) -> Calendar fails Referral {
+  claim if succeeds {
+    is_safe_and_wanted(history, result.due_today) and is_safe_and_wanted(history, result.doses)
+  }
+
+  claim if succeeds {
+    every dose in result.due_today { dose.day == today }
+  }
+
+  claim if succeeds {
+    every dose in result.doses { dose.day >= today and village.has_clinic_on(dose.day) }
+  }
+
+  // A series is named just if the calendar leaves it unfinished.
+  claim if succeeds {
+    every series: Name {
+      lacks(history.tables, history.doses + result.doses, series)
+        == (result.too_old.has(series) or result.undated.has(series))
+    }
+  }
+
   // Nothing is held back at the next clinic, since the child may not come to another.
   var start = Draft(history, village, today)
   if village.next_clinic_day(today) is some(day) { start.visit(day) }
@@ -37,6 +63,8 @@ pub fn make(history: Record, village: Village, today: DayNumber) -> Calendar fai
 }
 
 fn due_on(history: Record, day: DayNumber) -> List<Dose> {
+  claim is_safe_and_wanted(history, result) and every dose in result { dose.day == day }
+
   var after = copy history
   draft.give_what_is_due(edit after, day)
   after.doses[history.doses.size..]
@@ -46,6 +74,8 @@ fn due_on(history: Record, day: DayNumber) -> List<Dose> {
 // and tries putting it off until another vaccine is ready. That finds few visits, though not
 // always the fewest.
 fn with_few_visits(take start: Draft) -> Draft {
+  claim result.has_same_task(old start)
+
   var soonest = copy start
   soonest.finish()
 
@@ -88,6 +118,8 @@ type Outcome = finished | too_old | undated | age_unclear | stuck
 
 // Says how a series stands at the end of a finished plan.
 fn outcome(plan: Draft, series: Name) -> Outcome {
+  claim (result == :finished) == not lacks(plan.record.tables, plan.record.doses, series)
+
   if not plan.record.needs(series) { return :finished }
 
   // Only the series' own rules can excuse it. If another vaccine kept it waiting until the child

@@ -23,6 +23,8 @@ pub fn Village.has_clinic_on(self, day: DayNumber) -> Bool {
 
 // Returns the first clinic day on or after `start`, or none if the clinic days have run out.
 pub fn Village.next_clinic_day(self, start: DayNumber) -> DayNumber? {
+  claim if result is some(day) { day >= start and @has_clinic_on(day) }
+
   if @weekdays.is_empty() or @weeks.is_empty() {
     days = @dates.map(date => date.day_number())
     return days.filter(day => day >= start and @has_clinic_on(day)).min()

@@ -2,7 +2,7 @@
 // follow. A dose on the card and a dose in the calendar pass the same test.
 import time { DayNumber }
 import ./age { Birth }
-import ./rules { days_toward, follow_tables, may_follow, suits }
+import ./rules { days_toward, follow_tables, lacks, may_follow, suits }
 import ./tables { Days, DoseRule, Name, Tables, Vaccine }
 
 pub data Dose { vaccine: read Vaccine, day: DayNumber }
@@ -94,6 +94,8 @@ pub fn Record.next_rule(self, series: Name) -> DoseRule? {
 
 // Whether the child still lacks some of the series' doses. An extra one is never needed.
 pub fn Record.needs(self, series: Name) -> Bool {
+  claim result == lacks(@tables, @doses, series)
+
   @tables.series.get(series) is some(rules) and @days_of(series).size < rules.doses.size
 }
 

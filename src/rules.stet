@@ -3,7 +3,7 @@
 import time { DayNumber }
 import ./age { Birth }
 import ./record { Dose }
-import ./tables { Name, Tables }
+import ./tables { Name, Tables, Vaccine }
 
 // A combined dose counts toward each of its components.
 pub spec fn days_toward(doses: [Dose], series: Name) -> [DayNumber] {
@@ -30,4 +30,22 @@ pub spec fn may_follow(tables: Tables, birth: Birth, earlier: [Dose], dose: Dose
 
 pub spec fn follow_tables(tables: Tables, birth: Birth, doses: [Dose]) -> Bool {
   every at in 0..doses.size { may_follow(tables, birth, doses[..at], doses[at]) }
+}
+
+pub spec fn lacks(tables: Tables, doses: [Dose], series: Name) -> Bool {
+  tables.series.get(series) is some(rules) and days_toward(doses, series).size < rules.doses.size
+}
+
+// Whether the program offers this vaccine, and the child lacks something that's in it.
+pub spec fn is_wanted(tables: Tables, earlier: [Dose], vaccine: Vaccine) -> Bool {
+  tables.vaccines.has(vaccine)
+    and not vaccine.card_only
+    and any series in vaccine.components { lacks(tables, earlier, series) }
+}
+
+// Whether each dose from `start` on is wanted, after the ones before it.
+pub spec fn are_wanted(tables: Tables, doses: [Dose], start: Int) -> Bool {
+  every at in 0..doses.size {
+    at < start or is_wanted(tables, doses[..at], doses[at].vaccine)
+  }
 }
