@@ -11,6 +11,47 @@ pub data Entry { vaccine: Name, day: DayNumber? }
 // Returns the child's record, if the tables cover the child and every entry, in whatever order.
 pub fn read(tables: Tables, birth: Birth, entries: [Entry], today: DayNumber) -> Record
     fails Referral {
+  // A Record follows the tables by its own claim, so these say that it's the record of this card.
+  claim if succeeds { identical(result.tables, tables) }
+  claim if succeeds { is_permutation(result.doses, doses_in(tables, entries)) }
+  claim if succeeds { today - birth.earliest <= tables.max_age_days }
+
+  // No birthday is ruled out, unless the card has a dose before it.
+  claim if succeeds { result.birth.earliest == birth.earliest }
+  claim if succeeds {
+    result.birth.latest == birth.latest or result.doses.any(dose => dose.day == result.birth.latest)
+  }
+
+  var doses = doses_in(tables, entries)
+  doses.sort_by(dose => dose.day)
+  var history = Record(tables, born_by(birth, doses.first()?.day else birth.latest))
+  if today - history.birth.latest > tables.max_age_days { fail Referral.older_than_tables }
+  if today - history.birth.earliest > tables.max_age_days { fail Referral.age_unclear }
+
+  for at, dose in doses {
+    invariant identical(history.doses, doses[..at])
+
+    if history.add(dose) is some(objection) {
+      fail Referral.dose_outside_rules(dose.vaccine.name, dose.day, objection)
+    }
+  }
+
+  history
+}
+
+fn doses_in(tables: Tables, entries: [Entry]) -> List<Dose> fails Referral {
+  claim succeeds == every entry in entries {
+    entry.day is not none and tables.vaccines.any(vaccine => vaccine.name == entry.vaccine)
+  }
+
+  claim if succeeds {
+    result.size == entries.size and every at, dose in result {
+      dose.vaccine.name == entries[at].vaccine
+        and entries[at].day == dose.day
+        and tables.vaccines.has(dose.vaccine)
+    }
+  }
+
   var doses = List<Dose>()
   for entry in entries {
     vaccine = tables.vaccine(entry.vaccine) else fail Referral.unknown_vaccine(entry.vaccine)
@@ -18,18 +59,7 @@ pub fn read(tables: Tables, birth: Birth, entries: [Entry], today: DayNumber) ->
     doses.push(Dose { vaccine, day })
   }
 
-  doses.sort_by(dose => dose.day)
-  var history = Record(tables, born_by(birth, doses.first()?.day else birth.latest))
-  if today - history.birth.latest > tables.max_age_days { fail Referral.older_than_tables }
-  if today - history.birth.earliest > tables.max_age_days { fail Referral.age_unclear }
-
-  for dose in doses {
-    if history.add(dose) is some(objection) {
-      fail Referral.dose_outside_rules(dose.vaccine.name, dose.day, objection)
-    }
-  }
-
-  history
+  doses
 }
 
 // A child is born before its first dose, so a dose at birth rules out the later birthdays. A dose

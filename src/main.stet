@@ -12,6 +12,9 @@ import zone
 import ./protocol
 import ./tables { Tables }
 
+// Nothing is stored: the only use of a file is to read the tables.
+claim never uses files except [files.read]
+
 const max_datagram_size = 65_535
 
 data Options is cli.Cli {
@@ -31,6 +34,13 @@ fn next_datagram(socket: net.Socket) -> tasks.Next<Datagram> {
 }
 
 fn answer(socket: net.Socket, tables: Tables, local_zone: zone.Zone, datagram: Datagram) {
+  claim never uses Log
+  claim never uses Stdout
+  claim Udp.reply.calls.size <= 1
+  claim before Udp.reply(_, receiver, bytes) {
+    receiver == datagram.sender and bytes.size <= 3 * datagram.bytes.size
+  }
+
   today = local_zone.to_local(Clock.now()).date
 
   // With large tables a calendar takes a while, and other phones shouldn't wait for it.

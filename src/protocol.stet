@@ -18,6 +18,8 @@ const max_amplification = 3
 // Returns none for a datagram that isn't a request. No reply is a request, so two servers can't be
 // made to answer each other forever.
 pub fn reply_to(tables: Tables, today: Date, datagram: [u8]) -> Text? uses nothing {
+  claim if result is some(reply) { reply.size <= 3 * datagram.size }
+
   // A byte that isn't UTF-8 spoils only the word that it's in.
   text = datagram.upper_ascii().utf8_lossy()
   words = text.words().list()

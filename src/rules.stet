@@ -2,20 +2,23 @@
 // code that decides, and none of it is built.
 import time { DayNumber }
 import ./age { Birth }
-import ./record { Dose }
-import ./tables { Name, Tables, Vaccine }
+import ./record { Dose, Record }
+import ./tables { DoseRule, Name, Series, Tables, Vaccine }
 
 // A combined dose counts toward each of its components.
 pub spec fn days_toward(doses: [Dose], series: Name) -> [DayNumber] {
   doses.filter(dose => dose.vaccine.components.has(series)).map(dose => dose.day)
 }
 
+spec fn rule_for(series: Series, position: Int) -> DoseRule? {
+  if position < series.doses.size { series.doses.get(position) } else { series.extra }
+}
+
 // Whether the series may have a dose on that day, whichever of the birthdays is the child's.
 pub spec fn suits(tables: Tables, birth: Birth, earlier: [Dose], series: Name, day: Int) -> Bool {
   rules = tables.series.get(series) else return false
   given = days_toward(earlier, series)
-  rule = (if given.size < rules.doses.size { rules.doses.get(given.size) } else { rules.extra })
-    else return false
+  rule = rule_for(rules, given.size) else return false
   day - birth.latest >= rule.min_age_days
     and (if rule.max_age_days is some(max_age) { day - birth.earliest <= max_age } else { true })
     and every before in given { before < day and day - before >= rule.min_interval_days }
@@ -47,5 +50,41 @@ pub spec fn is_wanted(tables: Tables, earlier: [Dose], vaccine: Vaccine) -> Bool
 pub spec fn are_wanted(tables: Tables, doses: [Dose], start: Int) -> Bool {
   every at in 0..doses.size {
     at < start or is_wanted(tables, doses[..at], doses[at].vaccine)
+  }
+}
+
+// The harm that must never happen, seen from one series' dates alone: whichever birthday is the
+// real one, no dose comes too young, on the same day as another, or too soon after any before it.
+pub proof fn no_dose_is_early(record: Record, born: Int, series: Name, at: Size) {
+  require record.birth.earliest <= born <= record.birth.latest
+  require at < days_toward(record.doses, series).size
+  claim is_on_time(record.tables, born, series, days_toward(record.doses, series), at)
+
+  series_is_on_time(record.tables, record.birth, record.doses, born, series, at)
+}
+
+spec fn is_on_time(tables: Tables, born: Int, series: Name, days: [DayNumber], at: Size) -> Bool {
+  rules = tables.series.get(series) else return false
+  rule = rule_for(rules, at) else return false
+  at < days.size and days[at] - born >= rule.min_age_days and every before in days[..at] {
+    before < days[at] and before + rule.min_interval_days <= days[at]
+  }
+}
+
+proof fn series_is_on_time(
+  tables: Tables,
+  birth: Birth,
+  doses: [Dose],
+  born: Int,
+  series: Name,
+  at: Size,
+) {
+  require follow_tables(tables, birth, doses), born <= birth.latest
+  require at < days_toward(doses, series).size
+  claim is_on_time(tables, born, series, days_toward(doses, series), at)
+
+  earlier = doses[..doses.size - 1]
+  if at < days_toward(earlier, series).size {
+    series_is_on_time(tables, birth, earlier, born, series, at)
   }
 }
