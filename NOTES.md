@@ -15,3 +15,16 @@
 5. No dose that the child still needs is left out without a word, and no injection is proposed that the child doesn't need.
 6. Nothing about a child is stored or logged.
 7. The server can't be used to flood someone else.
+
+## Other rules that a user would notice
+- A datagram whose first word isn't CARD gets no reply.
+- A long gap never restarts a series.
+- A vaccine with no date or with `?`, an unknown vaccine, a dose before birth and a dose that's listed twice are each referred. A date after today is an error.
+- A dose on the card rules out any birthday after it, so a dose at birth makes a rough age nearly exact.
+- If a rough age can't settle whether a past dose was valid, or whether the child is past a maximum age, the child is referred, and the reply asks for the birth date.
+- On a month's last day, an age in months or years also covers the later days of the month of birth. So a child born on 31 January may be called 0 or 1 month old on 28 February.
+- Whatever can be given at the next clinic is planned for it. Only later doses are held to share a visit, and each is at most `max_hold_days` later than if none were held.
+- Among the vaccines that are allowed on a day, the one that fills the most needs is chosen, then the one with the fewest components, and then the first in the tables.
+- A series that only its own maximum age ends is listed as TOO-OLD, and the rest of the calendar stands. It can be both DUE and TOO-OLD, if today is in time and the next clinic isn't.
+- A series that can't be finished for any other reason but a lack of clinic days refers the child.
+- The tables' own `max_age_days` is about the child's age today. Only a dose's `max_age_days` limits how late it's planned.
