@@ -106,3 +106,8 @@ test "any request gets a reply, which is short enough and isn't a request" (rest
   expect reply != "no reply" and reply.size <= 3 * request.size
   expect ask_unpadded(reply) == "no reply"
 }
+
+test "a series that no further clinic days would finish is referred" {
+  expect ask("CARD 1 {each("ISLAND 53D HIB 2027-01-06", "KALO 400D HIB 2026-06-01")}")
+    == "REFER 1 see a clinician: no way was found to finish DTP\n"
+}
