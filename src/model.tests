@@ -149,10 +149,10 @@ data Plan {
   undated: List<Text>,
 }
 
-fn reply_for(program: Program, child: Child) -> Text {
+fn reply_for(program: Program, child: Child, day: Int = today) -> Text {
   loaded = tables.parse(json.encode(program)) catch e { panic("the tables are refused: {e}") }
   card = child.card.map(shot => "{shot.vaccine} {date_of(shot.day)}").join(" ")
-  protocol.reply_to(loaded, date_of(today), "CARD 1 V {child.age} {card}".pad_end(400))
+  protocol.reply_to(loaded, date_of(day), "CARD 1 V {child.age} {card}".pad_end(400))
     else panic("there's no reply")
 }
 
@@ -219,6 +219,23 @@ fn check_keeps_up(program: Program, child: Child, plan: Plan, soonest: Plan) {
   }
 }
 
+// The last day that the village knows about, which is yesterday if it has no clinic to come.
+fn Program.last_known_day(self) -> Int {
+  days = @villages.values().flat_map(village => village.dates.map(date => Int(date.day_number())))
+  (days + [today - 1]).max() else panic("yesterday is there")
+}
+
+// Keeps every visit, and asks again once there's a clinic on each day after the last known one.
+fn check_goes_on(program: Program, child: Child, plan: Plan) {
+  [born] = child.birthdays else return
+  day = program.last_known_day() + 1
+  dates = List.filled_by(150, later => date_of(day + later))
+  reopened = Program { ..program, villages: Map.of_pairs([("V", Village { dates })]) }
+  grown = Child { ..child, age: "{date_of(born)}", card: child.card + plan.shots }
+  reply = reply_for(reopened, grown, day)
+  expect reply.starts_with("PLAN ") and not reply.contains("UNDATED")
+}
+
 // Returns the kind of reply that it checked.
 fn check_random_case(seed: u64) -> Str {
   var rng = random.new(seed)
@@ -243,6 +260,7 @@ fn check_random_case(seed: u64) -> Str {
   }
 
   check_is_safe_and_whole(program, child, plan)
+  if not plan.undated.is_empty() { check_goes_on(program, child, plan) }
 
   // Now and then, a hold gets around what the soonest plan is stuck on.
   soonest = plan_in(reply_for(Program { ..program, max_hold_days: 0 }, child)) else return "rescued"
