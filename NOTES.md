@@ -26,5 +26,6 @@
 - Whatever can be given at the next clinic is planned for it. Only later doses are held to share a visit, and each is at most `max_hold_days` later than if none were held.
 - Among the vaccines that are allowed on a day, the one that fills the most needs is chosen, then the one with the fewest components, and then the first in the tables.
 - A series that only its own maximum age ends is listed as TOO-OLD, and the rest of the calendar stands. It can be both DUE and TOO-OLD, if today is in time and the next clinic isn't.
-- A series that can't be finished for any other reason but a lack of clinic days refers the child.
+- A series is UNDATED only if more clinic days, after the last known one, would let it go on to its end or to its maximum age.
+- A series that can't be finished for any other reason refers the child.
 - The tables' own `max_age_days` is about the child's age today. Only a dose's `max_age_days` limits how late it's planned.

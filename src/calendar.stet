@@ -6,6 +6,7 @@ import ./record { Dose, Record }
 import ./referral { Referral }
 import ./rules { are_wanted, follow_tables, lacks }
 import ./tables { Name }
+import ./way
 
 // The most plans that are tried for one child, so that the largest tables still answer in seconds.
 const max_attempts = 50
@@ -57,6 +58,11 @@ pub fn make(history: Record, village: Village, today: DayNumber) -> Calendar fai
       :age_unclear => fail Referral.series_unclear(series)
       :stuck => fail Referral.series_unfinished(series)
     }
+  }
+
+  if way.spoiled_series(plan.record, village, today, plan.first_free_day()).first()
+      is some(series) {
+    fail Referral.series_unfinished(series)
   }
 
   Calendar { due_today: due_on(history, today), doses: plan.planned(), too_old, undated }
@@ -121,27 +127,14 @@ fn outcome(plan: Draft, series: Name) -> Outcome {
   claim (result == :finished) == not lacks(plan.record.tables, plan.record.doses, series)
 
   if not plan.record.needs(series) { return :finished }
-
-  // Only the series' own rules can excuse it. If another vaccine kept it waiting until the child
-  // was too old, a clinician should choose between them.
-  match age_at_next_chance(plan, series) {
+  match way.age_at_next_chance(plan.record, plan.village, plan.today, series) {
     some(:too_old) => :too_old
     some(:age_unclear) => :age_unclear
-    else => if lacks_only_a_clinic(plan, series) { :undated } else { :stuck }
+    else => if can_have_another_dose(plan, series) { :undated } else { :stuck }
   }
 }
 
-fn age_at_next_chance(plan: Draft, series: Name) -> record.Reason? {
-  due = try DayNumber.of(max(plan.today, try plan.record.due_day(series)))
-  day = plan.village.next_clinic_day(due) else due
-  record.reason_by_age(try plan.record.next_rule(series), plan.record.birth, day)
-}
-
-fn lacks_only_a_clinic(plan: Draft, series: Name) -> Bool {
-  plan.record.tables.vaccines.any(vaccine => {
-    vaccine.components.has(series)
-      and plan.first_free_day(vaccine) is some(day)
-      and plan.village.next_clinic_day(day) is none
-      and plan.record.objection(Dose { vaccine, day }) is none
-  })
+fn can_have_another_dose(plan: Draft, series: Name) -> Bool {
+  vaccines = plan.record.tables.vaccines.filter(vaccine => vaccine.components.has(series))
+  not draft.ready_days(plan.record, vaccines, plan.village, plan.first_free_day()).is_empty()
 }

@@ -35,3 +35,8 @@ pub fn Village.next_clinic_day(self, start: DayNumber) -> DayNumber? {
 
   day
 }
+
+// The same, but once the known clinic days have run out, it supposes that any day could be one.
+pub fn Village.next_chance(self, start: DayNumber) -> DayNumber {
+  @next_clinic_day(start) else start
+}

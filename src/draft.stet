@@ -61,19 +61,29 @@ pub fn Draft.finish(edit self) {
 pub fn Draft.ready_days(self) -> List<DayNumber> {
   claim every day in result { @can_visit(day) }
 
-  @record.tables.vaccines.filter_map(vaccine => {
-    day = try @village.next_clinic_day(try @first_free_day(vaccine))
-    if @record.objection(Dose { vaccine, day }) is none { day } else { none }
-  })
+  ready_days(@record, @record.tables.vaccines, @village, @first_free_day())
+    .filter(day => @village.has_clinic_on(day))
 }
 
-// Returns the day from which to look for a clinic, or none if the vaccine won't be proposed.
-pub fn Draft.first_free_day(self, vaccine: Vaccine) -> DayNumber? {
-  claim if result is some(day) { day >= @today }
+pub fn Draft.first_free_day(self) -> Int {
+  if @planned().last() is some(last) { last.day + 1 } else { @today }
+}
 
-  if worth(@record, vaccine) == 0 { return none }
-  start = if @planned().last() is some(last) { last.day + 1 } else { @today }
-  DayNumber.of(max(start, try @record.earliest_day(vaccine)))
+// Returns, for each of these vaccines that the child still needs and can have, its first chance
+// from `start` on.
+pub fn ready_days(
+  history: Record,
+  vaccines: [Vaccine],
+  village: Village,
+  start: Int,
+) -> List<DayNumber> {
+  claim every day in result { day >= start }
+
+  vaccines.filter_map(vaccine => {
+    if worth(history, vaccine) == 0 { return none }
+    day = village.next_chance(try DayNumber.of(max(start, try history.earliest_day(vaccine))))
+    if history.objection(Dose { vaccine, day }) is none { day } else { none }
+  })
 }
 
 pub fn give_what_is_due(edit history: Record, day: DayNumber) {
