@@ -111,3 +111,63 @@ test "a series that no further clinic days would finish is referred" {
   expect ask("CARD 1 {each("ISLAND 53D HIB 2027-01-06", "KALO 400D HIB 2026-06-01")}")
     == "REFER 1 see a clinician: no way was found to finish DTP\n"
 }
+
+// Checks a calendar that finishes DTP with three PENTA and no HIB, and returns the first's date.
+fn first_of_three_penta(reply: Str) -> Text {
+  expect reply.starts_with("PLAN 1 ") and reply.ends_with("\nTOO-OLD POLIO-BIRTH\n")
+  expect not reply.contains("HIB")
+  visits = reply.lines().filter(line => line.starts_with("20") and line.contains(" PENTA"))
+  expect visits.size == 3
+  visits[0][..10]
+}
+
+test "a five-week-old with a blank card gets a calendar" {
+  reply = ask("CARD 1 KALO 35D")
+  expect reply.contains("\nDUE BCG HEPB\n2027-01-08 BCG HEPB\n")
+  expect "2027-02-05" <= first_of_three_penta(reply) <= "2027-02-19"
+  _ = first_of_three_penta(ask("CARD 1 TOWN {each(29..42)}D"))
+}
+
+test "a child who has just had HEPB waits for PENTA" {
+  reply = ask("CARD 1 KALO 671D HEPB 2027-01-02")
+  expect reply.contains("\nDUE MR BCG OPV ROTA YF\n2027-01-08 MR BCG OPV ROTA YF\n")
+  expect "2027-02-05" <= first_of_three_penta(reply) <= "2027-02-19"
+}
+
+test "a dose that would spoil a series isn't due" {
+  expect ask("CARD 1 RIDGE 42D BCG 2026-12-14 HEPB 2026-12-14") == """
+    PLAN 1 2027-01-08 RIDGE age 42 days
+    DUE OPV ROTA
+    2027-01-12 PENTA OPV ROTA
+    2027-02-09 PENTA OPV ROTA
+    2027-03-09 PENTA OPV
+    2027-09-14 MR YF
+    2028-03-14 MR
+    TOO-OLD POLIO-BIRTH
+
+    """
+}
+
+test "nor is it planned, even if the harm would come after the last clinic day" {
+  expect ask("CARD 1 ISLAND 400D HEPB 2027-01-02") == """
+    PLAN 1 2027-01-08 ISLAND age 400 days
+    DUE MR BCG OPV ROTA YF
+    2027-01-20 MR BCG OPV ROTA YF
+    2027-03-03 PENTA OPV ROTA MR
+    TOO-OLD POLIO-BIRTH
+    UNDATED POLIO DTP HEPB HIB
+
+    """
+}
+
+test "a child who needs HIB by itself gets it" {
+  expect ask("CARD 1 KALO 2025-10-20 DTP 2025-12-05 2026-01-05 2026-02-05") == """
+    PLAN 1 2027-01-08 KALO age 445 days
+    DUE MR BCG OPV HEPB HIB ROTA YF
+    2027-01-08 MR BCG OPV HEPB HIB ROTA YF
+    2027-02-05 OPV HEPB HIB ROTA MR
+    2027-03-05 OPV HEPB HIB
+    TOO-OLD POLIO-BIRTH
+
+    """
+}
