@@ -1,3 +1,4 @@
+import random
 import time { Date }
 import ./age { Birth }
 import ./card
@@ -144,4 +145,38 @@ test "a dose doesn't wait if that would delay a later one too much, or leave it 
   expect shown(490, doses, on_days([490, 500, 508, 528, 543]))
     == " | 500: OPV | 508: PENTA | 528: OPV"
   expect shown(490, doses, on_days([490, 500, 508, 528])) == " | 500: OPV | 508: PENTA | 528: OPV"
+}
+
+// In the example, DTP comes only in PENTA, and there can't be a fourth HIB. Nothing else can keep
+// a series from being finished.
+fn can_finish_dtp(doses: [Dose]) -> Bool {
+  doses.count(dose => dose.vaccine.components.has("HIB"))
+    <= doses.count(dose => dose.vaccine.components.has("DTP"))
+}
+
+test "with the example's vaccines in any order, a calendar is found and kept if there is one" (
+  seed: u64,
+) {
+  var rng = random.new(seed), tables = example_tables()
+  rng.shuffle(edit tables.vaccines)
+  today = helpers.day("2027-01-08")
+  for _ in 0..10 {
+    days_old = rng.below(if rng.below(2) == 0 { 150 } else { 800 })
+    var history = Record(tables, Birth.on(today - days_old))
+    for day in (today - min(days_old, 90))..=today {
+      vaccine = tables.vaccines.get(rng.below(150)) else continue
+      _ = history.add(Dose { vaccine, day })
+    }
+
+    for _, village in tables.villages {
+      calendar = make(history, village, today) catch e {
+        expect e == :series_unfinished("DTP") and not can_finish_dtp(history.doses)
+        continue
+      }
+
+      for proposed in [calendar.due_today, calendar.doses] {
+        for given in 0..=proposed.size { expect can_finish_dtp(history.doses + proposed[..given]) }
+      }
+    }
+  }
 }

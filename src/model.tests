@@ -7,7 +7,6 @@ import ./protocol
 import ./tables
 
 const today = 20_826  // 2027-01-08
-const horizon = 400   // No random calendar lasts this long.
 const series_names: List<Text> = ["A", "B", "C", "D"]
 
 data Rule { min_age_days: Int, min_interval_days: Int, max_age_days: Int? }
@@ -114,11 +113,150 @@ fn Program.suits(self, shots: [Shot], child: Child) -> Bool {
   child.birthdays.all(born => @allows(shots, born))
 }
 
-fn Program.could_add(self, shots: [Shot], day: Int, child: Child) -> Bool {
-  @vaccines.any(
-    vaccine => @is_wanted(shots, vaccine.name)
-      and @suits(shots + [Shot { vaccine: vaccine.name, day }], child)
-  )
+// The last day that the village knows about, which is yesterday if it has no clinic to come.
+fn Program.last_known_day(self) -> Int {
+  days = @villages.values().flat_map(village => village.dates.map(date => Int(date.day_number())))
+  (days + [today - 1]).max() else panic("yesterday is there")
+}
+
+// How far one series has got. One with no doses had its last long ago.
+data Progress { count: Int, last: Int }
+
+fn progress_of(shots: [Shot]) -> List<Progress> {
+  series_names.map(name => {
+    days = days_toward(shots, name)
+    Progress { count: days.size, last: days.last() else 0 }
+  })
+}
+
+// Finds out whether a child's series can be finished, by trying every order of every visit.
+data Judge {
+  series: List<Series>,
+  visits: List<List<Text>>,  // each set of offered vaccines in which no series comes twice
+  clinic_days: List<Int>,
+  birthdays: List<Int>,
+}
+
+fn Judge.new(program: Program, child: Child) -> Judge {
+  var visits: List<List<Text>> = [[]]
+  for vaccine in program.vaccines.filter(vaccine => not vaccine.card_only) {
+    visits += visits
+      .filter(visit => vaccine.components.all(name => not visit.join("").contains(name)))
+      .map(visit => visit + [vaccine.name])
+  }
+
+  Judge {
+    series: program.series.values(),
+    visits: visits[1..],
+    clinic_days: range_days(today, program.last_known_day()).filter(day => program.has_clinic(day)),
+    birthdays: child.birthdays,
+  }
+}
+
+fn range_days(first: Int, last: Int) -> List<Int> {
+  List.filled_by(last + 1 - first, n => first + n)
+}
+
+fn Judge.next_rule(self, at: Size, progress: Progress) -> Rule? {
+  @series[at].doses.get(progress.count) else @series[at].extra
+}
+
+// Returns the first day from `start` on which these series' own rules let each have a dose. After
+// the last clinic day, any day will do.
+fn Judge.first_day(self, given: [Size], progress: [Progress], start: Int) -> Int? {
+  var first = start, last = Int.max_value()
+  for at in given {
+    rule = try @next_rule(at, progress[at])
+    first = max(first, progress[at].last + rule.min_interval_days)
+    for born in @birthdays {
+      first = max(first, born + rule.min_age_days)
+      if rule.max_age_days is some(max_age) { last = min(last, born + max_age) }
+    }
+  }
+
+  day = @clinic_days.get(@clinic_days.partition_point(day => day < first)) else first
+  if day <= last { day } else { none }
+}
+
+// Returns how many doses each series would end with, if nothing but its own rules held it back.
+fn Judge.goal(self, shots: [Shot]) -> List<Int> {
+  var progress = progress_of(shots)
+  for at, series in @series {
+    while progress[at].count < series.doses.size
+        and @first_day([at], progress, today) is some(day) {
+      progress[at] = Progress { count: progress[at].count + 1, last: day }
+    }
+  }
+
+  progress.map(each => each.count)
+}
+
+fn Judge.can_reach(self, goal: [Int], shots: [Shot], start: Int) -> Bool {
+  var tried = Map<List<Int>, List<List<Int>>>()
+  @explore(goal, progress_of(shots), start, edit tried)
+}
+
+fn Judge.explore(
+  self,
+  goal: [Int],
+  progress: [Progress],
+  start: Int,
+  edit tried: Map<List<Int>, List<List<Int>>>,
+) -> Bool {
+  if every at in 0..goal.size { progress[at].count >= goal[at] } { return true }
+
+  // Having had the same doses on later days is never a help.
+  days = progress.map(each => each.last) + [start]
+  edit earlier = tried.get_or_insert(progress.map(each => each.count), [])
+  if earlier.any(other => every at in 0..days.size { other[at] <= days[at] }) { return false }
+  earlier.push(days)
+
+  for visit in @visits {
+    if not visit.all(
+      vaccine => positions(vaccine).any(at => progress[at].count < @series[at].doses.size)
+    ) {
+      continue
+    }
+
+    given = positions(visit.join(""))
+    var first = start
+    for at in given {
+      for other, min_days in @series[at].min_days_after {
+        first = max(first, progress[positions(other)[0]].last + min_days)
+      }
+    }
+
+    day = @first_day(given, progress, first) else continue
+    var after = copy progress
+    for at in given {
+      after[at] = Progress { count: after[at].count + 1, last: day }
+    }
+
+    if @explore(goal, after, day + 1, edit tried) { return true }
+  }
+
+  false
+}
+
+// Returns where each of these series is in `series_names`.
+fn positions(names: Str) -> List<Size> { names.bytes.map(letter => Size(letter - 'A')) }
+
+// Returns each way to add to the shots on that day, whatever it would do to later doses.
+fn Program.additions(
+  self,
+  judge: Judge,
+  shots: [Shot],
+  day: Int,
+  child: Child,
+) -> List<List<Shot>> {
+  allowed = @vaccines
+    .map(vaccine => vaccine.name)
+    .filter(
+      vaccine => @is_wanted(shots, vaccine) and @suits(shots + [Shot { vaccine, day }], child)
+    )
+  judge.visits
+    .filter(visit => visit.all(vaccine => allowed.has(vaccine)))
+    .map(visit => shots + visit.map(vaccine => Shot { vaccine, day }))
 }
 
 // Most of the card follows the rules, or nearly every child would be referred.
@@ -185,7 +323,6 @@ fn check_is_safe_and_whole(program: Program, child: Child, plan: Plan) {
     }
   }
 
-  expect not program.could_add(child.card + plan.due, today, child)
   expect plan.shots.all(shot => shot.day >= today and program.has_clinic(shot.day))
   expect plan.shots.map(shot => shot.day).is_sorted()
   if program.has_clinic(today) {
@@ -201,11 +338,45 @@ fn check_is_safe_and_whole(program: Program, child: Child, plan: Plan) {
   }
 }
 
-// No clinic day is passed over on which the child could have had something more.
-fn check_is_soonest(program: Program, child: Child, plan: Plan) {
-  for day in today..today + horizon {
+// If every series could get all that its own maximum age allows, it still can after what's due,
+// and after the calendar.
+fn check_spoils_nothing(program: Program, judge: Judge, child: Child, plan: Plan) {
+  goal = judge.goal(child.card)
+  if not judge.can_reach(goal, child.card, today) { return }
+  expect judge.can_reach(goal, child.card + plan.due, today + 1)
+  expect judge.can_reach(goal, child.card + plan.shots, program.last_known_day() + 1)
+}
+
+// A worker who gives what's due, or keeps some of the visits, and then asks again, gets a calendar.
+fn check_can_be_followed(program: Program, child: Child, plan: Plan) {
+  [born] = child.birthdays else return
+  for given in [plan.due]
+      + plan.shots.map(last => plan.shots.filter(shot => shot.day <= last.day)) {
+    grown = Child { ..child, age: "{date_of(born)}", card: child.card + given }
+    expect reply_for(program, grown, given.last()?.day else today).starts_with("PLAN ")
+  }
+}
+
+// A dose is left out of what's due only if it would spoil a series.
+fn check_all_is_due(program: Program, judge: Judge, child: Child, plan: Plan) {
+  for more in program.additions(judge, child.card + plan.due, today, child) {
+    expect not judge.can_reach(judge.goal(more), more, today + 1)
+  }
+}
+
+// No clinic day is passed over on which the child could have had something more, without
+// spoiling a series.
+fn check_is_soonest(program: Program, judge: Judge, child: Child, plan: Plan) {
+  var goal = judge.goal(child.card)
+  for name in plan.too_old {
+    goal[positions(name)[0]] = days_toward(child.card + plan.shots, name).size
+  }
+
+  for day in judge.clinic_days {
     so_far = child.card + plan.shots.filter(shot => shot.day <= day)
-    if program.has_clinic(day) { expect not program.could_add(so_far, day, child) }
+    for more in program.additions(judge, so_far, day, child) {
+      expect not judge.can_reach(goal, more, day + 1)
+    }
   }
 }
 
@@ -217,12 +388,6 @@ fn check_keeps_up(program: Program, child: Child, plan: Plan, soonest: Plan) {
       expect at < days.size and days[at] <= day + program.max_hold_days
     }
   }
-}
-
-// The last day that the village knows about, which is yesterday if it has no clinic to come.
-fn Program.last_known_day(self) -> Int {
-  days = @villages.values().flat_map(village => village.dates.map(date => Int(date.day_number())))
-  (days + [today - 1]).max() else panic("yesterday is there")
 }
 
 // Keeps every visit, and asks again once there's a clinic on each day after the last known one.
@@ -247,6 +412,7 @@ fn check_random_case(seed: u64) -> Str {
     return "bad card"
   }
 
+  judge = Judge(program, child)
   plan = plan_in(reply) else {
     expect reply.contains("no way was found")
       or child.birthdays.size > 1 and reply.contains("rough")
@@ -256,15 +422,22 @@ fn check_random_case(seed: u64) -> Str {
     has_singles = program.vaccines.all(vaccine => vaccine.name.size > 1 or not vaccine.card_only)
     has_spacing = program.series.any((_, series) => not series.min_days_after.is_empty())
     if has_singles and not has_spacing { expect not reply.contains("no way") }
+    if reply.contains("no way") {
+      expect not judge.can_reach(judge.goal(child.card), child.card, today)
+    }
+
     return "no calendar"
   }
 
   check_is_safe_and_whole(program, child, plan)
+  check_spoils_nothing(program, judge, child, plan)
+  check_all_is_due(program, judge, child, plan)
+  check_can_be_followed(program, child, plan)
   if not plan.undated.is_empty() { check_goes_on(program, child, plan) }
 
   // Now and then, a hold gets around what the soonest plan is stuck on.
   soonest = plan_in(reply_for(Program { ..program, max_hold_days: 0 }, child)) else return "rescued"
-  check_is_soonest(program, child, soonest)
+  check_is_soonest(program, judge, child, soonest)
   check_keeps_up(program, child, plan, soonest)
   if plan.visits < soonest.visits { "fewer visits" } else { "soonest" }
 }
