@@ -6,6 +6,7 @@
 - **Is a dose that was given too early repeated?** Programs differ, so the child is referred.
 - **How long may a dose wait, to save a visit?** The fewest visits of all would leave a baby unprotected for months. The program's tables set the limit.
 - **Does a child who starts late need fewer doses,** as some programs say of Hib and PCV? The spec names no such rule. The tables can drop the rest of a series at a maximum age, but can't choose a shorter series by the age at its first dose.
+- **Is a series TOO-OLD if another vaccine delays one of its doses, and so a later one is past its maximum age?** If some calendar avoids that, we give that calendar. If none does, the series is TOO-OLD when giving each dose as soon as it's allowed ends that way. No dose is put off just to turn a referral into TOO-OLD.
 
 ## Rules that must always hold
 1. No dose is proposed before the child is old enough for it, or too soon after another dose, counted in exact days.
@@ -15,6 +16,7 @@
 5. No dose that the child still needs is left out without a word, and no injection is proposed that the child doesn't need.
 6. Nothing about a child is stored or logged.
 7. The server can't be used to flood someone else.
+8. Giving what a reply proposes never leaves the child with a series that can't be finished, other than by that series' own maximum age.
 
 ## Other rules that a user would notice
 - A datagram whose first word isn't CARD gets no reply.
@@ -23,9 +25,10 @@
 - A dose on the card rules out any birthday after it, so a dose at birth makes a rough age nearly exact.
 - If a rough age can't settle whether a past dose was valid, or whether the child is past a maximum age, the child is referred, and the reply asks for the birth date.
 - On a month's last day, an age in months or years also covers the later days of the month of birth. So a child born on 31 January may be called 0 or 1 month old on 28 February.
-- Whatever can be given at the next clinic is planned for it. Only later doses are held to share a visit, and each is at most `max_hold_days` later than if none were held.
-- Among the vaccines that are allowed on a day, the one that fills the most needs is chosen, then the one with the fewest components, and then the first in the tables.
-- A series that only its own maximum age ends is listed as TOO-OLD, and the rest of the calendar stands. It can be both DUE and TOO-OLD, if today is in time and the next clinic isn't.
+- A dose isn't proposed, under DUE or at a visit, if it would leave some series with no way to be finished, when leaving it out or giving it later finishes them all.
+- Whatever else can be given at the next clinic is planned for it. Only later doses are held to share a visit, and each is at most `max_hold_days` later than in the soonest calendar that spoils no series.
+- Among the vaccines that are allowed on a day and spoil nothing, the one that fills the most needs is chosen, then the one with the fewest components, and then the first in the tables.
+- A series that only its own maximum age ends is listed as TOO-OLD and doesn't count as spoiled, so the rest of the calendar stands. It can be both DUE and TOO-OLD, if today is in time and the next clinic isn't.
 - A series is UNDATED only if more clinic days, after the last known one, would let it go on to its end or to its maximum age.
 - A series that can't be finished for any other reason refers the child.
 - The tables' own `max_age_days` is about the child's age today. Only a dose's `max_age_days` limits how late it's planned.

@@ -6,7 +6,7 @@ import ./record { Dose, Record }
 import ./referral { Referral }
 import ./rules { are_wanted, follow_tables, lacks }
 import ./tables { Name }
-import ./way
+import ./way { Goal, Way }
 
 // The most plans that are tried for one child, so that the largest tables still answer in seconds.
 const max_attempts = 50
@@ -44,64 +44,86 @@ pub fn make(history: Record, village: Village, today: DayNumber) -> Calendar fai
     }
   }
 
-  // Nothing is held back at the next clinic, since the child may not come to another.
-  var start = Draft(history, village, today)
-  if village.next_clinic_day(today) is some(day) { start.visit(day) }
-  plan = with_few_visits(start)
+  var goal = Goal(history, village, today)
+  soonest = goal.soonest_way()
+  plan = with_few_visits(Draft(history, village, today), goal, soonest)
 
   var too_old = List<Name>(), undated = List<Name>()
   for series, _ in history.tables.series {
     match outcome(plan, series) {
       :finished => {}
       :too_old => too_old.push(series)
-      :undated => undated.push(series)
       :age_unclear => fail Referral.series_unclear(series)
-      :stuck => fail Referral.series_unfinished(series)
+      :unfinished if soonest.spoiled.has(series) and not can_have_another_dose(plan, series) =>
+        fail Referral.series_unfinished(series)
+      :unfinished => undated.push(series)
     }
   }
 
-  if way.spoiled_series(plan.record, village, today, plan.first_free_day()).first()
-      is some(series) {
-    fail Referral.series_unfinished(series)
+  // A dead end that lies after the last clinic day is named only if nothing comes up before it.
+  refer_if_spoiled(soonest)
+
+  // With no clinic today, what's due is the start of another way, which has to be finished too.
+  from_today = if village.next_chance(today) == today {
+    soonest
+  } else {
+    goal.way_from(history, today, way.max_steps)
   }
 
-  Calendar { due_today: due_on(history, today), doses: plan.planned(), too_old, undated }
+  refer_if_spoiled(from_today)
+
+  Calendar {
+    due_today: due_on(history, today, from_today),
+    doses: plan.planned(),
+    too_old,
+    undated,
+  }
 }
 
-fn due_on(history: Record, day: DayNumber) -> List<Dose> {
+fn refer_if_spoiled(found: Way) fails Referral {
+  if found.spoiled.first() is some(series) { fail Referral.series_unfinished(series) }
+}
+
+fn due_on(history: Record, day: DayNumber, found: Way) -> List<Dose> {
+  from history
   claim is_safe_and_wanted(history, result) and every dose in result { dose.day == day }
 
   var after = copy history
-  draft.give_what_is_due(edit after, day)
+  draft.give_proposed(edit after, day, found.doses)
   after.doses[history.doses.size..]
 }
 
-// Starts from the plan that gives each dose as soon as it can. Then it takes each visit in turn,
-// and tries putting it off until another vaccine is ready. That finds few visits, though not
-// always the fewest.
-fn with_few_visits(take start: Draft) -> Draft {
+// Starts from the soonest way. Then it takes each visit in turn, and tries putting it off until
+// another vaccine is ready. That finds few visits, though not always the fewest.
+fn with_few_visits(take start: Draft, goal: Goal, soonest_way: Way) -> Draft {
+  from start
   claim result.has_same_task(old start)
 
   var soonest = copy start
-  soonest.finish()
+  soonest.follow(soonest_way.doses)
+  if not soonest_way.spoiled.is_empty() { return soonest }
 
-  var best = copy soonest, settled = start, attempts = 0
+  // Nothing is held back at the next clinic, since the child may not come to another.
+  var settled = start
+  settled.visit(settled.village.next_chance(settled.today), soonest_way.doses)
+
+  var best = copy soonest, attempts = 0
   while best.planned().get(settled.planned().size)?.day is some(first) {
-    var chosen = first
     for day in Set.of(settled.ready_days().sorted()) {
       if not (first < day <= first + settled.record.tables.max_hold_days) { continue }
       if attempts == max_attempts { return best }
       attempts += 1
+      held = goal.way_from(settled.record, day, way.max_steps / max_attempts)
+      if not held.spoiled.is_empty() { continue }
       var attempt = copy settled
-      attempt.visit(day)
-      attempt.finish()
+      attempt.follow(held.doses)
       if attempt.visit_count() < best.visit_count() and keeps_up(attempt, soonest) {
         best = attempt
-        chosen = day
       }
     }
 
-    settled.visit(chosen)
+    rest = draft.proposals(best.planned()[settled.planned().size..])
+    settled.visit(rest[0].day, rest)
   }
 
   best
@@ -120,7 +142,7 @@ fn keeps_up(plan: Draft, soonest: Draft) -> Bool {
   })
 }
 
-type Outcome = finished | too_old | undated | age_unclear | stuck
+type Outcome = finished | too_old | age_unclear | unfinished
 
 // Says how a series stands at the end of a finished plan.
 fn outcome(plan: Draft, series: Name) -> Outcome {
@@ -130,11 +152,13 @@ fn outcome(plan: Draft, series: Name) -> Outcome {
   match way.age_at_next_chance(plan.record, plan.village, plan.today, series) {
     some(:too_old) => :too_old
     some(:age_unclear) => :age_unclear
-    else => if can_have_another_dose(plan, series) { :undated } else { :stuck }
+    else => :unfinished
   }
 }
 
 fn can_have_another_dose(plan: Draft, series: Name) -> Bool {
-  vaccines = plan.record.tables.vaccines.filter(vaccine => vaccine.components.has(series))
-  not draft.ready_days(plan.record, vaccines, plan.village, plan.first_free_day()).is_empty()
+  start = plan.first_free_day()
+  not draft
+    .ready_days(plan.record, plan.village, start, vaccine => vaccine.components.has(series))
+    .is_empty()
 }

@@ -2,8 +2,15 @@
 import time { DayNumber }
 import ./clinic { Village }
 import ./record { Dose, Record }
-import ./rules { are_wanted, is_wanted }
-import ./tables { Vaccine }
+import ./rules { are_wanted }
+import ./tables { Name, Vaccine }
+
+// A dose that a search has chosen. It's planned only if the record allows it.
+pub data Proposal { vaccine: Name, day: DayNumber }
+
+pub fn proposals(doses: [Dose]) -> List<Proposal> {
+  doses.map(dose => Proposal { vaccine: dose.vaccine.name, day: dose.day })
+}
 
 pub type Draft {
   pub readonly village: read Village,
@@ -37,78 +44,86 @@ pub fn Draft.planned(self) -> [Dose] { @record.doses[@card.doses.size..] }
 
 pub fn Draft.visit_count(self) -> Size { @planned().chunks_by(dose => dose.day).size }
 
-pub spec fn Draft.can_visit(self, day: DayNumber) -> Bool {
-  day >= @today and @village.has_clinic_on(day)
-}
-
-// Plans all that the child can have on that clinic day, which may be nothing.
-pub fn Draft.visit(edit self, day: DayNumber) {
-  proved require @can_visit(day)
+// Plans the doses that are proposed for that day, if it's a known clinic day.
+pub fn Draft.visit(edit self, day: DayNumber, doses: [Proposal]) {
   claim @has_same_task(old self)
 
-  give_what_is_due(edit @record, day)
+  if day >= @today and @village.has_clinic_on(day) { give_proposed(edit @record, day, doses) }
 }
 
-// Adds visits until nothing more can be given, each as soon as it can be.
-pub fn Draft.finish(edit self) {
+// Plans each of a way's visits, as far as the known clinic days go.
+pub fn Draft.follow(edit self, doses: [Proposal]) {
   claim @has_same_task(old self)
 
-  while @ready_days().min() is some(day) { @visit(day) }
+  for visit in doses.chunks_by(dose => dose.day) { @visit(visit[0].day, visit) }
 }
 
 // Returns, for each vaccine that the child still needs, the first clinic day after the planned
 // visits on which it could be given.
 pub fn Draft.ready_days(self) -> List<DayNumber> {
-  claim every day in result { @can_visit(day) }
-
-  ready_days(@record, @record.tables.vaccines, @village, @first_free_day())
+  ready_days(@record, @village, @first_free_day(), _ => true)
     .filter(day => @village.has_clinic_on(day))
+}
+
+pub fn give_proposed(edit history: Record, day: DayNumber, doses: [Proposal]) {
+  give_what_is_due(
+    edit history,
+    day,
+    vaccine => doses.any(dose => dose.day == day and dose.vaccine == vaccine.name),
+  )
 }
 
 pub fn Draft.first_free_day(self) -> Int {
   if @planned().last() is some(last) { last.day + 1 } else { @today }
 }
 
-// Returns, for each of these vaccines that the child still needs and can have, its first chance
-// from `start` on.
+// Returns, for each chosen vaccine that the child still needs and can have, its first chance from
+// `start` on.
 pub fn ready_days(
   history: Record,
-  vaccines: [Vaccine],
   village: Village,
   start: Int,
+  is_chosen: fn(Vaccine) -> Bool,
 ) -> List<DayNumber> {
-  claim every day in result { day >= start }
-
-  vaccines.filter_map(vaccine => {
-    if worth(history, vaccine) == 0 { return none }
+  history.tables.vaccines.filter_map(vaccine => {
+    if not is_chosen(vaccine) or worth(history, vaccine) == 0 { return none }
     day = village.next_chance(try DayNumber.of(max(start, try history.earliest_day(vaccine))))
     if history.objection(Dose { vaccine, day }) is none { day } else { none }
   })
 }
 
-pub fn give_what_is_due(edit history: Record, day: DayNumber) {
+// Gives all of the chosen vaccines that the child can have on that day, the best first.
+pub fn give_what_is_due(edit history: Record, day: DayNumber, is_chosen: fn(Vaccine) -> Bool) {
   claim continues(history, old history)
   claim every dose in history.doses[(old history).doses.size..] { dose.day == day }
 
   vaccines = history.tables.vaccines[..]
-  while best_dose(history, vaccines, day) is some(dose) {
-    if history.add(dose) is not none { panic("best_dose returns only an allowed dose") }
+  for dose in choices(history, vaccines, day, is_chosen) {
+    // The record refuses one that shares a component with a better one.
+    if worth(history, dose.vaccine) > 0 { _ = history.add(dose) }
   }
 }
 
-// Chooses the vaccine that covers the most of what the child needs, and then the one with the
-// least besides. The tables' order breaks a tie.
-fn best_dose(history: Record, vaccines: [Vaccine], day: DayNumber) -> Dose? {
+// Returns the chosen vaccines that the child could have on that day. First comes the one that
+// covers the most of what the child needs, and then the one with the least besides. The tables'
+// order breaks a tie.
+pub fn choices(
+  history: Record,
+  vaccines: [Vaccine],
+  day: DayNumber,
+  is_chosen: fn(Vaccine) -> Bool,
+) -> List<Dose> {
   from vaccines
-  proved require identical(vaccines, history.tables.vaccines)
-  claim if result is some(dose) {
-    dose.day == day and is_wanted(history.tables, history.doses, dose.vaccine)
-  }
+  claim every dose in result { dose.day == day and vaccines.has(dose.vaccine) }
 
-  allowed = vaccines
+  vaccines
     .map(vaccine => Dose { vaccine, day })
-    .filter(dose => worth(history, dose.vaccine) > 0 and history.objection(dose) is none)
-  allowed.min_by(dose => (-worth(history, dose.vaccine), dose.vaccine.components.size))
+    .filter(
+      dose => is_chosen(dose.vaccine)
+        and worth(history, dose.vaccine) > 0
+        and history.objection(dose) is none
+    )
+    .sorted_by(dose => (-worth(history, dose.vaccine), dose.vaccine.components.size))
 }
 
 // Counts the series in which offering this vaccine would fill a need.

@@ -66,6 +66,25 @@ pub fn Tables.vaccine(self, name: Str) -> read Vaccine? {
   @vaccines.first_where(vaccine => vaccine.name == name)
 }
 
+// Returns the series, and all that its doses can bear on, through a combined vaccine or spacing.
+pub fn Tables.linked_series(self, series: Name) -> Set<Name> {
+  var linked = Set<Name>(), at = 0
+  linked.add(series)
+  while at < linked.size {
+    name = copy linked.key_at(at)
+    for vaccine in @vaccines {
+      if not vaccine.card_only and vaccine.components.has(name) {
+        linked.add_all(vaccine.components)
+      }
+    }
+
+    if @series.get(name) is some(rules) { linked.extend(rules.min_days_after.keys()) }
+    at += 1
+  }
+
+  linked
+}
+
 // Returns the rule for the dose that follows `doses_given` others, or none if it isn't allowed.
 pub fn Series.rule_after(self, doses_given: Size) -> DoseRule? {
   if doses_given < @doses.size { @doses[doses_given] } else { @extra }

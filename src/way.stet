@@ -1,26 +1,118 @@
-// Follows a child's series to their ends, past the village's last known clinic day if need be.
+// Finds the soonest way to finish all of a child's series. It looks past the village's last known
+// clinic day, by supposing that any day after that could be one.
+//
+// Giving each dose as soon as it's allowed usually finishes them all. Where it doesn't, the series
+// that bear on the spoiled one are planned again, by a search that can take a dose back.
+part search
+
 import time { DayNumber }
 import ./clinic { Village }
-import ./draft
-import ./record { Reason, Record }
-import ./tables { Name }
+import ./draft { Proposal }
+import ./record { Dose, Record }
+import ./tables { Name, Vaccine }
 
-// Returns the series that stay unfinished, and not for their own maximum age, however many more
-// clinic days there are from `start` on.
-pub fn spoiled_series(
-  history: Record,
-  village: Village,
+// The most work that one search may do. A step is a look at one series, vaccine or dose.
+pub const max_steps = 5_000_000
+
+pub data Way {
+  doses: List<Proposal>,  // in order of their days
+  spoiled: List<Name>,  // the series that these leave unfinished, because nothing better was found
+}
+
+// What a child's calendar has to achieve.
+pub type Goal {
+  card: read Record,
+  village: read Village,
   today: DayNumber,
-  start: Int,
-) -> List<Name> {
-  var end = copy history, next = start
-  while draft.ready_days(end, end.tables.vaccines, village, next).min() is some(day) {
-    draft.give_what_is_due(edit end, day)
-    next = day + 1
+  counts: Map<Name, Size>,  // how many doses each series has to end with
+}
+
+// Each series is to get as many of its doses as its own rules allow. So a series can't be made too
+// old, and then excused, by putting off its doses.
+pub fn Goal.new(card: Record, village: Village, today: DayNumber) -> Goal {
+  first = village.next_chance(today)
+  var counts = Map<Name, Size>()
+  for series, rules in card.tables.series {
+    given = card.days_of(series).size
+    counts[series] = given + room(card, village, series, first, rules.doses.size - given)
   }
 
-  end.tables.series.keys()
-    .filter(series => end.needs(series) and age_at_next_chance(end, village, today, series) is none)
+  Goal { card, village, today, counts }
+}
+
+// Counts the further doses, up to `limit`, that the series' own rules allow from `first` on.
+fn room(history: Record, village: Village, series: Name, first: DayNumber, limit: Int) -> Size {
+  rules = history.tables.series.get(series) else return 0
+  var count = 0, last = history.days_of(series).last()
+  while count < limit and rules.rule_after(history.days_of(series).size + count) is some(rule) {
+    interval_ends = last.map(day => day + rule.min_interval_days) else first
+    due = DayNumber.of(max(history.birth.latest + rule.min_age_days, interval_ends)) else break
+    day = if due <= first { first } else { village.next_chance(due) }
+    if record.reason_by_age(rule, history.birth, day) is not none { break }
+    count += 1
+    last = day
+  }
+
+  count
+}
+
+// Returns the soonest way from the card. If there's none, the goal is lowered for any series that
+// reaches its maximum age even when each dose is given as soon as it's allowed.
+pub fn Goal.soonest_way(edit self) -> Way {
+  first = @village.next_chance(@today)
+  way = @way_from(@card, first, max_steps)
+  if way.spoiled.is_empty() { return way }
+
+  rushed = rush(@card, @village, first)
+  too_old = way.spoiled.filter(series => @is_ended_by_age(rushed, series))
+  if too_old.is_empty() { return way }
+  for series in too_old { @counts[series] = rushed.days_of(series).size }
+  @way_from(@card, first, max_steps)
+}
+
+// Returns the soonest way on from `history`, with doses on `first` and on clinic days after it.
+pub fn Goal.way_from(self, history: Record, first: DayNumber, steps: Int) -> Way {
+  rushed = rush(history, @village, first)
+  var doses = draft.proposals(rushed.doses[history.doses.size..])
+  var spoiled = history.tables.series.keys().filter(series => @is_missed(rushed, series))
+  var searched = Set<Name>(), steps_left = steps
+  for series in copy spoiled {
+    if searched.has(series) { continue }
+    linked = history.tables.linked_series(series)
+    searched.add_all(linked)
+
+    var search = Search.new(self, linked, steps_left)
+    found = search.run(history, first)
+    steps_left = search.steps_left
+    all_doses = found else continue
+    doses.retain(dose => history.tables.vaccine(dose.vaccine)?.components.has_any(linked) == false)
+    doses.extend(all_doses[history.doses.size..])
+    spoiled.retain(name => not linked.has(name))
+  }
+
+  doses.sort_by(dose => dose.day)
+  Way { doses, spoiled }
+}
+
+// Gives each dose as soon as it's allowed, whatever that does to later ones.
+fn rush(history: Record, village: Village, first: DayNumber) -> Record {
+  var end = copy history, day = first
+  loop {
+    draft.give_what_is_due(edit end, day, _ => true)
+    day = draft.ready_days(end, village, day + 1, _ => true).min() else return end
+  }
+}
+
+fn Goal.doses_short(self, history: Record, series: Name) -> Int {
+  (@counts.get(series) else panic("each series has a goal")) - history.days_of(series).size
+}
+
+fn Goal.is_missed(self, end: Record, series: Name) -> Bool {
+  end.needs(series) and (@doses_short(end, series) > 0 or not @is_ended_by_age(end, series))
+}
+
+fn Goal.is_ended_by_age(self, end: Record, series: Name) -> Bool {
+  age_at_next_chance(end, @village, @today, series) is not none
 }
 
 // Only the series' own rules can excuse it. If another vaccine kept it waiting until the child
@@ -30,7 +122,7 @@ pub fn age_at_next_chance(
   village: Village,
   today: DayNumber,
   series: Name,
-) -> Reason? {
+) -> record.Reason? {
   due = try DayNumber.of(max(today, try history.due_day(series)))
   record.reason_by_age(try history.next_rule(series), history.birth, village.next_chance(due))
 }
