@@ -1,7 +1,7 @@
 // Puts a child's remaining doses on the village's clinic days.
 import time { DayNumber }
 import ./clinic { Village }
-import ./draft { Draft }
+import ./draft { Draft, Proposal }
 import ./record { Dose, Record }
 import ./referral { Referral }
 import ./rules { are_wanted, follow_tables, lacks }
@@ -46,7 +46,7 @@ pub fn make(history: Record, village: Village, today: DayNumber) -> Calendar fai
 
   var goal = Goal(history, village, today)
   soonest = goal.soonest_way()
-  plan = with_few_visits(Draft(history, village, today), goal, soonest)
+  plan = plan_visits(Draft(history, village, today), goal, soonest)
 
   var too_old = List<Name>(), undated = List<Name>()
   for series, _ in history.tables.series {
@@ -54,9 +54,8 @@ pub fn make(history: Record, village: Village, today: DayNumber) -> Calendar fai
       :finished => {}
       :too_old => too_old.push(series)
       :age_unclear => fail Referral.series_unclear(series)
-      :unfinished if soonest.spoiled.has(series) and not can_have_another_dose(plan, series) =>
-        fail Referral.series_unfinished(series)
-      :unfinished => undated.push(series)
+      :blocked if soonest.spoiled.has(series) => fail Referral.series_unfinished(series)
+      :blocked | :waiting => undated.push(series)
     }
   }
 
@@ -93,19 +92,44 @@ fn due_on(history: Record, day: DayNumber, found: Way) -> List<Dose> {
   after.doses[history.doses.size..]
 }
 
-// Starts from the soonest way. Then it takes each visit in turn, and tries putting it off until
-// another vaccine is ready. That finds few visits, though not always the fewest.
-fn with_few_visits(take start: Draft, goal: Goal, soonest_way: Way) -> Draft {
+// The plain plan leaves no dose out of a visit, and it stands unless it spoils a series or falls
+// behind the soonest way. If there's no way, it's the one that shows why.
+fn plan_visits(take start: Draft, goal: Goal, soonest_way: Way) -> Draft {
+  from start
+  claim result.has_same_task(old start)
+
+  village = start.village
+  rushed = way.rushed_doses(start.card, village, village.next_chance(start.today))
+  plain = with_few_visits(start, rushed, (history, day) => way.rushed_doses(history, village, day))
+  if not soonest_way.spoiled.is_empty() { return plain }
+
+  var soonest = copy start
+  soonest.follow(soonest_way.doses)
+  if keeps_up(plain, soonest) and goal.can_be_reached_after(plain) { return plain }
+
+  with_few_visits(start, soonest_way.doses, (history, day) => {
+    held = goal.way_from(history, day, way.max_steps / max_attempts)
+    if held.spoiled.is_empty() { held.doses } else { none }
+  })
+}
+
+// Starts from the soonest doses. Then it takes each visit in turn, and tries putting it off until
+// another vaccine is ready, with the doses that `plan_from` proposes from that day on. That finds
+// few visits, though not always the fewest.
+fn with_few_visits(
+  take start: Draft,
+  soonest_doses: [Proposal],
+  plan_from: fn(Record, DayNumber) -> List<Proposal>?,
+) -> Draft {
   from start
   claim result.has_same_task(old start)
 
   var soonest = copy start
-  soonest.follow(soonest_way.doses)
-  if not soonest_way.spoiled.is_empty() { return soonest }
+  soonest.follow(soonest_doses)
 
   // Nothing is held back at the next clinic, since the child may not come to another.
   var settled = start
-  settled.visit(settled.village.next_chance(settled.today), soonest_way.doses)
+  settled.visit(settled.village.next_chance(settled.today), soonest_doses)
 
   var best = copy soonest, attempts = 0
   while best.planned().get(settled.planned().size)?.day is some(first) {
@@ -113,10 +137,8 @@ fn with_few_visits(take start: Draft, goal: Goal, soonest_way: Way) -> Draft {
       if not (first < day <= first + settled.record.tables.max_hold_days) { continue }
       if attempts == max_attempts { return best }
       attempts += 1
-      held = goal.way_from(settled.record, day, way.max_steps / max_attempts)
-      if not held.spoiled.is_empty() { continue }
       var attempt = copy settled
-      attempt.follow(held.doses)
+      attempt.follow(plan_from(settled.record, day) else continue)
       if attempt.visit_count() < best.visit_count() and keeps_up(attempt, soonest) {
         best = attempt
       }
@@ -142,7 +164,9 @@ fn keeps_up(plan: Draft, soonest: Draft) -> Bool {
   })
 }
 
-type Outcome = finished | too_old | age_unclear | unfinished
+// A series is waiting if a further clinic could give its next dose, and blocked if as things stand
+// none could.
+type Outcome = finished | too_old | age_unclear | waiting | blocked
 
 // Says how a series stands at the end of a finished plan.
 fn outcome(plan: Draft, series: Name) -> Outcome {
@@ -152,7 +176,7 @@ fn outcome(plan: Draft, series: Name) -> Outcome {
   match way.age_at_next_chance(plan.record, plan.village, plan.today, series) {
     some(:too_old) => :too_old
     some(:age_unclear) => :age_unclear
-    else => :unfinished
+    else => if can_have_another_dose(plan, series) { :waiting } else { :blocked }
   }
 }
 

@@ -365,23 +365,26 @@ fn check_all_is_due(program: Program, judge: Judge, child: Child, plan: Plan) {
 }
 
 // No clinic day is passed over on which the child could have had something more, without
-// spoiling a series.
-fn check_is_soonest(program: Program, judge: Judge, child: Child, plan: Plan) {
+// spoiling a series. Returns whether any dose was left out for that reason.
+fn check_is_soonest(program: Program, judge: Judge, child: Child, plan: Plan) -> Bool {
   var goal = judge.goal(child.card)
   for name in plan.too_old {
     goal[positions(name)[0]] = days_toward(child.card + plan.shots, name).size
   }
 
+  var leaves_out = false
   for day in judge.clinic_days {
     so_far = child.card + plan.shots.filter(shot => shot.day <= day)
     for more in program.additions(judge, so_far, day, child) {
       expect not judge.can_reach(goal, more, day + 1)
+      leaves_out = true
     }
   }
+
+  leaves_out
 }
 
 fn check_keeps_up(program: Program, child: Child, plan: Plan, soonest: Plan) {
-  expect plan.visits < soonest.visits or plan == soonest
   for name, series in program.series {
     days = days_toward(child.card + plan.shots, name)
     for at, day in days_toward(child.card + soonest.shots, name).first_items(series.doses.size) {
@@ -435,19 +438,29 @@ fn check_random_case(seed: u64) -> Str {
   check_can_be_followed(program, child, plan)
   if not plan.undated.is_empty() { check_goes_on(program, child, plan) }
 
-  // Now and then, a hold gets around what the soonest plan is stuck on.
-  soonest = plan_in(reply_for(Program { ..program, max_hold_days: 0 }, child)) else return "rescued"
-  check_is_soonest(program, judge, child, soonest)
+  unheld = reply_for(Program { ..program, max_hold_days: 0 }, child)
+  soonest = plan_in(unheld) else {
+    // Now and then, a hold finishes a series that a rough age leaves unclear in the soonest plan.
+    expect unheld.contains("rough")
+    return "rescued"
+  }
+
+  leaves_out = check_is_soonest(program, judge, child, soonest)
   check_keeps_up(program, child, plan, soonest)
+  if leaves_out { return "dose left out" }
+
+  // Where no dose has to be left out, a hold can only be there to save a visit.
+  expect plan.visits < soonest.visits or plan == soonest
   if plan.visits < soonest.visits { "fewer visits" } else { "soonest" }
 }
 
 test "a reply agrees with the rules" (seed: u64) { _ = check_random_case(seed) }
 
 test "the random cases reach each kind of reply" {
+  set_time_limit(120s)
   var kinds = Map<Text, Int>()
-  for seed in 0..u64(600) { kinds.increment(check_random_case(seed)) }
-  for kind in ["bad card", "no calendar", "fewer visits", "soonest"] {
+  for seed in 0..u64(1200) { kinds.increment(check_random_case(seed)) }
+  for kind in ["bad card", "no calendar", "dose left out", "fewer visits", "soonest"] {
     expect (kinds.get(kind) else 0) >= 30
   }
 }

@@ -171,3 +171,23 @@ test "a child who needs HIB by itself gets it" {
 
     """
 }
+
+test "a calendar that already keeps clear of a spoiling dose isn't planned anew" {
+  // Without the hold to 19 February, a HEPB would put PENTA off, and HIB would be allowed first.
+  expect ask("CARD 1 KALO 52W DTP 2026-08-09 2026-10-15 MR 2026-12-15 HIB 2026-12-23") == """
+    PLAN 1 2027-01-08 KALO age 364-370 days
+    DUE BCG OPV HEPB ROTA
+    2027-01-08 BCG OPV HEPB ROTA
+    2027-01-22 HIB YF
+    2027-02-19 PENTA OPV ROTA
+    2027-03-19 OPV HEPB
+    2027-04-09 MR
+    TOO-OLD POLIO-BIRTH
+
+    """
+}
+
+test "of two reasons to refer, the one that comes up by the last clinic day is given" {
+  expect ask("CARD 1 ISLAND 23M HIB 2027-01-06").contains("ROTA can't be judged from a rough age")
+  expect ask("CARD 1 KALO 23M HIB 2027-01-06").contains("no way was found to finish DTP")
+}

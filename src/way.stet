@@ -7,7 +7,7 @@ part search
 
 import time { DayNumber }
 import ./clinic { Village }
-import ./draft { Proposal }
+import ./draft { Draft, Proposal }
 import ./record { Dose, Record }
 import ./tables { Name, Vaccine }
 
@@ -92,6 +92,16 @@ pub fn Goal.way_from(self, history: Record, first: DayNumber, steps: Int) -> Way
 
   doses.sort_by(dose => dose.day)
   Way { doses, spoiled }
+}
+
+// Whether more clinic days would take the child from the end of this plan to the goal.
+pub fn Goal.can_be_reached_after(self, plan: Draft) -> Bool {
+  start = DayNumber.of(plan.first_free_day()) else return false
+  @way_from(plan.record, @village.next_chance(start), max_steps).spoiled.is_empty()
+}
+
+pub fn rushed_doses(history: Record, village: Village, first: DayNumber) -> List<Proposal> {
+  draft.proposals(rush(history, village, first).doses[history.doses.size..])
 }
 
 // Gives each dose as soon as it's allowed, whatever that does to later ones.
