@@ -6,7 +6,7 @@ import ./record { Dose, Record }
 import ./referral { Referral }
 import ./rules { are_wanted, follow_tables, lacks }
 import ./tables { Name }
-import ./way { Goal, Way }
+import ./way { Budget, Goal, Way }
 
 // The most plans that are tried for one child, so that the largest tables still answer in seconds.
 const max_attempts = 50
@@ -44,8 +44,8 @@ pub fn make(history: Record, village: Village, today: DayNumber) -> Calendar fai
     }
   }
 
-  var goal = Goal(history, village, today)
-  soonest = goal.soonest_way()
+  var goal = Goal(history, village, today), budget = Budget()
+  soonest = goal.soonest_way(edit budget)
   plan = plan_visits(Draft(history, village, today), goal, soonest)
 
   var too_old = List<Name>(), undated = List<Name>()
@@ -62,21 +62,11 @@ pub fn make(history: Record, village: Village, today: DayNumber) -> Calendar fai
   // A dead end that lies after the last clinic day is named only if nothing comes up before it.
   refer_if_spoiled(soonest)
 
-  // With no clinic today, what's due is the start of another way, which has to be finished too.
-  from_today = if village.next_chance(today) == today {
-    soonest
-  } else {
-    goal.way_from(history, today, way.max_steps)
-  }
+  budget = Budget()
+  due = if village.next_chance(today) == today { soonest } else { goal.way_from_today(edit budget) }
+  refer_if_spoiled(due)
 
-  refer_if_spoiled(from_today)
-
-  Calendar {
-    due_today: due_on(history, today, from_today),
-    doses: plan.planned(),
-    too_old,
-    undated,
-  }
+  Calendar { due_today: due_on(history, today, due), doses: plan.planned(), too_old, undated }
 }
 
 fn refer_if_spoiled(found: Way) fails Referral {
@@ -103,12 +93,12 @@ fn plan_visits(take start: Draft, goal: Goal, soonest_way: Way) -> Draft {
   plain = with_few_visits(start, rushed, (history, day) => way.rushed_doses(history, village, day))
   if not soonest_way.spoiled.is_empty() { return plain }
 
-  var soonest = copy start
+  var soonest = copy start, budget = Budget()
   soonest.follow(soonest_way.doses)
-  if keeps_up(plain, soonest) and goal.can_be_reached_after(plain) { return plain }
+  if keeps_up(plain, soonest) and goal.can_be_reached_after(plain, edit budget) { return plain }
 
   with_few_visits(start, soonest_way.doses, (history, day) => {
-    held = goal.way_from(history, day, way.max_steps / max_attempts)
+    held = goal.way_from(history, day, edit budget)
     if held.spoiled.is_empty() { held.doses } else { none }
   })
 }

@@ -3,7 +3,7 @@ import time { Date }
 import ./age { Birth }
 import ./card
 import ./helpers { example_tables, example_with }
-import ./tables { Tables }
+import ./tables { Days, DoseRule, Series, Tables, Vaccine }
 
 const every_day: Village = Village { weekdays: [:mon, :tue, :wed, :thu, :fri, :sat, :sun] }
 
@@ -179,4 +179,32 @@ test "with the example's vaccines in any order, a calendar is found and kept if 
       }
     }
   }
+}
+
+fn rule(min_age_days: Days, min_interval_days: Days = 0, max_age_days: Days? = none) -> DoseRule {
+  DoseRule { min_age_days, min_interval_days, max_age_days }
+}
+
+// A vaccine's name lists its components, so AB counts toward A and B.
+fn tables_of(series: [(Name, List<DoseRule>)], vaccines: [Name]) -> Tables {
+  Tables {
+    ..example_tables(),
+    series: Map.of(series, ((name, doses)) => (name, Series { doses })),
+    vaccines: vaccines.map(name => Vaccine {
+      name,
+      components: Set.of(series.map(each => each.0).filter(part => name.contains(part))),
+    }),
+  }
+}
+
+test "a dose isn't due if the child would be referred once it's on the card" {
+  // With B on day 16, A is too old after its first dose. With B today, A's second dose would be
+  // in time on day 26, but would have to wait for B.
+  tables = tables_of(
+    [("A", [rule(22), rule(0, 2, 28)]), ("B", [rule(0), rule(0, 11)]), ("C", [rule(30)])],
+    ["AB", "B", "C", "BC"],
+  )
+  village = on_days([16, 23, 26, 32])
+  expect shown(12, [("B", 12)], village, tables) == "no way was found to finish A"
+  expect shown(12, [], village, tables) == " | 16: B | 32: AB C | too old A"
 }

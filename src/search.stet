@@ -2,50 +2,64 @@
 // tries the soonest day and the best vaccine first, so the first way that it finds is the soonest.
 part of way
 
-type Search {
-  goal: read Goal,
-  linked: read Set<Name>,
-  tried: Set<List<Int>>,  // the states that it has gone on from
-  steps_left: Int,
-}
+// A step is a look at one series, vaccine or dose. This many take about a second at worst.
+const max_steps = 5_000_000
+
+// The work that some searches may still do between them.
+pub type Budget { steps: Size }
+
+pub fn Budget.new() -> Budget { Budget { steps: max_steps } }
 
 type OutOfSteps {}
 
-fn Search.new(goal: Goal, linked: Set<Name>, steps_left: Int) -> Search {
-  Search { goal, linked, tried: Set(), steps_left }
+fn Budget.spend(edit self, steps: Size) {
+  if steps > @steps { fail OutOfSteps {} }
+  @steps -= steps
 }
 
-fn Search.run(edit self, history: Record, first: DayNumber) -> List<Proposal>? {
-  (@give_some(history, choices_on(history, @linked, first))
-      else @go_on(history, first + 1)) catch _ {
+type Search {
+  goal: read Goal,
+  linked: read Set<Name>,
+  tried: Set<List<Int>> = Set(),  // the states that it has gone on from
+}
+
+// Returns the doses of `history` and then the way's, or none if there's no way or it gives up.
+fn Search.run(
+  edit self,
+  history: Record,
+  first: DayNumber,
+  edit budget: Budget,
+) -> List<Proposal>? {
+  {
+    found = @give_some(history, choices_on(history, @linked, first), edit budget)
+    found else @go_on(history, first + 1, edit budget)
+  } catch _ {
     none
   }
 }
 
-fn Search.spend(edit self, steps: Size) fails OutOfSteps {
-  @steps_left -= steps
-  if @steps_left < 0 { fail OutOfSteps {} }
-}
+fn is_linked(vaccine: Vaccine, linked: Set<Name>) -> Bool { vaccine.components.has_any(linked) }
 
 fn choices_on(history: Record, linked: Set<Name>, day: DayNumber) -> List<Dose> {
   from history
 
-  draft.choices(
-    history,
-    history.tables.vaccines,
-    day,
-    vaccine => vaccine.components.has_any(linked),
-  )
+  draft.choices(history, history.tables.vaccines, day, vaccine => is_linked(vaccine, linked))
 }
 
 // Gives one or more of a day's choices, and goes on to the end.
-fn Search.give_some(edit self, history: Record, choices: [Dose]) -> List<Proposal>? {
+fn Search.give_some(
+  edit self,
+  history: Record,
+  choices: [Dose],
+  edit budget: Budget,
+) -> List<Proposal>? {
   for at, dose in choices {
-    @spend(history.doses.size + history.tables.series.size)
+    budget.spend(history.doses.size + history.tables.series.size)
     var next = copy history
-    if next.add(dose) is not none or not @has_room(next, dose.day) { continue }
-    end = @give_some(next, choices[at + 1..]) else @go_on(next, dose.day + 1)
-    if end is not none { return end }
+    if next.add(dose) is not none or not @has_room(next, dose.day, edit budget) { continue }
+    found =
+      @give_some(next, choices[at + 1..], edit budget) else @go_on(next, dose.day + 1, edit budget)
+    if found is not none { return found }
   }
 
   none
@@ -53,18 +67,27 @@ fn Search.give_some(edit self, history: Record, choices: [Dose]) -> List<Proposa
 
 // A visit needs to be tried only on a day when some vaccine becomes ready. On any later day, the
 // same doses would only hold up the ones after them.
-fn Search.go_on(edit self, history: Record, start: Int) -> List<Proposal>? {
+fn Search.go_on(edit self, history: Record, start: Int, edit budget: Budget) -> List<Proposal>? {
+  if not @tried.put(@state(history, start)) { return none }
+
+  // Doses that are given on a day with no clinic go on the card, and the worker asks again.
+  if start == @goal.today + 1 and @goal.village.next_chance(@goal.today) != @goal.today {
+    // That may plan every dose again, with a look at each vaccine.
+    budget.spend(@goal.counts.values().sum() * history.tables.vaccines.size)
+    spoiled = @goal.spoiled_when_asked_again(history, edit budget)
+    if spoiled.any(series => @linked.has(series)) { return none }
+  }
+
   if not @linked.any(series => @goal.is_missed(history, series)) {
     return draft.proposals(history.doses)
   }
 
-  if not @tried.put(@state(history, start)) { return none }
-
-  days =
-    draft.ready_days(history, @goal.village, start, vaccine => vaccine.components.has_any(@linked))
+  days = draft.ready_days(history, @goal.village, start, vaccine => is_linked(vaccine, @linked))
   for day in Set.of(days.sorted()) {
-    @spend(history.tables.vaccines.size)
-    if @give_some(history, choices_on(history, @linked, day)) is some(end) { return end }
+    budget.spend(history.tables.vaccines.size)
+    if @give_some(history, choices_on(history, @linked, day), edit budget) is some(found) {
+      return found
+    }
   }
 
   none
@@ -87,25 +110,25 @@ data Tally { short: Int, room: Int }
 
 // Whether the counts could still come out right, if each series waited only for its own rules.
 // This is what keeps a search short. With no maximum ages, it spots every dead end at once.
-fn Search.has_room(edit self, history: Record, day: DayNumber) -> Bool {
+fn Search.has_room(self, history: Record, day: DayNumber, edit budget: Budget) -> Bool {
   limit = @linked.map(series => max(@goal.doses_short(history, series), 0)).sum()
   tallies = @linked.map(series => Tally {
     short: @goal.doses_short(history, series),
     room: room(history, @goal.village, series, day, limit),
   })
 
-  @spend(tallies.sum(tally => tally.room) + history.tables.vaccines.size)
+  budget.spend(tallies.sum(tally => tally.room) + history.tables.vaccines.size)
   offered = history.tables.vaccines.filter_map(vaccine => {
     positions = vaccine.components.filter_map(series => @linked.position(series))
     if vaccine.card_only or positions.is_empty() { none } else { positions }
   })
 
-  @can_fill(tallies, offered)
+  can_fill(tallies, offered, edit budget)
 }
 
 // Each vaccine is given as the positions of its components in `tallies`.
-fn Search.can_fill(edit self, tallies: [Tally], vaccines: [List<Int>]) -> Bool {
-  @spend(tallies.size + vaccines.size)
+fn can_fill(tallies: [Tally], vaccines: [List<Int>], edit budget: Budget) -> Bool {
+  budget.spend(tallies.size + vaccines.size)
   var usable = vaccines.filter(vaccine => vaccine.all(at => tallies[at].room > 0))
   var options = List.filled(tallies.size, 0)
   for vaccine in usable {
@@ -123,7 +146,7 @@ fn Search.can_fill(edit self, tallies: [Tally], vaccines: [List<Int>]) -> Bool {
     after[at] = Tally { short: after[at].short - 1, room: after[at].room - 1 }
   }
 
-  if @can_fill(after, usable) { return true }
+  if can_fill(after, usable, edit budget) { return true }
   _ = usable.remove(chosen)
-  @can_fill(tallies, usable)
+  can_fill(tallies, usable, edit budget)
 }

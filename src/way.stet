@@ -11,9 +11,6 @@ import ./draft { Draft, Proposal }
 import ./record { Dose, Record }
 import ./tables { Name, Vaccine }
 
-// The most work that one search may do. A step is a look at one series, vaccine or dose.
-pub const max_steps = 5_000_000
-
 pub data Way {
   doses: List<Proposal>,  // in order of their days
   spoiled: List<Name>,  // the series that these leave unfinished, because nothing better was found
@@ -58,46 +55,72 @@ fn room(history: Record, village: Village, series: Name, first: DayNumber, limit
 
 // Returns the soonest way from the card. If there's none, the goal is lowered for any series that
 // reaches its maximum age even when each dose is given as soon as it's allowed.
-pub fn Goal.soonest_way(edit self) -> Way {
+pub fn Goal.soonest_way(edit self, edit budget: Budget) -> Way {
   first = @village.next_chance(@today)
-  way = @way_from(@card, first, max_steps)
+  way = @way_from(@card, first, edit budget)
   if way.spoiled.is_empty() { return way }
 
   rushed = rush(@card, @village, first)
   too_old = way.spoiled.filter(series => @is_ended_by_age(rushed, series))
   if too_old.is_empty() { return way }
   for series in too_old { @counts[series] = rushed.days_of(series).size }
-  @way_from(@card, first, max_steps)
+  @way_from(@card, first, edit budget)
+}
+
+// With no clinic today, what's due is the start of a way of its own.
+pub fn Goal.way_from_today(self, edit budget: Budget) -> Way {
+  var way = @way_from(@card, @today, edit budget)
+  if not way.spoiled.is_empty() { return way }
+
+  var after = copy @card
+  draft.give_proposed(edit after, @today, way.doses)
+  way.spoiled = @spoiled_when_asked_again(after, edit budget)
+  @mended(way, @card, @today, edit budget)
+}
+
+// A dose today can bring a later one within its maximum age. So once it's on the card, the child
+// may have a higher goal than this one, which has to be within reach too.
+fn Goal.spoiled_when_asked_again(self, card: Record, edit budget: Budget) -> List<Name> {
+  var goal = Goal(card, @village, @today)
+  if goal.counts == @counts { [] } else { goal.soonest_way(edit budget).spoiled }
 }
 
 // Returns the soonest way on from `history`, with doses on `first` and on clinic days after it.
-pub fn Goal.way_from(self, history: Record, first: DayNumber, steps: Int) -> Way {
+pub fn Goal.way_from(self, history: Record, first: DayNumber, edit budget: Budget) -> Way {
   rushed = rush(history, @village, first)
-  var doses = draft.proposals(rushed.doses[history.doses.size..])
-  var spoiled = history.tables.series.keys().filter(series => @is_missed(rushed, series))
-  var searched = Set<Name>(), steps_left = steps
-  for series in copy spoiled {
+  doses = draft.proposals(rushed.doses[history.doses.size..])
+  spoiled = history.tables.series.keys().filter(series => @is_missed(rushed, series))
+  @mended(Way { doses, spoiled }, history, first, edit budget)
+}
+
+// Searches for other doses for each spoiled series, and for those that are linked to it.
+fn Goal.mended(self, take way: Way, history: Record, first: DayNumber, edit budget: Budget) -> Way {
+  var searched = Set<Name>()
+  for series in copy way.spoiled {
     if searched.has(series) { continue }
     linked = history.tables.linked_series(series)
     searched.add_all(linked)
 
-    var search = Search.new(self, linked, steps_left)
-    found = search.run(history, first)
-    steps_left = search.steps_left
-    all_doses = found else continue
-    doses.retain(dose => history.tables.vaccine(dose.vaccine)?.components.has_any(linked) == false)
-    doses.extend(all_doses[history.doses.size..])
-    spoiled.retain(name => not linked.has(name))
+    var search = Search { goal: self, linked }
+    found = search.run(history, first, edit budget) else continue
+    way.doses.retain(
+      dose => not is_linked(
+        history.tables.vaccine(dose.vaccine) else panic("it came from the tables"),
+        linked,
+      )
+    )
+    way.doses.extend(found[history.doses.size..])
+    way.doses.sort_by(dose => dose.day)
+    way.spoiled.retain(name => not linked.has(name))
   }
 
-  doses.sort_by(dose => dose.day)
-  Way { doses, spoiled }
+  way
 }
 
 // Whether more clinic days would take the child from the end of this plan to the goal.
-pub fn Goal.can_be_reached_after(self, plan: Draft) -> Bool {
+pub fn Goal.can_be_reached_after(self, plan: Draft, edit budget: Budget) -> Bool {
   start = DayNumber.of(plan.first_free_day()) else return false
-  @way_from(plan.record, @village.next_chance(start), max_steps).spoiled.is_empty()
+  @way_from(plan.record, @village.next_chance(start), edit budget).spoiled.is_empty()
 }
 
 pub fn rushed_doses(history: Record, village: Village, first: DayNumber) -> List<Proposal> {
