@@ -109,11 +109,16 @@ pub fn Record.due_day(self, series: Name) -> Int? {
 // only a hint of where to look, since `objection` decides.
 pub fn Record.earliest_day(self, vaccine: Vaccine) -> Int? {
   var day = Int(@birth.latest)
-  for series in vaccine.components {
-    day = max(day, try @due_day(series))
-    for other, min_days in (try @tables.series.get(series)).min_days_after {
-      day = max(day, @days_after_last(other, min_days))
-    }
+  for series in vaccine.components { day = max(day, try @free_day(series)) }
+
+  day
+}
+
+// The same for one series.
+pub fn Record.free_day(self, series: Name) -> Int? {
+  var day = try @due_day(series)
+  for other, min_days in (try @tables.series.get(series)).min_days_after {
+    day = max(day, @days_after_last(other, min_days))
   }
 
   day

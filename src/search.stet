@@ -20,7 +20,9 @@ fn Budget.spend(edit self, steps: Size) {
 type Search {
   goal: read Goal,
   linked: read Set<Name>,
-  tried: Set<List<Int>> = Set(),  // the states that it has gone on from
+
+  // For each set of counts that it has gone on from, the days from which the series were free.
+  tried: Map<List<Int>, List<List<Int>>> = Map(),
 }
 
 // Returns the doses of `history` and then the way's, or none if there's no way or it gives up.
@@ -68,20 +70,22 @@ fn Search.give_some(
 // A visit needs to be tried only on a day when some vaccine becomes ready. On any later day, the
 // same doses would only hold up the ones after them.
 fn Search.go_on(edit self, history: Record, start: Int, edit budget: Budget) -> List<Proposal>? {
-  if not @tried.put(@state(history, start)) { return none }
-
   // Doses that are given on a day with no clinic go on the card, and the worker asks again.
   if start == @goal.today + 1 and @goal.village.next_chance(@goal.today) != @goal.today {
     // That may plan every dose again, with a look at each vaccine.
     budget.spend(@goal.counts.values().sum() * history.tables.vaccines.size)
     spoiled = @goal.spoiled_when_asked_again(history, edit budget)
     if spoiled.any(series => @linked.has(series)) { return none }
+
+    // Doses that are due have more to meet, so their failing says nothing about later ones.
+    @tried.clear()
   }
 
   if not @linked.any(series => @goal.is_missed(history, series)) {
     return draft.proposals(history.doses)
   }
 
+  if not @note_if_new(history, start, edit budget) { return none }
   days = draft.ready_days(history, @goal.village, start, vaccine => is_linked(vaccine, @linked))
   for day in Set.of(days.sorted()) {
     budget.spend(history.tables.vaccines.size)
@@ -93,16 +97,15 @@ fn Search.go_on(edit self, history: Record, start: Int, edit budget: Budget) -> 
   none
 }
 
-// All that later doses depend on.
-fn Search.state(self, history: Record, start: Int) -> List<Int> {
-  var state: List<Int> = [start]
-  for series in @linked {
-    days = history.days_of(series)
-    state.push(days.size)
-    if days.last() is some(last) { state.push(last) }
-  }
-
-  state
+// Returns false if the same counts have already failed with each series free at least as soon.
+fn Search.note_if_new(edit self, history: Record, start: Int, edit budget: Budget) -> Bool {
+  counts = @linked.map(series => history.days_of(series).size)
+  days = @linked.map(series => max(start, history.free_day(series) else start))
+  edit failed = @tried.get_or_insert(counts, [])
+  budget.spend(failed.size)
+  if failed.any(other => every at in 0..days.size { other[at] <= days[at] }) { return false }
+  failed.push(days)
+  true
 }
 
 // How many more doses a series has to get, and how many it can take.
