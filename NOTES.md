@@ -6,7 +6,7 @@
 - **Is a dose that was given too early repeated?** Programs differ, so the child is referred.
 - **How long may a dose wait, to save a visit?** The fewest visits of all would leave a baby unprotected for months. The program's tables set the limit.
 - **Does a child who starts late need fewer doses,** as some programs say of Hib and PCV? The spec names no such rule. The tables can drop the rest of a series at a maximum age, but can't choose a shorter series by the age at its first dose.
-- **Is a series TOO-OLD if another vaccine delays one of its doses, and so a later one is past its maximum age?** If some calendar avoids that, we give that calendar. If none does, the series is TOO-OLD when giving each dose as soon as it's allowed ends that way. No dose is put off just to turn a referral into TOO-OLD.
+- **Is a series TOO-OLD if another vaccine delays one of its doses, and so a later one is past its maximum age?** If some calendar avoids that, we give that calendar. If none does, the series is TOO-OLD when the soonest calendar leaves it past that age. No dose is put off just to turn a referral into TOO-OLD.
 
 ## Rules that must always hold
 1. No dose is proposed before the child is old enough for it, or too soon after another dose, counted in exact days.

@@ -208,3 +208,33 @@ test "a dose isn't due if the child would be referred once it's on the card" {
   expect shown(12, [("B", 12)], village, tables) == "no way was found to finish A"
   expect shown(12, [], village, tables) == " | 16: B | 32: AB C | too old A"
 }
+
+test "a dose waits if its spacing would take another series past its maximum age" {
+  tables = example_with(`270 }], "min_days_after"`, `280, "max_age_days": 290 }], "min_days_after"`)
+  expect shown(270, early_doses + penta_doses, tables: tables) == " | 280: MR YF | 450: MR"
+}
+
+test "a dose is left out if it would make another series too old" {
+  tables = with_max_age("DTP", 730)
+  doses = early_doses + later_doses + [("HEPB", 644)]
+  expect shown(650, doses, tables: tables) == " | 672: PENTA | 700: PENTA | 728: PENTA"
+}
+
+test "a series that has to wait, and so can't have all its doses in time, gets the rest" {
+  tables = with_max_age("DTP", 730)
+  expect shown(660, early_doses + later_doses + [("HEPB", 654)], tables: tables)
+    == "HIB | 660: HIB | 688: PENTA | 716: PENTA | too old DTP"
+}
+
+test "no dose is put off so that a dead end can pass for a maximum age" {
+  tables = with_max_age("DTP", 730)
+  expect shown(600, early_doses + later_doses + [("HIB", 42)], tables: tables)
+    == "no way was found to finish DTP"
+}
+
+fn with_max_age(name: Name, max_age_days: Days) -> Tables {
+  var tables = example_tables()
+  edit series = tables.series.get(name) else panic("it's in the example")
+  for edit dose in series.doses { dose.max_age_days = max_age_days }
+  tables
+}

@@ -2,19 +2,30 @@
 // tries the soonest day and the best vaccine first, so the first way that it finds is the soonest.
 part of way
 
-// A step is a look at one series, vaccine or dose. This many take about a second at worst.
-const max_steps = 5_000_000
+// A step is a look at one series, vaccine, dose or spacing rule.
+const max_steps = 20_000_000
 
 // The work that some searches may still do between them.
-pub type Budget { steps: Size }
+pub type Budget { steps: Int }
 
 pub fn Budget.new() -> Budget { Budget { steps: max_steps } }
 
+fn Budget.is_spent(self) -> Bool { @steps < 0 }
+
 type OutOfSteps {}
 
-fn Budget.spend(edit self, steps: Size) {
-  if steps > @steps { fail OutOfSteps {} }
+fn Budget.spend(edit self, steps: Int) {
   @steps -= steps
+  if @is_spent() { fail OutOfSteps {} }
+}
+
+// What it takes to see which vaccines are allowed on a day.
+fn steps_per_day(tables: Tables) -> Int {
+  tables.vaccines.sum(
+    vaccine => vaccine.components
+      .map(series => 1 + (tables.series.get(series)?.min_days_after.size else 0))
+      .sum()
+  )
 }
 
 type Search {
@@ -72,23 +83,18 @@ fn Search.give_some(
 fn Search.go_on(edit self, history: Record, start: Int, edit budget: Budget) -> List<Proposal>? {
   // Doses that are given on a day with no clinic go on the card, and the worker asks again.
   if start == @goal.today + 1 and @goal.village.next_chance(@goal.today) != @goal.today {
-    // That may plan every dose again, with a look at each vaccine.
-    budget.spend(@goal.counts.values().sum() * history.tables.vaccines.size)
     spoiled = @goal.spoiled_when_asked_again(history, edit budget)
     if spoiled.any(series => @linked.has(series)) { return none }
-
-    // Doses that are due have more to meet, so their failing says nothing about later ones.
-    @tried.clear()
   }
 
-  if not @linked.any(series => @goal.is_missed(history, series)) {
+  days = draft.ready_days(history, @goal.village, start, vaccine => is_linked(vaccine, @linked))
+  if days.is_empty() and @linked.all(series => @goal.doses_short(history, series) <= 0) {
     return draft.proposals(history.doses)
   }
 
   if not @note_if_new(history, start, edit budget) { return none }
-  days = draft.ready_days(history, @goal.village, start, vaccine => is_linked(vaccine, @linked))
   for day in Set.of(days.sorted()) {
-    budget.spend(history.tables.vaccines.size)
+    budget.spend(steps_per_day(history.tables))
     if @give_some(history, choices_on(history, @linked, day), edit budget) is some(found) {
       return found
     }

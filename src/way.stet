@@ -9,7 +9,7 @@ import time { DayNumber }
 import ./clinic { Village }
 import ./draft { Draft, Proposal }
 import ./record { Dose, Record }
-import ./tables { Name, Vaccine }
+import ./tables { Name, Tables, Vaccine }
 
 pub data Way {
   doses: List<Proposal>,  // in order of their days
@@ -22,6 +22,7 @@ pub type Goal {
   village: read Village,
   today: DayNumber,
   counts: Map<Name, Size>,  // how many doses each series has to end with
+  is_lowered: Bool = false,
 }
 
 // Each series is to get as many of its doses as its own rules allow. So a series can't be made too
@@ -53,23 +54,54 @@ fn room(history: Record, village: Village, series: Name, first: DayNumber, limit
   count
 }
 
-// Returns the soonest way from the card. If there's none, the goal is lowered for any series that
-// reaches its maximum age even when each dose is given as soon as it's allowed.
+// Returns the soonest way from the card. A series may have to wait for another vaccine, and so
+// reach its maximum age with fewer doses than its own rules allow. So while there's no way, the
+// goal is lowered for the series that a maximum age could end.
 pub fn Goal.soonest_way(edit self, edit budget: Budget) -> Way {
   first = @village.next_chance(@today)
-  way = @way_from(@card, first, edit budget)
-  if way.spoiled.is_empty() { return way }
+  loop {
+    way = @way_to_counts(@card, first, edit budget)
+    is_last_try = way.spoiled.is_empty() or @is_lowered and budget.is_spent()
+    if is_last_try or not @lower(way.spoiled, rush(@card, @village, first)) {
+      return @with_stuck_series(way, @card)
+    }
+  }
+}
 
-  rushed = rush(@card, @village, first)
-  too_old = way.spoiled.filter(series => @is_ended_by_age(rushed, series))
-  if too_old.is_empty() { return way }
-  for series in too_old { @counts[series] = rushed.days_of(series).size }
-  @way_from(@card, first, edit budget)
+// Returns whether any count came down. One that `rushed` takes to its maximum age may end there.
+fn Goal.lower(edit self, spoiled: [Name], rushed: Record) -> Bool {
+  before = copy @counts
+  for series in spoiled {
+    given = rushed.days_of(series).size
+    rules = rushed.tables.series.get(series) else panic("it came from the tables")
+    missing = rules.doses[given..given + @doses_short(rushed, series)]
+    last_with_limit = missing.find_last_where(rule => rule.max_age_days is not none) else continue
+    @counts[series] = if @is_ended_by_age(rushed, series) { given } else { given + last_with_limit }
+    @is_lowered = true
+  }
+
+  @counts != before
+}
+
+// A series that meets a lowered count is excused only if the way leaves it past its maximum age.
+// The search doesn't aim for that, or it would put doses off to get there.
+fn Goal.with_stuck_series(self, take way: Way, history: Record) -> Way {
+  if not @is_lowered { return way }
+
+  var end = copy history
+  for visit in way.doses.chunks_by(dose => dose.day) {
+    draft.give_proposed(edit end, visit[0].day, visit)
+  }
+
+  spoiled = @counts.keys().filter(
+    series => way.spoiled.has(series) or end.needs(series) and not @is_ended_by_age(end, series)
+  )
+  Way { ..way, spoiled }
 }
 
 // With no clinic today, what's due is the start of a way of its own.
 pub fn Goal.way_from_today(self, edit budget: Budget) -> Way {
-  var way = @way_from(@card, @today, edit budget)
+  var way = @way_to_counts(@card, @today, edit budget)
   if not way.spoiled.is_empty() { return way }
 
   var after = copy @card
@@ -87,9 +119,14 @@ fn Goal.spoiled_when_asked_again(self, card: Record, edit budget: Budget) -> Lis
 
 // Returns the soonest way on from `history`, with doses on `first` and on clinic days after it.
 pub fn Goal.way_from(self, history: Record, first: DayNumber, edit budget: Budget) -> Way {
+  @with_stuck_series(@way_to_counts(history, first, edit budget), history)
+}
+
+fn Goal.way_to_counts(self, history: Record, first: DayNumber, edit budget: Budget) -> Way {
   rushed = rush(history, @village, first)
   doses = draft.proposals(rushed.doses[history.doses.size..])
-  spoiled = history.tables.series.keys().filter(series => @is_missed(rushed, series))
+  budget.steps -= doses.size * steps_per_day(history.tables)
+  spoiled = history.tables.series.keys().filter(series => @doses_short(rushed, series) > 0)
   @mended(Way { doses, spoiled }, history, first, edit budget)
 }
 
@@ -138,10 +175,6 @@ fn rush(history: Record, village: Village, first: DayNumber) -> Record {
 
 fn Goal.doses_short(self, history: Record, series: Name) -> Int {
   (@counts.get(series) else panic("each series has a goal")) - history.days_of(series).size
-}
-
-fn Goal.is_missed(self, end: Record, series: Name) -> Bool {
-  end.needs(series) and (@doses_short(end, series) > 0 or not @is_ended_by_age(end, series))
 }
 
 fn Goal.is_ended_by_age(self, end: Record, series: Name) -> Bool {

@@ -50,10 +50,15 @@ def receive(phone):
         return phone.recv(65_535).decode()
 
 
-def planned_doses(label, request):
+def timed(label, request):
     began = time.monotonic()
     reply = receive(send(request))
     print(f"{label}: {len(reply)} bytes in {time.monotonic() - began:.3f} s")
+    return reply
+
+
+def planned_doses(label, request):
+    reply = timed(label, request)
     assert reply.startswith("PLAN 1 "), reply
     return [name for line in reply.splitlines()[2:] for name in line.split()[1:]]
 
@@ -64,6 +69,10 @@ def rule(min_age, min_interval=1):
 
 def longest_name(n):
     return f"S{n:015}"
+
+
+def spaced_ring(names, n, min_days):
+    return {names[(n + step) % len(names)]: min_days for step in range(-5, 6) if step}
 
 
 def many_phones_and_an_oversized_request():
@@ -82,7 +91,7 @@ def largest_tables(series_count, max_hold_days, card_size):
         name: {
             "doses": [rule(1000 + 3 * n, 40 + n)] * (100 // series_count),
             "extra": rule(0),
-            "min_days_after": {names[(n + step) % series_count]: 2 for step in range(-5, 6) if step},
+            "min_days_after": spaced_ring(names, n, 2),
         }
         for n, name in enumerate(names)
     }
@@ -100,7 +109,47 @@ def largest_tables(series_count, max_hold_days, card_size):
             assert sum(name in components[dose] for dose in doses) >= 100 // series_count, name
 
 
+def largest_tables_with_spoiling_doses(is_spaced):
+    """Has 16 pairs, in which the second's own vaccine is allowed first and would spoil the first."""
+    names = [longest_name(n) for n in range(32)]
+    series = {
+        name: {
+            "doses": [rule(1000 if n % 2 else 1010 + n, 30)] * 3,
+            "min_days_after": spaced_ring(names, n, 2) if is_spaced else {},
+        }
+        for n, name in enumerate(names)
+    }
+    pairs = [(names[n], names[n : n + 2]) for n in range(0, 32, 2)]
+    singles = [(longest_name(n), [names[2 * (n % 16) + 1]]) for n in range(32, 116)]
+    with serving(series, singles + pairs, 50_000):
+        doses = planned_doses(f"spoiling doses, spaced {is_spaced}", "CARD 1 V1 999D")
+        assert sorted(doses) == sorted(3 * [name for name, _ in pairs]), doses
+
+
+def a_search_that_gives_up():
+    """The last two series share a vaccine and no day, which shows only after all the other doses."""
+    names = [longest_name(n) for n in range(50)]
+    series = {
+        name: {"doses": [rule(1000 + n, 20)] * 2, "min_days_after": spaced_ring(names, n, 2)}
+        for n, name in enumerate(names)
+    }
+    series[names[0]] |= {"doses": [rule(0)], "extra": rule(0)}
+    for name in names[38:48]:
+        series[name]["extra"] = rule(0)
+    series[names[48]]["doses"] = [rule(2001)]
+    series[names[49]]["doses"] = [rule(2000) | {"max_age_days": 2000}]
+    vaccines = [(name, [name]) for name in names[:48]] + [(names[49], names[48:])]
+    vaccines += [(longest_name(n), names[38:48]) for n in range(50, 101)]
+    past = [datetime.date.today() - datetime.timedelta(days=5 + n) for n in range(369)]
+    with serving(series, vaccines, 50_000):
+        reply = timed("giving up", " ".join(["CARD 1 V1 999D", names[0], *map(str, past)]))
+        assert reply == f"REFER 1 see a clinician: no way was found to finish {names[48]}\n", reply
+
+
 many_phones_and_an_oversized_request()
+for is_spaced in [False, True]:
+    largest_tables_with_spoiling_doses(is_spaced)
+a_search_that_gives_up()
 for series_count in [20, 50, 100]:
     for max_hold_days in [0, 14, 50_000]:
         for card_size in [0, 369]:
