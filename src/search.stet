@@ -46,7 +46,7 @@ fn Search.run(
   {
     found = @give_some(history, choices_on(history, @linked, first), edit budget)
     found else @go_on(history, first + 1, edit budget)
-  } catch _ {
+  } catch OutOfSteps(_) {
     none
   }
 }
@@ -60,6 +60,8 @@ fn choices_on(history: Record, linked: Set<Name>, day: DayNumber) -> List<Dose> 
 }
 
 // Gives one or more of a day's choices, and goes on to the end.
+// allow(may-not-terminate): Each level gives one of at most 100 needed doses. Asking again starts on
+// a clinic day, and so never asks again itself.
 fn Search.give_some(
   edit self,
   history: Record,
@@ -136,6 +138,7 @@ fn Search.has_room(self, history: Record, day: DayNumber, edit budget: Budget) -
 }
 
 // Each vaccine is given as the positions of its components in `tallies`.
+// allow(may-not-terminate): Each level fills one of at most 100 doses, or drops a vaccine.
 fn can_fill(tallies: [Tally], vaccines: [List<Int>], edit budget: Budget) -> Bool {
   budget.spend(tallies.size + vaccines.size)
   var usable = vaccines.filter(vaccine => vaccine.all(at => tallies[at].room > 0))

@@ -21,8 +21,8 @@ pub type Goal {
   card: read Record,
   village: read Village,
   today: DayNumber,
-  counts: Map<Name, Size>,  // how many doses each series has to end with
-  is_lowered: Bool = false,
+  counts: Map<Name, Size>,   // how many doses each series has to end with
+  is_lowered: Bool = false,  // whether any of those is less than the series' own rules allow
 }
 
 // Each series is to get as many of its doses as its own rules allow. So a series can't be made too
@@ -68,7 +68,8 @@ pub fn Goal.soonest_way(edit self, edit budget: Budget) -> Way {
   }
 }
 
-// Returns whether any count came down. One that `rushed` takes to its maximum age may end there.
+// Takes each count down to the next at which a maximum age could end the series, or straight to
+// the one at which it does in `rushed`. Returns whether any came down.
 fn Goal.lower(edit self, spoiled: [Name], rushed: Record) -> Bool {
   before = copy @counts
   for series in spoiled {
@@ -122,6 +123,7 @@ pub fn Goal.way_from(self, history: Record, first: DayNumber, edit budget: Budge
   @with_stuck_series(@way_to_counts(history, first, edit budget), history)
 }
 
+// The same, without asking whether a lowered series ends past its maximum age.
 fn Goal.way_to_counts(self, history: Record, first: DayNumber, edit budget: Budget) -> Way {
   rushed = rush(history, @village, first)
   doses = draft.proposals(rushed.doses[history.doses.size..])
@@ -140,12 +142,11 @@ fn Goal.mended(self, take way: Way, history: Record, first: DayNumber, edit budg
 
     var search = Search { goal: self, linked }
     found = search.run(history, first, edit budget) else continue
-    way.doses.retain(
-      dose => not is_linked(
-        history.tables.vaccine(dose.vaccine) else panic("it came from the tables"),
-        linked,
-      )
-    )
+    way.doses.retain(dose => {
+      vaccine = history.tables.vaccine(dose.vaccine) else panic("it came from the tables")
+      not is_linked(vaccine, linked)
+    })
+
     way.doses.extend(found[history.doses.size..])
     way.doses.sort_by(dose => dose.day)
     way.spoiled.retain(name => not linked.has(name))
@@ -181,8 +182,8 @@ fn Goal.is_ended_by_age(self, end: Record, series: Name) -> Bool {
   age_at_next_chance(end, @village, @today, series) is not none
 }
 
-// Only the series' own rules can excuse it. If another vaccine kept it waiting until the child
-// was too old, a clinician should choose between them.
+// Says whether the child's age excuses an unfinished series. Only its own rules count: if another
+// vaccine kept its next dose waiting until the child was too old, a clinician should choose.
 pub fn age_at_next_chance(
   history: Record,
   village: Village,
