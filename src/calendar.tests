@@ -238,3 +238,34 @@ fn with_max_age(name: Name, max_age_days: Days) -> Tables {
   for edit dose in series.doses { dose.max_age_days = max_age_days }
   tables
 }
+
+fn keep_apart(
+  edit tables: Tables,
+  series: Name,
+  other: Name,
+  after_other: Days,
+  before_other: Days,
+) {
+  for (name, earlier, min_days) in [(series, other, after_other), (other, series, before_other)] {
+    edit rules = tables.series.get(name) else panic("it's in the example")
+    rules.min_days_after[earlier] = min_days
+  }
+}
+
+test "the search doesn't give up when nearly all of the example's series are linked" {
+  var tables = with_max_age("DTP", 218)
+  if edit tables.series.get("DTP") is some(dtp) { dtp.doses[2].min_interval_days = 56 }
+  if edit tables.series.get("HEPB") is some(hepb) { hepb.extra = none }
+  if edit tables.series.get("YF") is some(yf) { yf.extra = rule(98, 28) }
+  keep_apart(edit tables, "ROTA", "DTP", 28, 14)
+  keep_apart(edit tables, "ROTA", "POLIO", 28, 14)
+  keep_apart(edit tables, "MEASLES", "POLIO-BIRTH", 14, 14)
+  tables.vaccines.push(Vaccine { name: "TRIO", components: Set.of(["HIB", "DTP", "MEASLES"]) })
+  tables.vaccines.push(Vaccine {
+    name: "HEXA",
+    components: Set.of(["DTP", "HEPB", "HIB", "POLIO"]),
+  })
+
+  expect shown(28, tables: tables)
+    == "BCG | 28: BCG | 42: HEXA ROTA | 70: HEXA ROTA | 98: OPV | 126: PENTA | 270: MR YF | 450: MR | too old POLIO-BIRTH"
+}
