@@ -33,7 +33,7 @@ pub fn make(history: Record, village: Village, today: DayNumber) -> Calendar fai
   }
 
   claim if succeeds {
-    every dose in result.doses { dose.day >= today and village.has_clinic_on(dose.day) }
+    every dose in result.doses { dose.day >= today and village.is_clinic_day(dose.day) }
   }
 
   // A series is named just if the calendar leaves it unfinished.

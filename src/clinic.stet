@@ -14,7 +14,41 @@ pub data Village is Json {
   closed: List<Date> = [],                     // days with no clinic, whatever the rest says
 }
 
+// What a clinic day is, for claims to use. It's written apart from the code that decides.
+pub spec fn Village.is_clinic_day(self, day: Int) -> Bool {
+  day_of_month = time.date_of_epoch_day(day).day
+  is_regular = @weekdays.has(weekday_on(day))
+    and any week in @weeks { 7 * week - 6 <= day_of_month <= 7 * week }
+  is_listed = any date in @dates { time.epoch_day(date) == day }
+  is_closed = any date in @closed { time.epoch_day(date) == day }
+  (is_regular or is_listed) and not is_closed
+}
+
+// Day 0 was Thursday 1 January 1970.
+spec fn weekday_on(day: Int) -> Weekday {
+  match day.floor_mod(7) {
+    0 => :thu
+    1 => :fri
+    2 => :sat
+    3 => :sun
+    4 => :mon
+    5 => :tue
+    else => :wed
+  }
+}
+
 pub fn Village.has_clinic_on(self, day: DayNumber) -> Bool {
+  claim result == @is_clinic_day(day)
+
+  proof time.date_round_trip_from_day(day)
+  prove every date in @dates { time.date_of_epoch_day(time.epoch_day(date)) == date } by {
+    time.epoch_day_round_trip(date)
+  }
+
+  prove every date in @closed { time.date_of_epoch_day(time.epoch_day(date)) == date } by {
+    time.epoch_day_round_trip(date)
+  }
+
   date = Date.from_day_number(day)
   is_regular =
     @weekdays.any(weekday => Int(weekday) + 1 == date.weekday()) and @weeks.has((date.day + 6) / 7)
@@ -23,7 +57,12 @@ pub fn Village.has_clinic_on(self, day: DayNumber) -> Bool {
 
 // Returns the first clinic day on or after `start`, or none if the clinic days have run out.
 pub fn Village.next_clinic_day(self, start: DayNumber) -> DayNumber? {
-  claim if result is some(day) { day >= start and @has_clinic_on(day) }
+  claim if result is some(day) { day >= start and @is_clinic_day(day) }
+
+  // No clinic day is passed over.
+  claim every other: DayNumber {
+    if other >= start and @is_clinic_day(other) { result is some(day) and day <= other }
+  }
 
   if @weekdays.is_empty() or @weeks.is_empty() {
     days = @dates.map(date => date.day_number())

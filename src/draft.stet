@@ -20,7 +20,7 @@ pub type Draft {
 }
   claim continues(@record, @card)
   claim every dose in @record.doses[@card.doses.size..] {
-    dose.day >= @today and @village.has_clinic_on(dose.day)
+    dose.day >= @today and @village.is_clinic_day(dose.day)
   }
 
 // Whether `later` is the same child's record, with only wanted doses added.
