@@ -4,7 +4,7 @@ import ./clinic { Village }
 import ./draft { Draft, Proposal }
 import ./record { Dose, Record }
 import ./referral { Referral }
-import ./rules { are_wanted, follow_tables, lacks }
+import ./rules { are_in_order, are_wanted, follow_tables, is_too_old, lacks }
 import ./tables { Name }
 import ./way { Budget, Goal, Way }
 
@@ -35,6 +35,24 @@ pub fn make(history: Record, village: Village, today: DayNumber) -> Calendar fai
   claim if succeeds {
     every dose in result.doses { dose.day >= today and village.is_clinic_day(dose.day) }
   }
+
+  claim if succeeds { are_in_order(result.doses) }
+
+  claim if succeeds {
+    every series in result.too_old {
+      is_too_old(
+        history.tables,
+        history.birth,
+        history.doses + result.doses,
+        series,
+        village,
+        today,
+      )
+    }
+  }
+
+  // An exact age is never called rough.
+  claim if fails :series_unclear(_) { history.birth.earliest < history.birth.latest }
 
   // A series is named just if the calendar leaves it unfinished.
   claim if succeeds {
@@ -161,6 +179,13 @@ type Outcome = finished | too_old | age_unclear | waiting | blocked
 // Says how a series stands at the end of a finished plan.
 fn outcome(plan: Draft, series: Name) -> Outcome {
   claim (result == :finished) == not lacks(plan.record.tables, plan.record.doses, series)
+  claim if result == :too_old {
+    is_too_old(
+      plan.record.tables, plan.record.birth, plan.record.doses, series, plan.village, plan.today,
+    )
+  }
+
+  claim if result == :age_unclear { plan.record.birth.earliest < plan.record.birth.latest }
 
   if not plan.record.needs(series) { return :finished }
   match way.age_at_next_chance(plan.record, plan.village, plan.today, series) {

@@ -24,6 +24,11 @@ pub spec fn Village.is_clinic_day(self, day: Int) -> Bool {
   (is_regular or is_listed) and not is_closed
 }
 
+// Once the known clinic days have run out, any day could be one.
+pub spec fn Village.could_have_clinic_on(self, day: Int) -> Bool {
+  @is_clinic_day(day) or every later: DayNumber { later < day or not @is_clinic_day(later) }
+}
+
 // Day 0 was Thursday 1 January 1970.
 spec fn weekday_on(day: Int) -> Weekday {
   match day.floor_mod(7) {

@@ -2,7 +2,7 @@
 import time { DayNumber }
 import ./clinic { Village }
 import ./record { Dose, Record }
-import ./rules { are_wanted }
+import ./rules { are_in_order, are_wanted }
 import ./tables { Name, Vaccine }
 
 // A dose that a search has chosen. It's planned only if the record allows it.
@@ -19,6 +19,7 @@ pub type Draft {
   pub readonly record: Record,  // the card's doses, and then the planned ones
 }
   claim continues(@record, @card)
+  claim are_in_order(@record.doses[@card.doses.size..])
   claim every dose in @record.doses[@card.doses.size..] {
     dose.day >= @today and @village.is_clinic_day(dose.day)
   }
@@ -44,11 +45,14 @@ pub fn Draft.planned(self) -> [Dose] { @record.doses[@card.doses.size..] }
 
 pub fn Draft.visit_count(self) -> Size { @planned().chunks_by(dose => dose.day).size }
 
-// Plans the doses that are proposed for that day, if it's a known clinic day.
+// Plans the doses that are proposed for that day, if it's a known clinic day after the other
+// visits.
 pub fn Draft.visit(edit self, day: DayNumber, doses: [Proposal]) {
   claim @has_same_task(old self)
 
-  if day >= @today and @village.has_clinic_on(day) { give_proposed(edit @record, day, doses) }
+  if day >= @first_free_day() and @village.has_clinic_on(day) {
+    give_proposed(edit @record, day, doses)
+  }
 }
 
 // Plans each of a way's visits, as far as the known clinic days go.

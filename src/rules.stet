@@ -2,6 +2,7 @@
 // code that decides, and none of it is built.
 import time { DayNumber }
 import ./age { Birth }
+import ./clinic { Village }
 import ./record { Dose, Record }
 import ./tables { DoseRule, Name, Series, Tables, Vaccine }
 
@@ -35,6 +36,12 @@ pub spec fn follow_tables(tables: Tables, birth: Birth, doses: [Dose]) -> Bool {
   every at in 0..doses.size { may_follow(tables, birth, doses[..at], doses[at]) }
 }
 
+pub spec fn are_in_order(doses: [Dose]) -> Bool {
+  every later in 0..doses.size {
+    every at in 0..later { doses[at].day <= doses[later].day }
+  }
+}
+
 pub spec fn lacks(tables: Tables, doses: [Dose], series: Name) -> Bool {
   tables.series.get(series) is some(rules) and days_toward(doses, series).size < rules.doses.size
 }
@@ -50,6 +57,29 @@ pub spec fn is_wanted(tables: Tables, earlier: [Dose], vaccine: Vaccine) -> Bool
 pub spec fn are_wanted(tables: Tables, doses: [Dose], start: Int) -> Bool {
   every at in 0..doses.size {
     at < start or is_wanted(tables, doses[..at], doses[at].vaccine)
+  }
+}
+
+// Whether the child, whichever of the birthdays is the real one, is past the maximum age of the
+// series' next dose at every clinic to come at which its own minimum age and interval allow it.
+pub spec fn is_too_old(
+  tables: Tables,
+  birth: Birth,
+  doses: [Dose],
+  series: Name,
+  village: Village,
+  today: Int,
+) -> Bool {
+  rules = tables.series.get(series) else return false
+  given = days_toward(doses, series)
+  rule = rule_for(rules, given.size) else return false
+  max_age = rule.max_age_days else return false
+  every day: DayNumber {
+    is_due = day - birth.latest >= rule.min_age_days
+      and every before in given { day - before >= rule.min_interval_days }
+    if day >= today and village.could_have_clinic_on(day) and is_due {
+      day - birth.latest > max_age
+    }
   }
 }
 
