@@ -3,6 +3,7 @@ import time { DayNumber }
 import ./age { Birth }
 import ./record { Dose, Record }
 import ./referral { Referral }
+import ./rules { are_in_order, follow_tables }
 import ./tables { Name, Tables }
 
 // A dose as the card has it. It has no day if the date is missing or can't be read.
@@ -14,7 +15,23 @@ pub fn read(tables: Tables, birth: Birth, entries: [Entry], today: DayNumber) ->
   // A Record follows the tables by its own claim, so these say that it's the record of this card.
   claim if succeeds { identical(result.tables, tables) }
   claim if succeeds { is_permutation(result.doses, doses_in(tables, entries)) }
+  claim if succeeds { are_in_order(result.doses) }
   claim if succeeds { today - birth.earliest <= tables.max_age_days }
+
+  // A card that the tables cover is accepted.
+  claim if doses_in(tables, entries) returns listed {
+    in_order = by_day(listed)
+    narrowed = born_by(birth, in_order.first()?.day else birth.latest)
+    if today - birth.earliest <= tables.max_age_days and follow_tables(tables, narrowed, in_order) {
+      succeeds
+    }
+  }
+
+  // An exact age is never called rough.
+  claim if fails :age_unclear { birth.earliest < birth.latest }
+  claim if fails :dose_outside_rules(_, _, objection) {
+    objection.reason != :age_unclear or birth.earliest < birth.latest
+  }
 
   // No birthday is ruled out, unless the card has a dose before it.
   claim if succeeds { result.birth.earliest == birth.earliest }
@@ -22,14 +39,15 @@ pub fn read(tables: Tables, birth: Birth, entries: [Entry], today: DayNumber) ->
     result.birth.latest == birth.latest or result.doses.any(dose => dose.day == result.birth.latest)
   }
 
-  var doses = doses_in(tables, entries)
-  doses.sort_by(dose => dose.day)
+  doses = by_day(doses_in(tables, entries))
   var history = Record(tables, born_by(birth, doses.first()?.day else birth.latest))
   if today - history.birth.latest > tables.max_age_days { fail Referral.older_than_tables }
   if today - history.birth.earliest > tables.max_age_days { fail Referral.age_unclear }
 
   for at, dose in doses {
     invariant identical(history.doses, doses[..at])
+    invariant identical(history.tables, tables)
+      and history.birth == born_by(birth, doses.first()?.day else birth.latest)
 
     if history.add(dose) is some(objection) {
       fail Referral.dose_outside_rules(dose.vaccine.name, dose.day, objection)
@@ -59,6 +77,11 @@ fn doses_in(tables: Tables, entries: [Entry]) -> List<Dose> fails Referral {
     doses.push(Dose { vaccine, day })
   }
 
+  doses
+}
+
+fn by_day(take doses: List<Dose>) -> List<Dose> {
+  doses.sort_by(dose => dose.day)
   doses
 }
 

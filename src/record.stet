@@ -2,7 +2,7 @@
 // follow. A dose on the card and a dose in the calendar pass the same test.
 import time { DayNumber }
 import ./age { Birth }
-import ./rules { days_toward, follow_tables, lacks, may_follow, suits }
+import ./rules { days_toward, follow_tables, is_of_age, lacks, may_follow, suits }
 import ./tables { Days, DoseRule, Name, Tables, Vaccine }
 
 pub data Dose { vaccine: read Vaccine, day: DayNumber }
@@ -33,6 +33,7 @@ pub fn Record.add(edit self, dose: Dose) -> Objection? {
   claim (result is none) == may_follow(@tables, @birth, old @doses, dose)
   claim identical(@doses, if result is none { old @doses + [dose] } else { old @doses })
   claim identical(@tables, old @tables) and @birth == old @birth
+  claim if result?.reason == :age_unclear { @birth.earliest < @birth.latest }
 
   if @objection(dose) is some(objection) { return objection }
   @doses.push(dose)
@@ -59,6 +60,7 @@ fn add_day(edit days: Map<Name, List<DayNumber>>, components: Set<Name>, day: Da
 
 pub fn Record.objection(self, dose: Dose) -> Objection? {
   claim (result is none) == may_follow(@tables, @birth, @doses, dose)
+  claim if result?.reason == :age_unclear { @birth.earliest < @birth.latest }
 
   for series in dose.vaccine.components {
     if @reason_against(series, dose.day) is some(reason) { return Objection { series, reason } }
@@ -139,6 +141,17 @@ fn Record.is_too_close(self, other: Name, day: DayNumber, min_days: Int) -> Bool
 }
 
 pub fn reason_by_age(rule: DoseRule, birth: Birth, day: DayNumber) -> Reason? {
+  // The age is unclear just if the rule allows the dose for one birthday, and not for another.
+  claim if (rule.max_age_days else rule.min_age_days) >= rule.min_age_days {
+    (result == :age_unclear)
+      == ((any born in birth.earliest..=birth.latest { is_of_age(rule, day - born) })
+        and (any born in birth.earliest..=birth.latest { not is_of_age(rule, day - born) }))
+  } by {
+    prove is_of_age(rule, day - birth.earliest) or not is_of_age(rule, day - birth.earliest)
+    prove is_of_age(rule, day - birth.latest) or not is_of_age(rule, day - birth.latest)
+    prove is_of_age(rule, day - (day - rule.min_age_days))
+  }
+
   (youngest, oldest) = (day - birth.latest, day - birth.earliest)
   if oldest < rule.min_age_days { return :too_young }
   if rule.max_age_days is some(max_age) and oldest > max_age {

@@ -15,6 +15,10 @@ spec fn rule_for(series: Series, position: Int) -> DoseRule? {
   if position < series.doses.size { series.doses.get(position) } else { series.extra }
 }
 
+pub spec fn is_of_age(rule: DoseRule, days_old: Int) -> Bool {
+  rule.min_age_days <= days_old <= (rule.max_age_days else days_old)
+}
+
 // Whether the series may have a dose on that day, whichever of the birthdays is the child's.
 pub spec fn suits(tables: Tables, birth: Birth, earlier: [Dose], series: Name, day: Int) -> Bool {
   rules = tables.series.get(series) else return false
