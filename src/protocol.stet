@@ -1,9 +1,9 @@
 // Turns a request's datagram into its reply. README.md describes both.
 import time { Date }
 import ./age { Birth }
-import ./calendar { Calendar }
+import ./calendar
 import ./card
-import ./record { Dose }
+import ./lines { calendar_text }
 import ./referral { Referral }
 import ./request { Typo }
 import ./tables { Tables }
@@ -74,21 +74,3 @@ fn age_text(birth: Birth, today: Date) -> Text {
   (youngest, oldest) = (today.day_number() - birth.latest, today.day_number() - birth.earliest)
   if youngest == oldest { "{youngest}" } else { "{youngest}-{oldest}" }
 }
-
-fn calendar_text(plan: Calendar) -> Text {
-  var text = if plan.due_today.is_empty() {
-    "DUE nothing\n"
-  } else {
-    "DUE {names(plan.due_today)}\n"
-  }
-
-  for visit in plan.doses.chunks_by(dose => dose.day) {
-    text.add("{Date.from_day_number(visit[0].day)} {names(visit)}\n")
-  }
-
-  if not plan.too_old.is_empty() { text.add("TOO-OLD {plan.too_old.join(" ")}\n") }
-  if not plan.undated.is_empty() { text.add("UNDATED {plan.undated.join(" ")}\n") }
-  text
-}
-
-fn names(doses: [Dose]) -> Text { doses.map(dose => dose.vaccine.name).join(" ") }
