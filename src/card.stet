@@ -34,7 +34,10 @@ pub fn read(tables: Tables, birth: Birth, entries: [Entry], today: DayNumber) ->
   }
 
   // No birthday is ruled out, unless the card has a dose before it.
-  claim if succeeds { result.birth.earliest == birth.earliest }
+  claim if succeeds {
+    result.birth.earliest == birth.earliest and result.birth.latest <= birth.latest
+  }
+
   claim if succeeds {
     result.birth.latest == birth.latest or result.doses.any(dose => dose.day == result.birth.latest)
   }

@@ -41,6 +41,12 @@ fn answer(socket: net.Socket, tables: Tables, local_zone: zone.Zone, datagram: D
     receiver == datagram.sender and bytes.size <= 3 * datagram.bytes.size
   }
 
+  claim before Udp.reply(_, _, bytes) {
+    any Clock.now() returned now {
+      protocol.is_right_reply(tables, local_zone.to_local(now).date, datagram.bytes, bytes)
+    }
+  }
+
   today = local_zone.to_local(Clock.now()).date
 
   // With large tables a calendar takes a while, and other phones shouldn't wait for it.

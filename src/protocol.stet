@@ -4,6 +4,7 @@ import ./age { Birth }
 import ./calendar
 import ./card
 import ./lines { calendar_text }
+import ./promise { is_right_plan }
 import ./referral { Referral }
 import ./request { Typo }
 import ./tables { Tables }
@@ -15,10 +16,22 @@ const max_tag_size = 9
 // This is the ratio that QUIC allows, and keeping to it needs no state.
 const max_amplification = 3
 
+// A reply either proposes nothing, or is a calendar for just the child that the datagram describes.
+pub spec fn is_right_reply(tables: Tables, today: Date, datagram: [u8], reply: [u8]) -> Bool {
+  words = datagram.map(byte => byte.upper_ascii()).utf8_lossy().word_list()
+  proposes_nothing(reply)
+    or words.size >= 2 and is_right_plan(tables, today, words[1], words[2..], reply)
+}
+
+spec fn proposes_nothing(reply: [u8]) -> Bool {
+  reply.starts_with("ERROR ") or reply.starts_with("REFER ") or reply.starts_with("PAD ")
+}
+
 // Returns none for a datagram that isn't a request. No reply is a request, so two servers can't be
 // made to answer each other forever.
 pub fn reply_to(tables: Tables, today: Date, datagram: [u8]) -> Text? uses nothing {
   claim if result is some(reply) { reply.size <= 3 * datagram.size }
+  claim if result is some(reply) { is_right_reply(tables, today, datagram, reply) }
 
   // A byte that isn't UTF-8 spoils only the word that it's in.
   text = datagram.upper_ascii().utf8_lossy()
@@ -45,14 +58,14 @@ fn fitted(take reply: Text, tag: Str, request_size: Size) -> Text? {
 }
 
 fn full_reply(tables: Tables, today: Date, tag: Str, words: [Str]) -> Text {
-  plan = plan_for(tables, today, words) catch e {
-    return match e {
+  claim proposes_nothing(result) or is_right_plan(tables, today, tag, words, result)
+
+  plan_for(tables, today, tag, words) catch e {
+    match e {
       Typo(typo) => "ERROR {tag} {typo.explanation()}\n"
       Referral(reason) => "REFER {tag} see a clinician: {reason.explanation()}\n"
     }
   }
-
-  "PLAN {tag} {plan}"
 }
 
 // The phone chooses a tag and the reply repeats it, so that a late reply isn't read as another
@@ -61,12 +74,21 @@ fn is_tag(word: Str) -> Bool {
   1 <= word.size <= max_tag_size and word.bytes.all(byte => byte.is_digit())
 }
 
-fn plan_for(tables: Tables, today: Date, words: [Str]) -> Text fails Typo | Referral {
+fn plan_for(tables: Tables, today: Date, tag: Str, words: [Str]) -> Text fails Typo | Referral {
+  claim if succeeds { is_right_plan(tables, today, tag, words, result) }
+
   asked = request.parse(words, today)
   village = tables.villages.get(asked.village) else fail Typo.unknown_village
   history = card.read(tables, asked.birth, asked.entries, today.day_number())
   plan = calendar.make(history, village, today.day_number())
-  "{today} {asked.village} age {age_text(history.birth, today)} days\n{calendar_text(plan)}"
+  heading = "PLAN {tag} {today} {asked.village} age {age_text(history.birth, today)} days\n"
+  reply = heading + calendar_text(plan)
+  prove heading == promise.first_line(tag, today, words[0], history.birth)
+  prove is_permutation(history.doses.map(promise.as_written), request.doses_written(words[2..]))
+  prove promise.is_record_of(history, tables, today, words[1], words[2..])
+  prove promise.is_calendar_for(plan, history, village, time.epoch_day(today))
+  prove promise.is_plan_from(history, plan, tables, today, tag, words, reply)
+  reply
 }
 
 // The worker sees the age that was used, and so can catch a slip in typing it.

@@ -1,0 +1,94 @@
+// What a PLAN reply promises, from the request's words to the reply's, for claims to use.
+import time { Date }
+import ./age { Birth }
+import ./calendar { Calendar, is_safe_and_wanted }
+import ./clinic { Village }
+import ./lines { contents, listed_in }
+import ./record { Dose, Record }
+import ./request { Written, doses_written }
+import ./rules { are_in_order, is_too_old, lacks }
+import ./tables { Name, Tables }
+
+// `words` are those that follow the request's tag.
+pub spec fn is_right_plan(
+  tables: Tables,
+  today: Date,
+  tag: [u8],
+  words: [List<u8>],
+  reply: [u8],
+) -> Bool {
+  any history: Record {
+    any plan: Calendar {
+      is_plan_from(history, plan, tables, today, tag, words, reply)
+    }
+  }
+}
+
+pub spec fn is_plan_from(
+  history: Record,
+  plan: Calendar,
+  tables: Tables,
+  today: Date,
+  tag: [u8],
+  words: [List<u8>],
+  reply: [u8],
+) -> Bool {
+  if words.size < 2 { return false }
+  heading = first_line(tag, today, words[0], history.birth)
+  is_record_of(history, tables, today, words[1], words[2..])
+    and (any name, village in tables.villages {
+      name == words[0] and is_calendar_for(plan, history, village, time.epoch_day(today))
+    })
+    and reply.starts_with(heading)
+    and listed_in(reply[heading.size..]) == contents(plan)
+}
+
+// The record has the card's doses and no others, and each birthday that the request leaves
+// possible.
+pub spec fn is_record_of(
+  history: Record,
+  tables: Tables,
+  today: Date,
+  age_word: [u8],
+  card: [List<u8>],
+) -> Bool {
+  identical(history.tables, tables)
+    and is_permutation(history.doses.map(as_written), doses_written(card))
+    and (every dose in history.doses {
+      tables.vaccines.has(dose.vaccine) and dose.day <= time.epoch_day(today)
+    })
+    and are_in_order(history.doses)
+    and time.epoch_day(today) - history.birth.earliest <= tables.max_age_days
+    and every born: Date {
+      is_before_doses = every dose in history.doses { time.epoch_day(born) <= dose.day }
+      is_described = age.describes(age_word, born, today)
+      if history.birth.has(born) { is_described } else { not (is_described and is_before_doses) }
+    }
+}
+
+pub spec fn as_written(dose: Dose) -> Written {
+  Written { vaccine: dose.vaccine.name, day: dose.day }
+}
+
+pub spec fn is_calendar_for(plan: Calendar, history: Record, village: Village, today: Int) -> Bool {
+  at_end = history.doses + plan.doses
+  is_safe_and_wanted(history, plan.due_today)
+    and is_safe_and_wanted(history, plan.doses)
+    and (every dose in plan.due_today { dose.day == today })
+    and (every dose in plan.doses { dose.day >= today and village.is_clinic_day(dose.day) })
+    and are_in_order(plan.doses)
+    and (every series in plan.too_old {
+      is_too_old(history.tables, history.birth, at_end, series, village, today)
+    })
+    and every series: Name {
+      lacks(history.tables, at_end, series)
+        == (plan.too_old.has(series) or plan.undated.has(series))
+    }
+}
+
+pub spec fn first_line(tag: [u8], today: Date, village: [u8], birth: Birth) -> List<u8> {
+  youngest = signed_decimal(time.epoch_day(today) - birth.latest)
+  oldest = signed_decimal(time.epoch_day(today) - birth.earliest)
+  days = if birth.earliest == birth.latest { youngest } else { youngest + "-" + oldest }
+  "PLAN " + tag + " " + time.date_text(today) + " " + village + " age " + days + " days\n"
+}
