@@ -15,6 +15,9 @@ import ./tables { Tables }
 // Nothing is stored: the only use of a file is to read the tables.
 claim never uses files except [files.read]
 
+// Nothing is sent but by `answer`, so its claims cover every datagram.
+claim never uses Udp except [answer, next_datagram, net.listen_udp]
+
 const max_datagram_size = 65_535
 
 data Options is cli.Cli {
@@ -25,6 +28,10 @@ data Options is cli.Cli {
 data Datagram { sender: net.Peer, bytes: List<u8> }
 
 fn next_datagram(socket: net.Socket) -> tasks.Next<Datagram> {
+  claim never uses Udp except [Udp.receive]
+  claim never uses Log
+  claim never uses Stdout
+
   var bytes = List<u8>()
   match Udp.receive(socket, edit bytes, max_datagram_size) {
     :ok(_, sender) => :ok(Datagram { sender, bytes })
@@ -36,6 +43,7 @@ fn next_datagram(socket: net.Socket) -> tasks.Next<Datagram> {
 fn answer(socket: net.Socket, tables: Tables, local_zone: zone.Zone, datagram: Datagram) {
   claim never uses Log
   claim never uses Stdout
+  claim never uses Udp except [Udp.reply]
   claim Udp.reply.calls.size <= 1
   claim before Udp.reply(_, receiver, bytes) {
     receiver == datagram.sender and bytes.size <= 3 * datagram.bytes.size
@@ -59,6 +67,9 @@ fn answer(socket: net.Socket, tables: Tables, local_zone: zone.Zone, datagram: D
 
 // Returns true if it was canceled, and false if the socket failed.
 fn serve(socket: net.Socket, tables: Tables) -> Bool {
+  claim never uses Log
+  claim never uses Stdout
+
   local_zone = tables.zone()
   tasks.workers<Datagram>(
     limits: tasks.request_limits,

@@ -18,9 +18,13 @@ const max_amplification = 3
 
 // A reply either proposes nothing, or is a calendar for just the child that the datagram describes.
 pub spec fn is_right_reply(tables: Tables, today: Date, datagram: [u8], reply: [u8]) -> Bool {
-  words = datagram.map(byte => byte.upper_ascii()).utf8_lossy().word_list()
+  words = words_in(datagram)
   proposes_nothing(reply)
     or words.size >= 2 and is_right_plan(tables, today, words[1], words[2..], reply)
+}
+
+spec fn words_in(datagram: [u8]) -> List<List<u8>> {
+  datagram.map(byte => byte.upper_ascii()).utf8_lossy().word_list()
 }
 
 spec fn proposes_nothing(reply: [u8]) -> Bool {
@@ -32,6 +36,7 @@ spec fn proposes_nothing(reply: [u8]) -> Bool {
 pub fn reply_to(tables: Tables, today: Date, datagram: [u8]) -> Text? uses nothing {
   claim if result is some(reply) { reply.size <= 3 * datagram.size }
   claim if result is some(reply) { is_right_reply(tables, today, datagram, reply) }
+  claim if result is not none { words_in(datagram).first() == "CARD" }
 
   // A byte that isn't UTF-8 spoils only the word that it's in.
   text = datagram.upper_ascii().utf8_lossy()

@@ -97,6 +97,27 @@ pub proof fn no_dose_is_early(record: Record, born: Int, series: Name, at: Size)
   series_is_on_time(record.tables, record.birth, record.doses, born, series, at)
 }
 
+// The same for two series that are kept apart, seen from any two doses' dates.
+pub proof fn no_doses_are_too_close(
+  record: Record,
+  first: Size,
+  second: Size,
+  one: Name,
+  other: Name,
+) {
+  require are_in_order(record.doses), first < record.doses.size, second < record.doses.size
+  require record.doses[first].vaccine.components.has(one)
+  require record.doses[second].vaccine.components.has(other)
+  claim if record.tables.series.get(other)?.min_days_after.get(one) is some(min_days) {
+    not (0 < record.doses[second].day - record.doses[first].day < min_days)
+  }
+
+  if first < second {
+    prove may_follow(record.tables, record.birth, record.doses[..second], record.doses[second])
+    prove days_toward(record.doses[..second], one).has(record.doses[first].day)
+  }
+}
+
 spec fn is_on_time(tables: Tables, born: Int, series: Name, days: [DayNumber], at: Size) -> Bool {
   rules = tables.series.get(series) else return false
   rule = rule_for(rules, at) else return false
