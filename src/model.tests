@@ -7,16 +7,23 @@ import ./protocol
 import ./tables
 
 const today = 20_826  // 2027-01-08
+const weekdays_from_today: List<Text> = ["fri", "sat", "sun", "mon", "tue", "wed", "thu"]
 const series_names: List<Text> = ["A", "B", "C", "D"]
 
 data Rule { min_age_days: Int, min_interval_days: Int, max_age_days: Int? }
 data Series { doses: List<Rule>, extra: Rule?, min_days_after: Map<Text, Int> = Map() }
 data Vaccine { name: Text, components: List<Text>, card_only: Bool }
-data Village { dates: List<Date> }
+
+data Village {
+  dates: List<Date>,
+  weekdays: List<Text> = [],
+  weeks: List<Int> = [1, 2, 3, 4, 5],
+  closed: List<Date> = [],
+}
 
 data Program is Json {
   time_zone: Text = "UTC",
-  max_age_days: Int = 1000,
+  max_age_days: Int = 50_000,
   max_hold_days: Int,
   series: Map<Text, Series>,
   vaccines: List<Vaccine>,
@@ -59,14 +66,30 @@ fn random_program(edit rng: Rng) -> Program {
     }
   }
 
-  var dates = List<Date>()
-  (rarity, last) = (1 + rng.below(6), if rng.below(5) == 0 { rng.below(40) } else { 250 })
-  for day in -3..last {
-    if rng.below(rarity) == 0 { dates.push(date_of(today + day)) }
+  villages: Map<Text, Village> = Map.of_pairs([("V", random_village(edit rng))])
+  Program { max_hold_days: rng.below(15), series, vaccines, villages }
+}
+
+fn random_village(edit rng: Rng) -> Village {
+  last = if rng.below(5) == 0 { rng.below(40) } else { 250 }
+  var village = Village { dates: random_dates(edit rng, 1 + rng.below(6), last) }
+  if rng.below(2) == 0 {
+    village.closed = random_dates(edit rng, 2 + rng.below(8), 100)
   }
 
-  villages: Map<Text, Village> = Map.of_pairs([("V", Village { dates })])
-  Program { max_hold_days: rng.below(15), series, vaccines, villages }
+  if rng.below(3) > 0 { return village }
+
+  village.dates = random_dates(edit rng, 10 + rng.below(100), 60)
+  village.weekdays = weekdays_from_today.filter(_ => rng.below(3) == 0)
+  if rng.below(2) == 0 { village.weeks.retain(_ => rng.below(2) == 0) }
+  village
+}
+
+fn random_dates(edit rng: Rng, rarity: Int, last: Int) -> List<Date> {
+  var dates =
+    range_days(today - 3, today + last - 1).filter(_ => rng.below(rarity) == 0).map(date_of)
+  rng.shuffle(edit dates)
+  dates
 }
 
 fn days_toward(shots: [Shot], series: Str) -> List<Int> {
@@ -103,20 +126,41 @@ fn Program.is_wanted(self, shots: [Shot], name: Str) -> Bool {
   )
 }
 
-fn Program.has_clinic(self, day: Int) -> Bool {
-  @villages.any((_, village) => village.dates.has(date_of(day)))
+fn Program.village(self) -> read Village {
+  from self
+
+  @villages.get("V") else panic("each program has it")
+}
+
+fn Village.has_clinic(self, day: Int) -> Bool {
+  date = date_of(day)
+  if @closed.has(date) { return false }
+  if @dates.has(date) { return true }
+  if not @weekdays.has(weekdays_from_today[(day - today).floor_mod(7)]) { return false }
+
+  // Counts that weekday's turns in the month so far.
+  @weeks.has([0, 7, 14, 21, 28].count(back => date_of(day - back).month == date.month))
+}
+
+fn Village.is_regular(self) -> Bool { not @weekdays.is_empty() and not @weeks.is_empty() }
+
+// Regular days never run out, but any plan is over after 250 days and this many clinics.
+const enough_clinics = 20
+
+fn Village.clinic_days(self) -> List<Int> {
+  var days = List<Int>(), day = today
+  while day < today + 250 or @is_regular() and days.size < enough_clinics {
+    if @has_clinic(day) { days.push(day) }
+    day += 1
+  }
+
+  days
 }
 
 data Child { birthdays: List<Int>, age: Text, card: List<Shot> }
 
 fn Program.suits(self, shots: [Shot], child: Child) -> Bool {
   child.birthdays.all(born => @allows(shots, born))
-}
-
-// The last day that the village knows about, which is yesterday if it has no clinic to come.
-fn Program.last_known_day(self) -> Int {
-  days = @villages.values().flat_map(village => village.dates.map(date => Int(date.day_number())))
-  (days + [today - 1]).max() else panic("yesterday is there")
 }
 
 // How far one series has got. One with no doses had its last long ago.
@@ -148,10 +192,13 @@ fn Judge.new(program: Program, child: Child) -> Judge {
   Judge {
     series: program.series.values(),
     visits: visits[1..],
-    clinic_days: range_days(today, program.last_known_day()).filter(day => program.has_clinic(day)),
+    clinic_days: program.village().clinic_days(),
     birthdays: child.birthdays,
   }
 }
+
+// It's yesterday if the village has no clinic to come.
+fn Judge.last_known_day(self) -> Int { @clinic_days.last() else today - 1 }
 
 fn range_days(first: Int, last: Int) -> List<Int> {
   List.filled_by(last + 1 - first, n => first + n)
@@ -323,11 +370,13 @@ fn check_is_safe_and_whole(program: Program, child: Child, plan: Plan) {
     }
   }
 
-  expect plan.shots.all(shot => shot.day >= today and program.has_clinic(shot.day))
+  expect plan.shots.all(shot => shot.day >= today and program.village().has_clinic(shot.day))
   expect plan.shots.map(shot => shot.day).is_sorted()
-  if program.has_clinic(today) {
+  if program.village().has_clinic(today) {
     expect plan.shots.filter(shot => shot.day == today) == plan.due
   }
+
+  if program.village().is_regular() { expect plan.undated.is_empty() }
 
   shots = child.card + plan.shots
   for name, series in program.series {
@@ -344,7 +393,7 @@ fn check_spoils_nothing(program: Program, judge: Judge, child: Child, plan: Plan
   goal = judge.goal(child.card)
   if not judge.can_reach(goal, child.card, today) { return }
   expect judge.can_reach(goal, child.card + plan.due, today + 1)
-  expect judge.can_reach(goal, child.card + plan.shots, program.last_known_day() + 1)
+  expect judge.can_reach(goal, child.card + plan.shots, judge.last_known_day() + 1)
 }
 
 // A worker who gives what's due, or keeps some of the visits, and then asks again, gets a calendar.
@@ -394,9 +443,9 @@ fn check_keeps_up(program: Program, child: Child, plan: Plan, soonest: Plan) {
 }
 
 // Keeps every visit, and asks again once there's a clinic on each day after the last known one.
-fn check_goes_on(program: Program, child: Child, plan: Plan) {
+fn check_goes_on(program: Program, judge: Judge, child: Child, plan: Plan) {
   [born] = child.birthdays else return
-  day = program.last_known_day() + 1
+  day = judge.last_known_day() + 1
   dates = List.filled_by(150, later => date_of(day + later))
   reopened = Program { ..program, villages: Map.of_pairs([("V", Village { dates })]) }
   grown = Child { ..child, age: "{date_of(born)}", card: child.card + plan.shots }
@@ -436,7 +485,7 @@ fn check_random_case(seed: u64) -> Str {
   check_spoils_nothing(program, judge, child, plan)
   check_all_is_due(program, judge, child, plan)
   check_can_be_followed(program, child, plan)
-  if not plan.undated.is_empty() { check_goes_on(program, child, plan) }
+  if not plan.undated.is_empty() { check_goes_on(program, judge, child, plan) }
 
   unheld = reply_for(Program { ..program, max_hold_days: 0 }, child)
   soonest = plan_in(unheld) else {
@@ -459,7 +508,7 @@ test "a reply agrees with the rules" (seed: u64) { _ = check_random_case(seed) }
 test "the random cases reach each kind of reply" {
   set_time_limit(120s)
   var kinds = Map<Text, Int>()
-  for seed in 0..u64(1200) { kinds.increment(check_random_case(seed)) }
+  for seed in 0..u64(1800) { kinds.increment(check_random_case(seed)) }
   for kind in ["bad card", "no calendar", "dose left out", "fewer visits", "soonest"] {
     expect (kinds.get(kind) else 0) >= 30
   }
