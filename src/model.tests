@@ -37,18 +37,26 @@ fn date_of(day: Int) -> Date {
   Date.from_day_number(time.DayNumber.of(day) else panic("it's near today"))
 }
 
-fn random_rule(edit rng: Rng, position: Int) -> Rule {
+// In tight tables, more doses have a maximum age, and more are held up by another series.
+type Tightness = loose | tight
+
+fn random_rule(edit rng: Rng, position: Int, tightness: Tightness) -> Rule {
   min_age_days = 8 * position + rng.below(25)
-  max_age_days = if rng.below(8) == 0 { min_age_days + rng.below(60) } else { none }
+  max_age_days = match tightness {
+    :loose if rng.below(8) == 0 => min_age_days + rng.below(60)
+    :tight if position > 0 and rng.below(2) == 0 => min_age_days + 15 + rng.below(25)
+    else => none
+  }
+
   Rule { min_age_days, min_interval_days: 1 + rng.below(12), max_age_days }
 }
 
-fn random_program(edit rng: Rng) -> Program {
+fn random_program(edit rng: Rng, tightness: Tightness) -> Program {
   var series = Map<Text, Series>(), vaccines = List<Vaccine>()
   for name in series_names {
     var doses = List<Rule>()
-    for position in 0..=rng.below(3) { doses.push(random_rule(edit rng, position)) }
-    extra = if rng.below(2) == 0 { random_rule(edit rng, 3) } else { none }
+    for position in 0..=rng.below(3) { doses.push(random_rule(edit rng, position, tightness)) }
+    extra = if rng.below(2) == 0 { random_rule(edit rng, 3, tightness) } else { none }
     series[name] = Series { doses, extra }
   }
 
@@ -59,10 +67,10 @@ fn random_program(edit rng: Rng) -> Program {
   }
 
   for (one, other) in [("C", "D"), ("D", "A")] {
-    if rng.below(2) == 0 { continue }
+    if tightness == :loose and rng.below(2) == 0 { continue }
     for (name, earlier) in [(one, other), (other, one)] {
       edit spaced = series.get(name) else panic("it was added above")
-      spaced.min_days_after[earlier] = rng.below(15)
+      spaced.min_days_after[earlier] = rng.below(if tightness == :tight { 30 } else { 15 })
     }
   }
 
@@ -259,30 +267,74 @@ fn Judge.explore(
   earlier.push(days)
 
   for visit in @visits {
-    if not visit.all(
-      vaccine => positions(vaccine).any(at => progress[at].count < @series[at].doses.size)
-    ) {
-      continue
-    }
-
-    given = positions(visit.join(""))
-    var first = start
-    for at in given {
-      for other, min_days in @series[at].min_days_after {
-        first = max(first, progress[positions(other)[0]].last + min_days)
-      }
-    }
-
-    day = @first_day(given, progress, first) else continue
-    var after = copy progress
-    for at in given {
-      after[at] = Progress { count: after[at].count + 1, last: day }
-    }
-
+    (day, after) = @after_visit(visit, progress, start) else continue
     if @explore(goal, after, day + 1, edit tried) { return true }
   }
 
   false
+}
+
+// Makes the visit on its first day from `start` on, if it has one and each vaccine is needed.
+fn Judge.after_visit(
+  self,
+  visit: [Text],
+  progress: [Progress],
+  start: Int,
+) -> (Int, List<Progress>)? {
+  if not visit.all(
+    vaccine => positions(vaccine).any(at => progress[at].count < @series[at].doses.size)
+  ) {
+    return none
+  }
+
+  given = positions(visit.join(""))
+  var first = start
+  for at in given {
+    for other, min_days in @series[at].min_days_after {
+      first = max(first, progress[positions(other)[0]].last + min_days)
+    }
+  }
+
+  day = try @first_day(given, progress, first)
+  var after = copy progress
+  for at in given {
+    after[at] = Progress { count: after[at].count + 1, last: day }
+  }
+
+  (day, after)
+}
+
+// Whether the series lacks a dose that its own rules allow at no clinic to come.
+fn Judge.is_too_old(self, at: Size, progress: [Progress]) -> Bool {
+  progress[at].count < @series[at].doses.size and @first_day([at], progress, today) is none
+}
+
+fn Judge.is_over(self, progress: [Progress]) -> Bool {
+  every at in 0..progress.size {
+    progress[at].count >= @series[at].doses.size or @is_too_old(at, progress)
+  }
+}
+
+// Unlike `can_reach`, this skips no order of visits, since later days can end a series by its age.
+fn Judge.can_come_to(self, shots: [Shot], start: Int, is_end: fn([Progress]) -> Bool) -> Bool {
+  var seen = Set<(Int, List<Progress>)>()
+  var left: List<(Int, List<Progress>)> = [(start, progress_of(shots))]
+  while left.pop() is some((first, progress)) {
+    if is_end(progress) { return true }
+    for visit in @visits {
+      (day, after) = @after_visit(visit, progress, first) else continue
+      if seen.has((day, after)) { continue }
+      seen.add((day, after))
+      left.push((day + 1, after))
+    }
+  }
+
+  false
+}
+
+// Whether each series can be taken to its end, or to its own maximum age.
+fn Judge.can_finish(self, shots: [Shot], start: Int) -> Bool {
+  @can_come_to(shots, start, progress => @is_over(progress))
 }
 
 // Returns where each of these series is in `series_names`.
@@ -307,8 +359,8 @@ fn Program.additions(
 }
 
 // Most of the card follows the rules, or nearly every child would be referred.
-fn random_child(edit rng: Rng, program: Program) -> Child {
-  days_old = rng.below(60)
+fn random_child(edit rng: Rng, program: Program, tightness: Tightness) -> Child {
+  days_old = rng.below(if tightness == :tight { 35 } else { 60 })
   born = today - days_old
   var card = List<Shot>()
   for _ in 0..rng.below(12) {
@@ -387,13 +439,22 @@ fn check_is_safe_and_whole(program: Program, child: Child, plan: Plan) {
   }
 }
 
-// If every series could get all that its own maximum age allows, it still can after what's due,
-// and after the calendar.
-fn check_spoils_nothing(program: Program, judge: Judge, child: Child, plan: Plan) {
+// Every series can be finished after what's due, and after the calendar. If each could get all
+// that its own maximum age allows, it still can. Returns whether they could.
+fn check_spoils_nothing(judge: Judge, child: Child, plan: Plan) -> Bool {
   goal = judge.goal(child.card)
-  if not judge.can_reach(goal, child.card, today) { return }
-  expect judge.can_reach(goal, child.card + plan.due, today + 1)
-  expect judge.can_reach(goal, child.card + plan.shots, judge.last_known_day() + 1)
+  is_in_reach = judge.can_reach(goal, child.card, today)
+  for (given, start) in [(plan.due, today + 1), (plan.shots, judge.last_known_day() + 1)] {
+    if child.birthdays.size == 1 { expect judge.can_finish(child.card + given, start) }
+    if is_in_reach { expect judge.can_reach(goal, child.card + given, start) }
+  }
+
+  is_in_reach
+}
+
+fn check_too_old(judge: Judge, child: Child, plan: Plan) {
+  end = progress_of(child.card + plan.shots)
+  for at, name in series_names { expect plan.too_old.has(name) == judge.is_too_old(at, end) }
 }
 
 // A worker who gives what's due, or keeps some of the visits, and then asks again, gets a calendar.
@@ -454,10 +515,10 @@ fn check_goes_on(program: Program, judge: Judge, child: Child, plan: Plan) {
 }
 
 // Returns the kind of reply that it checked.
-fn check_random_case(seed: u64) -> Str {
+fn check_random_case(seed: u64, tightness: Tightness) -> Str {
   var rng = random.new(seed)
-  program = random_program(edit rng)
-  child = random_child(edit rng, program)
+  program = random_program(edit rng, tightness)
+  child = random_child(edit rng, program, tightness)
   reply = reply_for(program, child)
   if not program.suits(child.card, child) {
     expect reply.starts_with("REFER 1 ") and reply.contains(" on 20")
@@ -482,7 +543,8 @@ fn check_random_case(seed: u64) -> Str {
   }
 
   check_is_safe_and_whole(program, child, plan)
-  check_spoils_nothing(program, judge, child, plan)
+  is_in_reach = check_spoils_nothing(judge, child, plan)
+  check_too_old(judge, child, plan)
   check_all_is_due(program, judge, child, plan)
   check_can_be_followed(program, child, plan)
   if not plan.undated.is_empty() { check_goes_on(program, judge, child, plan) }
@@ -496,20 +558,36 @@ fn check_random_case(seed: u64) -> Str {
 
   leaves_out = check_is_soonest(program, judge, child, soonest)
   check_keeps_up(program, child, plan, soonest)
-  if leaves_out { return "dose left out" }
+  if leaves_out {
+    return if is_in_reach { "dose left out" } else { "fewer doses" }
+  }
 
   // Where no dose has to be left out, a hold can only be there to save a visit.
   expect plan.visits < soonest.visits or plan == soonest
+  if not is_in_reach { return "fewer doses" }
   if plan.visits < soonest.visits { "fewer visits" } else { "soonest" }
 }
 
-test "a reply agrees with the rules" (seed: u64) { _ = check_random_case(seed) }
+test "a reply agrees with the rules" (seed: u64, tightness: Tightness) {
+  _ = check_random_case(seed, tightness)
+}
+
+fn check_reaches(kinds: [Str], cases: u64, tightness: Tightness) {
+  var reached = Map<Text, Int>()
+  for seed in 0..cases { reached.increment(check_random_case(seed, tightness)) }
+  for kind in kinds { expect (reached.get(kind) else 0) >= 30 }
+}
 
 test "the random cases reach each kind of reply" {
   set_time_limit(120s)
-  var kinds = Map<Text, Int>()
-  for seed in 0..u64(1800) { kinds.increment(check_random_case(seed)) }
-  for kind in ["bad card", "no calendar", "dose left out", "fewer visits", "soonest"] {
-    expect (kinds.get(kind) else 0) >= 30
-  }
+  check_reaches(
+    ["bad card", "no calendar", "dose left out", "fewer visits", "soonest"],
+    1800,
+    :loose,
+  )
+}
+
+test "tight tables reach calendars in which a series can't have all that its age allows" {
+  set_time_limit(120s)
+  check_reaches(["fewer doses"], 1000, :tight)
 }
