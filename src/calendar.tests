@@ -209,6 +209,15 @@ test "a dose isn't due if the child would be referred once it's on the card" {
   expect shown(12, [], village, tables) == " | 16: B | 32: AB C | too old A"
 }
 
+test "a rough age isn't too old if an earlier clinic suits some of its birthdays" {
+  // A child who was born on day -3 could have A on day 24, and one born on day 0 never could.
+  tables = tables_of([("A", [rule(27, 0, 37)])], ["A"])
+  village = on_days([24, 40])
+  expect shown(0, [], village, tables, Birth { earliest: -2, latest: 0 }) == " | too old A"
+  expect shown(0, [], village, tables, Birth { earliest: -3, latest: 0 })
+    .starts_with("A can't be judged from a rough age")
+}
+
 test "a dose waits if its spacing would take another series past its maximum age" {
   tables = example_with(`270 }], "min_days_after"`, `280, "max_age_days": 290 }], "min_days_after"`)
   expect shown(270, early_doses + penta_doses, tables: tables) == " | 280: MR YF | 450: MR"

@@ -205,6 +205,8 @@ fn Judge.new(program: Program, child: Child) -> Judge {
   }
 }
 
+fn Judge.knowing(self, born: Int) -> Judge { Judge { ..self, birthdays: [born] } }
+
 // It's yesterday if the village has no clinic to come.
 fn Judge.last_known_day(self) -> Int { @clinic_days.last() else today - 1 }
 
@@ -452,9 +454,13 @@ fn check_spoils_nothing(judge: Judge, child: Child, plan: Plan) -> Bool {
   is_in_reach
 }
 
+// A series is called too old just if it is, whichever birthday is the real one.
 fn check_too_old(judge: Judge, child: Child, plan: Plan) {
   end = progress_of(child.card + plan.shots)
-  for at, name in series_names { expect plan.too_old.has(name) == judge.is_too_old(at, end) }
+  for born in child.birthdays {
+    exact = judge.knowing(born)
+    for at, name in series_names { expect plan.too_old.has(name) == exact.is_too_old(at, end) }
+  }
 }
 
 // A worker who gives what's due, or keeps some of the visits, and then asks again, gets a calendar.

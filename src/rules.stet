@@ -64,8 +64,8 @@ pub spec fn are_wanted(tables: Tables, doses: [Dose], start: Int) -> Bool {
   }
 }
 
-// Whether the child, whichever of the birthdays is the real one, is past the maximum age of the
-// series' next dose at every clinic to come at which its own minimum age and interval allow it.
+// Whether the series' next dose has a maximum age, and its own ages and interval allow it at no
+// clinic to come, whichever of the birthdays is the real one.
 pub spec fn is_too_old(
   tables: Tables,
   birth: Birth,
@@ -77,13 +77,12 @@ pub spec fn is_too_old(
   rules = tables.series.get(series) else return false
   given = days_toward(doses, series)
   rule = rule_for(rules, given.size) else return false
-  max_age = rule.max_age_days else return false
+  if rule.max_age_days is none { return false }
   every day: DayNumber {
-    is_due = day - birth.latest >= rule.min_age_days
+    is_chance = day >= today
+      and village.could_have_clinic_on(day)
       and every before in given { day - before >= rule.min_interval_days }
-    if day >= today and village.could_have_clinic_on(day) and is_due {
-      day - birth.latest > max_age
-    }
+    every born in birth.earliest..=birth.latest { not (is_chance and is_of_age(rule, day - born)) }
   }
 }
 

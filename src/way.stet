@@ -191,5 +191,13 @@ pub fn age_at_next_chance(
   series: Name,
 ) -> record.Reason? {
   due = try DayNumber.of(max(today, try history.due_day(series)))
-  record.reason_by_age(try history.next_rule(series), history.birth, village.next_chance(due))
+  rule = try history.next_rule(series)
+  reason = try record.reason_by_age(rule, history.birth, village.next_chance(due))
+
+  // With an earlier birthday the dose would be due sooner, and an earlier clinic may be in time.
+  interval_ends = history.days_of(series).last().map(day => day + rule.min_interval_days) else today
+  soonest =
+    try DayNumber.of(max(today, max(history.birth.earliest + rule.min_age_days, interval_ends)))
+  is_past = record.reason_by_age(rule, history.birth, village.next_chance(soonest)) == :too_old
+  if reason == :too_old and not is_past { :age_unclear } else { reason }
 }
