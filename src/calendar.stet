@@ -4,7 +4,9 @@ import ./clinic { Village }
 import ./draft { Draft, Proposal }
 import ./record { Dose, Record }
 import ./referral { Referral }
-import ./rules { are_in_order, are_wanted, follow_tables, is_too_old, lacks }
+import ./rules {
+  are_in_order, are_wanted, days_toward, follow_tables, is_too_old, lacks, visits_in,
+}
 import ./tables { Name }
 import ./way { Budget, Goal, Way }
 
@@ -21,6 +23,25 @@ pub data Calendar {
 pub spec fn is_safe_and_wanted(history: Record, proposed: [Dose]) -> Bool {
   follow_tables(history.tables, history.birth, history.doses + proposed)
     and are_wanted(history.tables, history.doses + proposed, history.doses.size)
+}
+
+// A calendar is the soonest one, or else has fewer visits, and no needed dose is held too long.
+spec fn holds_are_fair(history: Record, planned: [Dose], soonest: [Dose]) -> Bool {
+  is_soonest = planned.size == soonest.size and every at, dose in planned {
+    dose.vaccine.name == soonest[at].vaccine.name and dose.day == soonest[at].day
+  }
+
+  is_within_hold(history, planned, soonest)
+    and (is_soonest or visits_in(planned) < visits_in(soonest))
+}
+
+spec fn is_within_hold(history: Record, planned: [Dose], soonest: [Dose]) -> Bool {
+  every series, rules in history.tables.series {
+    days = days_toward(history.doses + planned, series)
+    every at, day in days_toward(history.doses + soonest, series) {
+      at >= rules.doses.size or at < days.size and days[at] - day <= history.tables.max_hold_days
+    }
+  }
 }
 
 pub fn make(history: Record, village: Village, today: DayNumber) -> Calendar fails Referral {
@@ -51,6 +72,15 @@ pub fn make(history: Record, village: Village, today: DayNumber) -> Calendar fai
     }
   }
 
+  claim if succeeds {
+    soonest_doses = way.soonest(history, village, today).1.doses
+    holds_are_fair(
+      history,
+      result.doses,
+      Draft(history, village, today).after(soonest_doses).planned(),
+    )
+  }
+
   // An exact age is never called rough.
   claim if fails :series_unclear(_) { history.birth.earliest < history.birth.latest }
 
@@ -62,8 +92,7 @@ pub fn make(history: Record, village: Village, today: DayNumber) -> Calendar fai
     }
   }
 
-  var goal = Goal(history, village, today), budget = Budget()
-  soonest = goal.soonest_way(edit budget)
+  (goal, soonest) = way.soonest(history, village, today)
   plan = plan_visits(Draft(history, village, today), goal, soonest)
 
   var too_old = List<Name>(), undated = List<Name>()
@@ -80,7 +109,7 @@ pub fn make(history: Record, village: Village, today: DayNumber) -> Calendar fai
   // A dead end that lies after the last clinic day is named only if nothing comes up before it.
   refer_if_spoiled(soonest)
 
-  budget = Budget()
+  var budget = Budget()
   due = if village.next_chance(today) == today { soonest } else { goal.way_from_today(edit budget) }
   refer_if_spoiled(due)
 
@@ -100,20 +129,27 @@ fn due_on(history: Record, day: DayNumber, found: Way) -> List<Dose> {
   after.doses[history.doses.size..]
 }
 
-// The plain plan leaves no dose out of a visit, and it stands unless it spoils a series or falls
-// behind the soonest way. If there's no way, it's the one that shows why.
+// The plain plan leaves no dose out of a visit. It stands if it spoils no series, and is either the
+// soonest way's or a fair trade for it. If there's no way, it's the one that shows why.
 fn plan_visits(take start: Draft, goal: Goal, soonest_way: Way) -> Draft {
   from start
   claim result.has_same_task(old start)
+  claim if soonest_way.spoiled.is_empty() {
+    holds_are_fair(result.card, result.planned(), (old start).after(soonest_way.doses).planned())
+  }
 
   village = start.village
   rushed = way.rushed_doses(start.card, village, village.next_chance(start.today))
   plain = with_few_visits(start, rushed, (history, day) => way.rushed_doses(history, village, day))
   if not soonest_way.spoiled.is_empty() { return plain }
 
-  var soonest = copy start, budget = Budget()
-  soonest.follow(soonest_way.doses)
-  if keeps_up(plain, soonest) and goal.can_be_reached_after(plain, edit budget) { return plain }
+  soonest = start.after(soonest_way.doses)
+  is_fair = plain.visit_count() < soonest.visit_count()
+    or draft.proposals(plain.planned()) == draft.proposals(soonest.planned())
+  var budget = Budget()
+  if is_fair and keeps_up(plain, soonest) and goal.can_be_reached_after(plain, edit budget) {
+    return plain
+  }
 
   with_few_visits(start, soonest_way.doses, (history, day) => {
     held = goal.way_from(history, day, edit budget)
@@ -131,9 +167,9 @@ fn with_few_visits(
 ) -> Draft {
   from start
   claim result.has_same_task(old start)
+  claim holds_are_fair(result.card, result.planned(), (old start).after(soonest_doses).planned())
 
-  var soonest = copy start
-  soonest.follow(soonest_doses)
+  soonest = start.after(soonest_doses)
 
   // Nothing is held back at the next clinic, since the child may not come to another.
   var settled = start
@@ -141,12 +177,17 @@ fn with_few_visits(
 
   var best = copy soonest, attempts = 0
   while best.planned().get(settled.planned().size)?.day is some(first) {
+    invariant holds_are_fair(best.card, best.planned(), soonest.planned())
+      and best.visit_count() <= soonest.visit_count()
+
     for day in Set.of(settled.ready_days().sorted()) {
+      invariant holds_are_fair(best.card, best.planned(), soonest.planned())
+        and best.visit_count() <= soonest.visit_count()
+
       if not (first < day <= first + settled.record.tables.max_hold_days) { continue }
       if attempts == max_attempts { return best }
       attempts += 1
-      var attempt = copy settled
-      attempt.follow(plan_from(settled.record, day) else continue)
+      attempt = settled.after(plan_from(settled.record, day) else continue)
       if attempt.visit_count() < best.visit_count() and keeps_up(attempt, soonest) {
         best = attempt
       }
@@ -162,6 +203,11 @@ fn with_few_visits(
 // Whether saving visits has cost the child no dose, and has delayed none by more than the tables
 // allow. Each dose is compared with the soonest plan's, so short holds can't add up to a long one.
 fn keeps_up(plan: Draft, soonest: Draft) -> Bool {
+  proved require plan.has_same_task(soonest)
+  claim if result { is_within_hold(plan.card, plan.planned(), soonest.planned()) }
+
+  prove identical(plan.record.doses, plan.card.doses + plan.planned())
+  prove identical(soonest.record.doses, plan.card.doses + soonest.planned())
   tables = soonest.record.tables
   tables.series.all((series, rules) => {
     days = plan.record.days_of(series).first_items(rules.doses.size)

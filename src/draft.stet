@@ -2,7 +2,7 @@
 import time { DayNumber }
 import ./clinic { Village }
 import ./record { Dose, Record }
-import ./rules { are_in_order, are_wanted }
+import ./rules { are_in_order, are_wanted, visits_in }
 import ./tables { Name, Vaccine }
 
 // A dose that a search has chosen. It's planned only if the record allows it.
@@ -43,7 +43,11 @@ pub fn Draft.new(card: Record, village: Village, today: DayNumber) -> Draft {
 
 pub fn Draft.planned(self) -> [Dose] { @record.doses[@card.doses.size..] }
 
-pub fn Draft.visit_count(self) -> Size { @planned().chunks_by(dose => dose.day).size }
+pub fn Draft.visit_count(self) -> Size {
+  claim result == visits_in(@planned())
+
+  @planned().chunks_by(dose => dose.day).size
+}
 
 // Plans the doses that are proposed for that day, if it's a known clinic day after the other
 // visits.
@@ -56,10 +60,12 @@ pub fn Draft.visit(edit self, day: DayNumber, doses: [Proposal]) {
 }
 
 // Plans each of a way's visits, as far as the known clinic days go.
-pub fn Draft.follow(edit self, doses: [Proposal]) {
-  claim @has_same_task(old self)
+pub fn Draft.after(take self, doses: [Proposal]) -> Draft {
+  from self
+  claim result.has_same_task(old self)
 
   for visit in doses.chunks_by(dose => dose.day) { @visit(visit[0].day, visit) }
+  self
 }
 
 // Returns, for each vaccine that the child still needs, the first clinic day after the planned

@@ -248,6 +248,12 @@ fn Judge.goal(self, shots: [Shot]) -> List<Int> {
   progress.map(each => each.count)
 }
 
+// Returns how many of its needed doses each series has.
+fn Judge.counts(self, shots: [Shot]) -> List<Int> {
+  progress = progress_of(shots)
+  List.filled_by(progress.size, at => min(progress[at].count, @series[at].doses.size))
+}
+
 fn Judge.can_reach(self, goal: [Int], shots: [Shot], start: Int) -> Bool {
   var tried = Map<List<Int>, List<List<Int>>>()
   @explore(goal, progress_of(shots), start, edit tried)
@@ -358,6 +364,28 @@ fn Program.additions(
   judge.visits
     .filter(visit => visit.all(vaccine => allowed.has(vaccine)))
     .map(visit => shots + visit.map(vaccine => Shot { vaccine, day }))
+}
+
+// The soonest calendar that spoils nothing. At each clinic it takes the best vaccines that it can,
+// by the needs that they fill, then by the fewest components, and then in the tables' order.
+fn Program.soonest_shots(self, judge: Judge, child: Child, goal: [Int]) -> List<Shot> {
+  var shots = copy child.card
+  for day in judge.clinic_days {
+    ranked = @vaccines.sorted_by(
+      vaccine => (-vaccine.components.count(name => @lacks(shots, name)), vaccine.components.size)
+    )
+    choices = @additions(judge, shots, day, child)
+      .map(
+        more => ranked
+          .map(vaccine => Shot { vaccine: vaccine.name, day })
+          .filter(shot => more[shots.size..].has(shot))
+      )
+      .sorted_by(visit => ranked.map(vaccine => not visit.has(Shot { vaccine: vaccine.name, day })))
+    shots += choices.first_where(visit => judge.can_reach(goal, shots + visit, day + 1))
+      else continue
+  }
+
+  shots[child.card.size..]
 }
 
 // Most of the card follows the rules, or nearly every child would be referred.
@@ -500,10 +528,14 @@ fn check_is_soonest(program: Program, judge: Judge, child: Child, plan: Plan) ->
   leaves_out
 }
 
-fn check_keeps_up(program: Program, child: Child, plan: Plan, soonest: Plan) {
+// Nothing is held at the next clinic, no dose is held too long, and holding saves a visit.
+fn check_holds(program: Program, judge: Judge, child: Child, plan: Plan, soonest: [Shot]) {
+  first = judge.clinic_days.first()
+  expect plan.shots.filter(shot => shot.day == first) == soonest.filter(shot => shot.day == first)
+  expect plan.visits < soonest.chunks_by(shot => shot.day).size or plan.shots == soonest
   for name, series in program.series {
     days = days_toward(child.card + plan.shots, name)
-    for at, day in days_toward(child.card + soonest.shots, name).first_items(series.doses.size) {
+    for at, day in days_toward(child.card + soonest, name).first_items(series.doses.size) {
       expect at < days.size and days[at] <= day + program.max_hold_days
     }
   }
@@ -555,6 +587,11 @@ fn check_random_case(seed: u64, tightness: Tightness) -> Str {
   check_can_be_followed(program, child, plan)
   if not plan.undated.is_empty() { check_goes_on(program, judge, child, plan) }
 
+  if is_in_reach or plan.undated.is_empty() {
+    goal = if is_in_reach { judge.goal(child.card) } else { judge.counts(child.card + plan.shots) }
+    check_holds(program, judge, child, plan, program.soonest_shots(judge, child, goal))
+  }
+
   unheld = reply_for(Program { ..program, max_hold_days: 0 }, child)
   soonest = plan_in(unheld) else {
     // Now and then, a hold finishes a series that a rough age leaves unclear in the soonest plan.
@@ -563,14 +600,10 @@ fn check_random_case(seed: u64, tightness: Tightness) -> Str {
   }
 
   leaves_out = check_is_soonest(program, judge, child, soonest)
-  check_keeps_up(program, child, plan, soonest)
-  if leaves_out {
-    return if is_in_reach { "dose left out" } else { "fewer doses" }
-  }
-
-  // Where no dose has to be left out, a hold can only be there to save a visit.
-  expect plan.visits < soonest.visits or plan == soonest
+  check_holds(program, judge, child, plan, soonest.shots)
+  if plan.visits >= soonest.visits { expect plan == soonest }
   if not is_in_reach { return "fewer doses" }
+  if leaves_out { return "dose left out" }
   if plan.visits < soonest.visits { "fewer visits" } else { "soonest" }
 }
 

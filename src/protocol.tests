@@ -187,6 +187,20 @@ test "a calendar that already keeps clear of a spoiling dose isn't planned anew"
     """
 }
 
+test "a dose isn't held if the soonest calendar has as few visits" {
+  // Holding OPV until 12 February would also keep clear of the HIB, with as many visits as these.
+  expect ask("CARD 1 TOWN 1402D DTP 2025-03-13 2025-05-19 HIB 2026-12-18") == """
+    PLAN 1 2027-01-08 TOWN age 1402 days
+    DUE MR BCG OPV HEPB YF
+    2027-01-08 MR BCG OPV HEPB YF
+    2027-01-15 HIB
+    2027-02-05 OPV HEPB MR
+    2027-03-05 PENTA OPV
+    TOO-OLD POLIO-BIRTH ROTA
+
+    """
+}
+
 test "of two reasons to refer, the one that comes up by the last clinic day is given" {
   expect ask("CARD 1 ISLAND 23M HIB 2027-01-06").contains("ROTA can't be judged from a rough age")
   expect ask("CARD 1 KALO 23M HIB 2027-01-06").contains("no way was found to finish DTP")

@@ -46,6 +46,9 @@ pub spec fn are_in_order(doses: [Dose]) -> Bool {
   }
 }
 
+// Counts the days, for doses that are in order.
+pub spec fn visits_in(doses: [Dose]) -> Int { doses.chunks_by(dose => dose.day).size }
+
 pub spec fn lacks(tables: Tables, doses: [Dose], series: Name) -> Bool {
   tables.series.get(series) is some(rules) and days_toward(doses, series).size < rules.doses.size
 }

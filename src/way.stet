@@ -25,6 +25,13 @@ pub type Goal {
   is_lowered: Bool = false,  // whether any of those is less than the series' own rules allow
 }
 
+// Returns the soonest way for this child, and the goal that it meets.
+pub fn soonest(card: Record, village: Village, today: DayNumber) -> (Goal, Way) {
+  var goal = Goal(card, village, today), budget = Budget()
+  way = goal.soonest_way(edit budget)
+  (goal, way)
+}
+
 // Each series is to get as many of its doses as its own rules allow. So a series can't be made too
 // old, and then excused, by putting off its doses.
 pub fn Goal.new(card: Record, village: Village, today: DayNumber) -> Goal {
