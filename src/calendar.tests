@@ -241,6 +241,24 @@ test "no dose is put off so that a dead end can pass for a maximum age" {
     == "no way was found to finish DTP"
 }
 
+test "if only one of two series has to be cut short, the other gets all its doses" {
+  // C has to be given on day 5, which leaves A time for one dose. Giving D at once would do the
+  // same to B.
+  var tables = tables_of(
+    [
+      ("A", [rule(10), rule(0, 5, 22)]),
+      ("B", [rule(10), rule(0, 5, 22)]),
+      ("C", [rule(5, 0, 5)]),
+      ("D", [rule(5)]),
+    ],
+    ["A", "B", "C", "D"],
+  )
+  keep_apart(edit tables, "A", "C", 15, 0)
+  keep_apart(edit tables, "B", "D", 15, 0)
+  keep_apart(edit tables, "C", "D", 0, 0)
+  expect shown(0, tables: tables) == " | 5: C | 10: B | 20: A B D | too old A"
+}
+
 fn with_max_age(name: Name, max_age_days: Days) -> Tables {
   var tables = example_tables()
   edit series = tables.series.get(name) else panic("it's in the example")

@@ -491,6 +491,21 @@ fn check_too_old(judge: Judge, child: Child, plan: Plan) {
   }
 }
 
+// A series isn't cut short if the soonest calendar with more of it costs the others nothing.
+fn check_gives_all_it_can(program: Program, judge: Judge, child: Child, plan: Plan) {
+  counts = judge.counts(child.card + plan.shots)
+  for at, most in judge.goal(child.card) {
+    for count in (counts[at] + 1)..=min(most, judge.series[at].doses.size) {
+      var higher = copy counts
+      higher[at] = count
+      if not judge.can_reach(higher, child.card, today) { break }
+      expect not judge.is_over(
+        progress_of(child.card + program.soonest_shots(judge, child, higher))
+      )
+    }
+  }
+}
+
 // A worker who gives what's due, or keeps some of the visits, and then asks again, gets a calendar.
 fn check_can_be_followed(program: Program, child: Child, plan: Plan) {
   [born] = child.birthdays else return
@@ -583,6 +598,7 @@ fn check_random_case(seed: u64, tightness: Tightness) -> Str {
   check_is_safe_and_whole(program, child, plan)
   is_in_reach = check_spoils_nothing(judge, child, plan)
   check_too_old(judge, child, plan)
+  if plan.undated.is_empty() { check_gives_all_it_can(program, judge, child, plan) }
   check_all_is_due(program, judge, child, plan)
   check_can_be_followed(program, child, plan)
   if not plan.undated.is_empty() { check_goes_on(program, judge, child, plan) }
@@ -629,4 +645,8 @@ test "the random cases reach each kind of reply" {
 test "tight tables reach calendars in which a series can't have all that its age allows" {
   set_time_limit(120s)
   check_reaches(["fewer doses"], 1000, :tight)
+}
+
+test "these calendars once led to a referral when they were followed" {
+  expect check_random_case(each(11_034, 12_271), :tight) == "fewer doses"
 }

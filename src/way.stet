@@ -70,9 +70,57 @@ pub fn Goal.soonest_way(edit self, edit budget: Budget) -> Way {
     way = @way_to_counts(@card, first, edit budget)
     is_last_try = way.spoiled.is_empty() or @is_lowered and budget.is_spent()
     if is_last_try or not @lower(way.spoiled, rush(@card, @village, first)) {
-      return @with_stuck_series(way, @card)
+      return @traded(@with_stuck_series(way, @card), edit budget)
     }
   }
+}
+
+// `lower` is a quick guess: it cuts all of the spoiled series short, and no others. So this tries
+// the other goals, while the budget lasts. No series loses a dose that a sound `way` gives it.
+fn Goal.traded(edit self, take way: Way, edit budget: Budget) -> Way {
+  if way.spoiled.is_empty() and not @is_lowered { return way }
+
+  var higher = Goal { ..Goal(@card, @village, @today), is_lowered: true }, linked = Set<Name>()
+  for series, count in @counts {
+    if way.spoiled.has(series) or higher.counts.get(series) != count {
+      linked.add_all(@card.tables.linked_series(series))
+    }
+  }
+
+  // With no maximum age among them, there's nothing to trade.
+  if not @card.tables.series.any(
+    (name, rules) => linked.has(name) and rules.doses.any(rule => rule.max_age_days is not none)
+  ) {
+    return way
+  }
+
+  kept = if way.spoiled.is_empty() { end_of(way, @card) } else { copy @card }
+  better = higher.highest_way(linked.keys(), kept, edit budget) else return way
+  self = higher
+  better
+}
+
+// Lowers these series, the last first, until there's a way. None goes below its count in `kept`.
+// allow(may-not-terminate): Each level takes one of at most 100 series.
+fn Goal.highest_way(edit self, linked: [Name], kept: Record, edit budget: Budget) -> Way? {
+  if budget.is_spent() { return none }
+  series = linked.first() else {
+    // A try that finds no dose to give would otherwise cost nothing.
+    budget.steps -= @card.tables.series.size * steps_per_day(@card.tables)
+    way = @way_from(@card, @village.next_chance(@today), edit budget)
+    return if way.spoiled.is_empty() { way } else { none }
+  }
+
+  rules = @card.tables.series.get(series) else panic("it came from the tables")
+  most = @counts.get(series) else panic("each series has a goal")
+  for count in reverse min(kept.days_of(series).size, most)..=most {
+    if count < most and rules.doses[count].max_age_days is none { continue }
+    @counts[series] = count
+    if @highest_way(linked[1..], kept, edit budget) is some(way) { return way }
+  }
+
+  @counts[series] = most
+  none
 }
 
 // Takes each count down to the next at which a maximum age could end the series, or straight to
@@ -96,15 +144,22 @@ fn Goal.lower(edit self, spoiled: [Name], rushed: Record) -> Bool {
 fn Goal.with_stuck_series(self, take way: Way, history: Record) -> Way {
   if not @is_lowered { return way }
 
+  end = end_of(way, history)
+  spoiled = @counts.keys().filter(
+    series => way.spoiled.has(series) or end.needs(series) and not @is_ended_by_age(end, series)
+  )
+  Way { ..way, spoiled }
+}
+
+fn end_of(way: Way, history: Record) -> Record {
+  from history
+
   var end = copy history
   for visit in way.doses.chunks_by(dose => dose.day) {
     draft.give_proposed(edit end, visit[0].day, visit)
   }
 
-  spoiled = @counts.keys().filter(
-    series => way.spoiled.has(series) or end.needs(series) and not @is_ended_by_age(end, series)
-  )
-  Way { ..way, spoiled }
+  end
 }
 
 // With no clinic today, what's due is the start of a way of its own.

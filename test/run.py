@@ -146,7 +146,21 @@ def a_search_that_gives_up():
         assert reply == f"REFER 1 see a clinician: no way was found to finish {names[48]}\n", reply
 
 
+def more_trades_than_can_be_tried():
+    """Each of 99 linked series could be cut short, but none can come in time with the first."""
+    names = [longest_name(n) for n in range(100)]
+    series = {
+        name: {"doses": [rule(1000) | {"max_age_days": 1001}], "min_days_after": spaced_ring(names, n, 2)}
+        for n, name in enumerate(names)
+    }
+    series[names[0]]["doses"] = [rule(2000)]
+    with serving(series, [(name, [names[0], name]) for name in names[1:]]):
+        reply = timed("too many trades", "CARD 1 V1 999D")
+        assert reply == f"REFER 1 see a clinician: no way was found to finish {names[0]}\n", reply
+
+
 many_phones_and_an_oversized_request()
+more_trades_than_can_be_tried()
 for is_spaced in [False, True]:
     largest_tables_with_spoiling_doses(is_spaced)
 a_search_that_gives_up()
