@@ -2,6 +2,7 @@
 import time { DayNumber }
 import ./clinic { Village }
 import ./draft { Draft, Proposal }
+import ./finish { can_be_finished }
 import ./record { Dose, Record }
 import ./referral { Referral }
 import ./rules {
@@ -23,6 +24,16 @@ pub data Calendar {
 pub spec fn is_safe_and_wanted(history: Record, proposed: [Dose]) -> Bool {
   follow_tables(history.tables, history.birth, history.doses + proposed)
     and are_wanted(history.tables, history.doses + proposed, history.doses.size)
+}
+
+pub spec fn spoils_nothing(
+  history: Record,
+  proposed: [Dose],
+  village: Village,
+  today: Int,
+) -> Bool {
+  start = proposed.last()?.day else today
+  can_be_finished(history.tables, history.birth, history.doses + proposed, village, today, start)
 }
 
 // A calendar is the soonest one, or else has fewer visits, and no needed dose is held too long.
@@ -81,6 +92,11 @@ pub fn make(history: Record, village: Village, today: DayNumber) -> Calendar fai
     )
   }
 
+  claim if succeeds {
+    spoils_nothing(history, result.due_today, village, today)
+      and spoils_nothing(history, result.doses, village, today)
+  }
+
   // An exact age is never called rough.
   claim if fails :series_unclear(_) { history.birth.earliest < history.birth.latest }
 
@@ -110,22 +126,40 @@ pub fn make(history: Record, village: Village, today: DayNumber) -> Calendar fai
   refer_if_spoiled(soonest)
 
   var budget = Budget()
-  due = if village.next_chance(today) == today { soonest } else { goal.way_from_today(edit budget) }
+  due = if village.next_chance(today) == today {
+    copy soonest
+  } else {
+    goal.way_from_today(edit budget)
+  }
+
   refer_if_spoiled(due)
 
-  Calendar { due_today: due_on(history, today, due), doses: plan.planned(), too_old, undated }
+  finish.check(plan.record, village, today, plan.planned().last()?.day else today, soonest.doses)
+  Calendar {
+    due_today: due_on(history, village, today, due),
+    doses: plan.planned(),
+    too_old,
+    undated,
+  }
 }
 
 fn refer_if_spoiled(found: Way) fails Referral {
   if found.spoiled.first() is some(series) { fail Referral.series_unfinished(series) }
 }
 
-fn due_on(history: Record, day: DayNumber, found: Way) -> List<Dose> {
+fn due_on(history: Record, village: Village, day: DayNumber, found: Way) -> List<Dose>
+    fails Referral {
   from history
-  claim is_safe_and_wanted(history, result) and every dose in result { dose.day == day }
+  claim if succeeds {
+    is_safe_and_wanted(history, result) and every dose in result { dose.day == day }
+  }
+
+  claim if succeeds { spoils_nothing(history, result, village, day) }
+  claim if fails :series_unclear(_) { history.birth.earliest < history.birth.latest }
 
   var after = copy history
   draft.give_proposed(edit after, day, found.doses)
+  finish.check(after, village, day, day, found.doses)
   after.doses[history.doses.size..]
 }
 

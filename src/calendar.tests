@@ -218,6 +218,20 @@ test "a rough age isn't too old if an earlier clinic suits some of its birthdays
     .starts_with("A can't be judged from a rough age")
 }
 
+test "a rough age is referred if what's due would spoil a series for one of its birthdays" {
+  // With C today, its second dose is in time on day 59 only for a child who was born on day 0. But
+  // then it would have to wait for D.
+  var tables = tables_of([("C", [rule(0), rule(0, 3, 59)]), ("D", [rule(0)])], ["C", "D"])
+  village = on_days([59, 75])
+  week = Birth { earliest: -6, latest: 0 }
+  expect shown(56, [], village, tables, week) == "C D | 59: C D | too old C"
+
+  keep_apart(edit tables, "C", "D", 9, 0)
+  expect shown(56, [], village, tables, Birth.on(0)) == "C | 59: C D | too old C"
+  expect shown(56, [], village, tables, Birth { ..week, latest: -1 }) == "C D | 59: C D | too old C"
+  expect shown(56, [], village, tables, week).starts_with("C can't be judged from a rough age")
+}
+
 test "a dose waits if its spacing would take another series past its maximum age" {
   tables = example_with(`270 }], "min_days_after"`, `280, "max_age_days": 290 }], "min_days_after"`)
   expect shown(270, early_doses + penta_doses, tables: tables) == " | 280: MR YF | 450: MR"

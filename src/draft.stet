@@ -137,6 +137,6 @@ pub fn choices(
 }
 
 // Counts the series in which offering this vaccine would fill a need.
-fn worth(history: Record, vaccine: Vaccine) -> Size {
+pub fn worth(history: Record, vaccine: Vaccine) -> Size {
   if vaccine.card_only { 0 } else { vaccine.components.count(series => history.needs(series)) }
 }

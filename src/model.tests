@@ -469,13 +469,17 @@ fn check_is_safe_and_whole(program: Program, child: Child, plan: Plan) {
   }
 }
 
-// Every series can be finished after what's due, and after the calendar. If each could get all
-// that its own maximum age allows, it still can. Returns whether they could.
+// Whichever birthday is the real one, every series can be finished after what's due, and after the
+// calendar. If each could get all that its own maximum age allows, it still can. Returns whether
+// they could.
 fn check_spoils_nothing(judge: Judge, child: Child, plan: Plan) -> Bool {
   goal = judge.goal(child.card)
   is_in_reach = judge.can_reach(goal, child.card, today)
   for (given, start) in [(plan.due, today + 1), (plan.shots, judge.last_known_day() + 1)] {
-    if child.birthdays.size == 1 { expect judge.can_finish(child.card + given, start) }
+    for born in child.birthdays {
+      expect judge.knowing(born).can_finish(child.card + given, start)
+    }
+
     if is_in_reach { expect judge.can_reach(goal, child.card + given, start) }
   }
 

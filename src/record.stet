@@ -21,6 +21,16 @@ pub fn Record.new(tables: Tables, birth: Birth) -> Record {
   Record { tables, birth, doses: [], days: Map() }
 }
 
+// Returns the same record, for one of the birthdays.
+pub fn Record.knowing(self, born: DayNumber) -> Record {
+  from self
+  require @birth.earliest <= born <= @birth.latest
+  claim identical(result.tables, @tables) and identical(result.doses, @doses)
+  claim result.birth == Birth.on(born)
+
+  Record { ..self, birth: Birth.on(born) }
+}
+
 // `age_unclear` means that the answer depends on a birthday that we don't know.
 pub type Reason = too_many | too_soon | too_close | too_young | too_old | age_unclear
 

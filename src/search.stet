@@ -10,7 +10,7 @@ pub type Budget { steps: Int }
 
 pub fn Budget.new() -> Budget { Budget { steps: max_steps } }
 
-fn Budget.is_spent(self) -> Bool { @steps < 0 }
+pub fn Budget.is_spent(self) -> Bool { @steps < 0 }
 
 type OutOfSteps {}
 

@@ -9,6 +9,7 @@ import time { DayNumber }
 import ./clinic { Village }
 import ./draft { Draft, Proposal }
 import ./record { Dose, Record }
+import ./rules { is_too_old }
 import ./tables { Name, Tables, Vaccine }
 
 pub data Way {
@@ -252,6 +253,12 @@ pub fn age_at_next_chance(
   today: DayNumber,
   series: Name,
 ) -> record.Reason? {
+  claim if result == :too_old {
+    is_too_old(history.tables, history.birth, history.doses, series, village, today)
+  }
+
+  claim if result == :age_unclear { history.birth.earliest < history.birth.latest }
+
   due = try DayNumber.of(max(today, try history.due_day(series)))
   rule = try history.next_rule(series)
   reason = try record.reason_by_age(rule, history.birth, village.next_chance(due))

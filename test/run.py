@@ -14,14 +14,14 @@ EVERY_DAY = {"weekdays": ["mon", "tue", "wed", "thu", "fri", "sat", "sun"]}
 
 
 @contextlib.contextmanager
-def serving(series, vaccines, max_hold_days=0):
+def serving(series, vaccines, max_hold_days=0, village=EVERY_DAY):
     tables = {
         "time_zone": "UTC",
         "max_age_days": 50_000,
         "max_hold_days": max_hold_days,
         "series": series,
         "vaccines": [{"name": name, "components": parts} for name, parts in vaccines],
-        "villages": {f"V{n}": EVERY_DAY for n in range(1000)},
+        "villages": {f"V{n}": village for n in range(1000)},
     }
     with open("tables.json", "w") as file:
         json.dump(tables, file)
@@ -159,7 +159,21 @@ def more_trades_than_can_be_tried():
         assert reply == f"REFER 1 see a clinician: no way was found to finish {names[0]}\n", reply
 
 
+def a_year_of_birthdays_to_try():
+    """The first series' second dose comes after the last clinic day, in time for some birthdays."""
+    names = [longest_name(n) for n in range(50)]
+    series = {
+        name: {"doses": [rule(1000 + 3 * n, 40 + n)] * 2, "min_days_after": spaced_ring(names, n, 2)}
+        for n, name in enumerate(names)
+    }
+    series[names[0]]["doses"] = [rule(0), rule(0, 100) | {"max_age_days": 1100}]
+    with serving(series, [(name, [name]) for name in names], village={}):
+        reply = timed("a year of birthdays", "CARD 1 V1 2Y")
+        assert reply.startswith(f"REFER 1 see a clinician: {names[0]} can't be judged"), reply
+
+
 many_phones_and_an_oversized_request()
+a_year_of_birthdays_to_try()
 more_trades_than_can_be_tried()
 for is_spaced in [False, True]:
     largest_tables_with_spoiling_doses(is_spaced)
