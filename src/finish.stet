@@ -86,10 +86,10 @@ pub fn check(after: Record, village: Village, today: DayNumber, start: DayNumber
       }
     }
 
-    if budget.is_spent() { fail Referral.series_unclear(series) }
     exact = after.knowing(born)
-    if left_when_asked_again(exact, village, today, start, edit budget) is some(unclear) {
-      fail Referral.series_unclear(unclear)
+    if budget.is_spent()
+        or left_when_asked_again(exact, village, today, start, edit budget) is not none {
+      fail Referral.series_unclear(series)
     }
   }
 }

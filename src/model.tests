@@ -317,6 +317,10 @@ fn Judge.is_too_old(self, at: Size, progress: [Progress]) -> Bool {
   progress[at].count < @series[at].doses.size and @first_day([at], progress, today) is none
 }
 
+fn Judge.is_in_doubt(self, at: Size, progress: [Progress]) -> Bool {
+  @is_too_old(at, progress) and @birthdays.any(born => not @knowing(born).is_too_old(at, progress))
+}
+
 fn Judge.is_over(self, progress: [Progress]) -> Bool {
   every at in 0..progress.size {
     progress[at].count >= @series[at].doses.size or @is_too_old(at, progress)
@@ -511,13 +515,29 @@ fn check_gives_all_it_can(program: Program, judge: Judge, child: Child, plan: Pl
 }
 
 // A worker who gives what's due, or keeps some of the visits, and then asks again, gets a calendar.
-fn check_can_be_followed(program: Program, child: Child, plan: Plan) {
-  [born] = child.birthdays else return
-  for given in [plan.due]
-      + plan.shots.map(last => plan.shots.filter(shot => shot.day <= last.day)) {
-    grown = Child { ..child, age: "{date_of(born)}", card: child.card + given }
-    expect reply_for(program, grown, given.last()?.day else today).starts_with("PLAN ")
+fn check_can_be_followed(program: Program, judge: Judge, child: Child, plan: Plan) {
+  last_days = plan.shots.chunks_by(shot => shot.day).map(visit => visit[0].day)
+  for given in [plan.due] + last_days.map(last => plan.shots.filter(shot => shot.day <= last)) {
+    day = given.last()?.day else today
+    later = Judge { ..judge, clinic_days: judge.clinic_days.filter(clinic => clinic >= day) }
+    _ = ask_again(program, later, child, given, day)
   }
+}
+
+// Asks with each of the birthdays as the birth date, and returns the calendars.
+fn ask_again(program: Program, judge: Judge, child: Child, given: [Shot], day: Int) -> List<Plan> {
+  card = child.card + given
+  child.birthdays.filter_map(born => {
+    reply = reply_for(program, Child { ..child, age: "{date_of(born)}", card }, day)
+    if plan_in(reply) is some(plan) { return plan }
+
+    // Unlike a rough age, the birth date can bring a dose within its maximum age where another
+    // series holds it up. That's for a clinician, and the first calendar still has to be a way.
+    exact = judge.knowing(born)
+    expect child.birthdays.size > 1 and reply.contains("no way was found")
+    expect not exact.can_reach(exact.goal(card), card, day) and exact.can_finish(card, day)
+    none
+  })
 }
 
 // A dose is left out of what's due only if it would spoil a series.
@@ -562,13 +582,53 @@ fn check_holds(program: Program, judge: Judge, child: Child, plan: Plan, soonest
 
 // Keeps every visit, and asks again once there's a clinic on each day after the last known one.
 fn check_goes_on(program: Program, judge: Judge, child: Child, plan: Plan) {
-  [born] = child.birthdays else return
   day = judge.last_known_day() + 1
   dates = List.filled_by(150, later => date_of(day + later))
   reopened = Program { ..program, villages: Map.of_pairs([("V", Village { dates })]) }
-  grown = Child { ..child, age: "{date_of(born)}", card: child.card + plan.shots }
-  reply = reply_for(reopened, grown, day)
-  expect reply.starts_with("PLAN ") and not reply.contains("UNDATED")
+  for later in ask_again(reopened, Judge { ..judge, clinic_days: [day] }, child, plan.shots, day) {
+    expect later.undated.is_empty()
+  }
+}
+
+// The first dose that isn't right for every birthday is named, and a rough age is blamed only if
+// one of that dose's ages is right for some birthdays and wrong for others.
+fn check_bad_card(program: Program, child: Child, reply: Str) {
+  card = child.card.sorted_by(shot => shot.day)
+  var at = 0
+  while program.suits(card[..at + 1], child) { at += 1 }
+  shot = card[at]
+  expect reply.starts_with("REFER 1 see a clinician: {shot.vaccine} on {date_of(shot.day)} ")
+  if not reply.contains("rough") {
+    expect not child.birthdays.any(born => program.allows(card[..at + 1], born))
+    return
+  }
+
+  expect program.series.any((name, series) => {
+    rule = series.doses.get(days_toward(card[..at], name).size) else series.extra else return false
+    of_age = child.birthdays.count(
+      born => rule.min_age_days <= shot.day - born <= (rule.max_age_days else Int.max_value())
+    )
+    shot.vaccine.contains(name) and 0 < of_age < child.birthdays.size
+  })
+}
+
+// A rough age is blamed only if the series could come to a dose that's in time for some birthdays
+// and too late for others.
+fn check_is_in_doubt(program: Program, judge: Judge, child: Child, series: Str) {
+  at = positions(series)[0]
+
+  // What's due may be given today, with or without a clinic.
+  starts = [child.card] + program.additions(judge, child.card, today, child)
+  expect starts.any(
+    shots => judge.can_come_to(shots, today, progress => judge.is_in_doubt(at, progress))
+  )
+
+  // With a clinic today, only the soonest calendar can raise that doubt.
+  goal = judge.goal(child.card)
+  if judge.clinic_days.first() == today and judge.can_reach(goal, child.card, today) {
+    end = progress_of(child.card + program.soonest_shots(judge, child, goal))
+    expect judge.is_in_doubt(at, end) or end[at].count < goal[at]
+  }
 }
 
 // Returns the kind of reply that it checked.
@@ -578,8 +638,8 @@ fn check_random_case(seed: u64, tightness: Tightness) -> Str {
   child = random_child(edit rng, program, tightness)
   reply = reply_for(program, child)
   if not program.suits(child.card, child) {
-    expect reply.starts_with("REFER 1 ") and reply.contains(" on 20")
-    return "bad card"
+    check_bad_card(program, child, reply)
+    return if reply.contains("rough") { "card in doubt" } else { "bad card" }
   }
 
   judge = Judge(program, child)
@@ -596,7 +656,9 @@ fn check_random_case(seed: u64, tightness: Tightness) -> Str {
       expect not judge.can_reach(judge.goal(child.card), child.card, today)
     }
 
-    return "no calendar"
+    if not reply.contains("rough") { return "no calendar" }
+    check_is_in_doubt(program, judge, child, reply.words().list()[5])
+    return "series in doubt"
   }
 
   check_is_safe_and_whole(program, child, plan)
@@ -604,7 +666,7 @@ fn check_random_case(seed: u64, tightness: Tightness) -> Str {
   check_too_old(judge, child, plan)
   if plan.undated.is_empty() { check_gives_all_it_can(program, judge, child, plan) }
   check_all_is_due(program, judge, child, plan)
-  check_can_be_followed(program, child, plan)
+  check_can_be_followed(program, judge, child, plan)
   if not plan.undated.is_empty() { check_goes_on(program, judge, child, plan) }
 
   if is_in_reach or plan.undated.is_empty() {
@@ -640,17 +702,21 @@ fn check_reaches(kinds: [Str], cases: u64, tightness: Tightness) {
 test "the random cases reach each kind of reply" {
   set_time_limit(120s)
   check_reaches(
-    ["bad card", "no calendar", "dose left out", "fewer visits", "soonest"],
+    ["bad card", "card in doubt", "no calendar", "dose left out", "fewer visits", "soonest"],
     1800,
     :loose,
   )
 }
 
 test "tight tables reach calendars in which a series can't have all that its age allows" {
-  set_time_limit(120s)
-  check_reaches(["fewer doses"], 1000, :tight)
+  set_time_limit(300s)
+  check_reaches(["fewer doses", "series in doubt"], 1200, :tight)
 }
 
 test "these calendars once led to a referral when they were followed" {
   expect check_random_case(each(11_034, 12_271), :tight) == "fewer doses"
+}
+
+test "these referrals once blamed a rough age for the wrong series" {
+  expect check_random_case(each(11_452, 28_094, 31_314, 34_834), :tight) == "series in doubt"
 }
