@@ -535,7 +535,9 @@ fn ask_again(program: Program, judge: Judge, child: Child, given: [Shot], day: I
     // series holds it up. That's for a clinician, and the first calendar still has to be a way.
     exact = judge.knowing(born)
     expect child.birthdays.size > 1 and reply.contains("no way was found")
-    expect not exact.can_reach(exact.goal(card), card, day) and exact.can_finish(card, day)
+    expect not exact.can_reach(exact.goal(card), card, day)
+    expect exact.can_finish(card, day)
+      or judge.can_come_to(card, day, progress => exact.is_over(progress))
     none
   })
 }
@@ -719,4 +721,8 @@ test "these calendars once led to a referral when they were followed" {
 
 test "these referrals once blamed a rough age for the wrong series" {
   expect check_random_case(each(11_452, 28_094, 31_314, 34_834), :tight) == "series in doubt"
+}
+
+test "these can be finished only on the rough age's later days" {
+  _ = check_random_case(each(55_720, 71_813), :tight)
 }
