@@ -80,8 +80,7 @@ fn aged_in_months(fewest: Size, most: Size, today: Date) -> Birth? {
   is_last_day = today.day == time.days_in_month(today.year, today.month)
   latest = if is_last_day { same_day.with_day(31) } else { same_day }
 
-  proof time.date_round_trip_from_day(time.epoch_day(too_early) + 1)
-  proof time.epoch_day_is_monotonic(today, latest)
+  // Days are in the order of their years, months and days, which is what `is_months_old` compares.
   prove every born: Date {
     (time.epoch_day(too_early) < time.epoch_day(born) <= time.epoch_day(latest))
       == is_months_old(born, today, fewest, most)

@@ -9,12 +9,15 @@ import ./tables { Name, Tables }
 // A dose as the card has it. It has no day if the date is missing or can't be read.
 pub data Entry { vaccine: Name, day: DayNumber? }
 
+pub spec fn as_entry(dose: Dose) -> Entry { Entry { vaccine: dose.vaccine.name, day: dose.day } }
+
 // Returns the child's record, if the tables cover the child and every entry, in whatever order.
 pub fn read(tables: Tables, birth: Birth, entries: [Entry], today: DayNumber) -> Record
     fails Referral {
   // A Record follows the tables by its own claim, so these say that it's the record of this card.
   claim if succeeds { identical(result.tables, tables) }
   claim if succeeds { is_permutation(result.doses, doses_in(tables, entries)) }
+  claim if succeeds { is_permutation(result.doses.map(as_entry), entries) }
   claim if succeeds { are_in_order(result.doses) }
   claim if succeeds { today - birth.earliest <= tables.max_age_days }
 
@@ -43,14 +46,15 @@ pub fn read(tables: Tables, birth: Birth, entries: [Entry], today: DayNumber) ->
   }
 
   doses = by_day(doses_in(tables, entries))
+
+  // Sorting the doses only reorders the entries that they came from.
+  prove identical(doses_in(tables, entries).map(as_entry), entries)
   var history = Record(tables, born_by(birth, doses.first()?.day else birth.latest))
   if today - history.birth.latest > tables.max_age_days { fail Referral.older_than_tables }
   if today - history.birth.earliest > tables.max_age_days { fail Referral.age_unclear }
 
   for at, dose in doses {
     invariant identical(history.doses, doses[..at])
-    invariant identical(history.tables, tables)
-      and history.birth == born_by(birth, doses.first()?.day else birth.latest)
 
     if history.add(dose) is some(objection) {
       fail Referral.dose_outside_rules(dose.vaccine.name, dose.day, objection)

@@ -45,15 +45,6 @@ spec fn weekday_on(day: Int) -> Weekday {
 pub fn Village.has_clinic_on(self, day: DayNumber) -> Bool {
   claim result == @is_clinic_day(day)
 
-  proof time.date_round_trip_from_day(day)
-  prove every date in @dates { time.date_of_epoch_day(time.epoch_day(date)) == date } by {
-    time.epoch_day_round_trip(date)
-  }
-
-  prove every date in @closed { time.date_of_epoch_day(time.epoch_day(date)) == date } by {
-    time.epoch_day_round_trip(date)
-  }
-
   date = Date.from_day_number(day)
   is_regular =
     @weekdays.any(weekday => Int(weekday) + 1 == date.weekday()) and @weeks.has((date.day + 6) / 7)

@@ -73,19 +73,6 @@ pub fn check(after: Record, village: Village, today: DayNumber, start: DayNumber
 
   // A rough age can hide that a dose is in time for some birthdays, but held up by another series.
   for born in after.birth.earliest..(after.birth.latest + 1) {
-    invariant every other: DayNumber {
-      if after.birth.earliest <= other < born {
-        can_be_finished(
-          after.tables,
-          Birth { earliest: other, latest: other },
-          after.doses,
-          village,
-          today,
-          start,
-        )
-      }
-    }
-
     exact = after.knowing(born)
     if budget.is_spent()
         or left_when_asked_again(exact, village, today, start, edit budget) is not none {

@@ -89,6 +89,12 @@ fn plan_for(tables: Tables, today: Date, tag: Str, words: [Str]) -> Text fails T
   heading = "PLAN {tag} {today} {asked.village} age {age_text(history.birth, today)} days\n"
   reply = heading + calendar_text(plan)
   prove heading == promise.first_line(tag, today, words[0], history.birth)
+
+  // The record's doses are the request's entries, which are what its words say.
+  prove identical(
+    history.doses.map(promise.as_written),
+    history.doses.map(card.as_entry).map(request.written),
+  )
   prove is_permutation(history.doses.map(promise.as_written), request.doses_written(words[2..]))
   prove promise.is_record_of(history, tables, today, words[1], words[2..])
   prove promise.is_calendar_for(plan, history, village, time.epoch_day(today))

@@ -157,8 +157,6 @@ pub fn reason_by_age(rule: DoseRule, birth: Birth, day: DayNumber) -> Reason? {
       == ((any born in birth.earliest..=birth.latest { is_of_age(rule, day - born) })
         and (any born in birth.earliest..=birth.latest { not is_of_age(rule, day - born) }))
   } by {
-    prove is_of_age(rule, day - birth.earliest) or not is_of_age(rule, day - birth.earliest)
-    prove is_of_age(rule, day - birth.latest) or not is_of_age(rule, day - birth.latest)
     prove is_of_age(rule, day - (day - rule.min_age_days))
   }
 

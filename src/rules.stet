@@ -115,7 +115,6 @@ pub proof fn no_doses_are_too_close(
   }
 
   if first < second {
-    prove may_follow(record.tables, record.birth, record.doses[..second], record.doses[second])
     prove days_toward(record.doses[..second], one).has(record.doses[first].day)
   }
 }
