@@ -6,7 +6,8 @@
 - **Is a dose that was given too early repeated?** Programs differ, so the child is referred.
 - **How long may a dose wait, to save a visit?** The fewest visits of all would leave a baby unprotected for months. The program's tables set the limit.
 - **Does a child who starts late need fewer doses,** as some programs say of Hib and PCV? The spec names no such rule. The tables can drop the rest of a series at a maximum age, but can't choose a shorter series by the age at its first dose.
-- **Is a series TOO-OLD if another vaccine delays one of its doses, and so a later one is past its maximum age?** If some calendar avoids that, we give that calendar. If none does, the series is TOO-OLD when the soonest calendar leaves it past that age. No dose is put off just to turn a referral into TOO-OLD.
+- **Is a series TOO-OLD if another vaccine delays one of its doses, and so a later one is past its maximum age?** If some calendar avoids that, we give that calendar. If none does, the series is TOO-OLD when the soonest calendar leaves it past that age. No dose is put off just to turn a referral into TOO-OLD, but one may be put off so that another series gets its doses. If either of two series could be cut short, the search chooses, and the tables can't say which matters more.
+- **May a dose be held if that brings another forward, but saves no visit?** We say no, since `max_hold_days` is for saving a visit. An earlier ticket asked that sound replies stay as they were, and about 1 in 5,000 for the example had such a hold. Those now get the soonest calendar.
 
 ## Rules that must always hold
 1. No dose is proposed before the child is old enough for it, or too soon after another dose, counted in exact days.
@@ -23,10 +24,11 @@
 - A long gap never restarts a series.
 - A vaccine with no date or with `?`, an unknown vaccine, a dose before birth and a dose that's listed twice are each referred. A date after today is an error.
 - A dose on the card rules out any birthday after it, so a dose at birth makes a rough age nearly exact.
-- If a rough age can't settle whether a past dose was valid, or whether the child is past a maximum age, the child is referred, and the reply asks for the birth date.
+- If a rough age can't settle whether a past dose was valid, or whether the child is past a maximum age, the child is referred, and the reply asks for the birth date. So is a child for whom what's due, or the calendar, would spoil a series for only some of the birthdays.
+- A rough age can get a calendar with a series TOO-OLD where the birth date gets a referral. An earlier dose can bring the next within its maximum age, where another series holds it up.
 - On a month's last day, an age in months or years also covers the later days of the month of birth. So a child born on 31 January may be called 0 or 1 month old on 28 February.
 - A dose isn't proposed, under DUE or at a visit, if it would leave some series with no way to be finished, when leaving it out or giving it later finishes them all.
-- Whatever else can be given at the next clinic is planned for it. Only later doses are held to share a visit, and each is at most `max_hold_days` later than in the soonest calendar that spoils no series.
+- Whatever else can be given at the next clinic is planned for it. Later doses are held only if the calendar then has fewer visits than the soonest one that spoils no series, and each is at most `max_hold_days` later than in that one.
 - Among the vaccines that are allowed on a day and spoil nothing, the one that fills the most needs is chosen, then the one with the fewest components, and then the first in the tables.
 - A series that only its own maximum age ends is listed as TOO-OLD and doesn't count as spoiled, so the rest of the calendar stands. It can be both DUE and TOO-OLD, if today is in time and the next clinic isn't.
 - A series is UNDATED only if more clinic days, after the last known one, would let it go on to its end or to its maximum age.
