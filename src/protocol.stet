@@ -91,11 +91,16 @@ fn plan_for(tables: Tables, today: Date, tag: Str, words: [Str]) -> Text fails T
   prove heading == promise.first_line(tag, today, words[0], history.birth)
 
   // The record's doses are the request's entries, which are what its words say.
-  prove identical(
+  prove is_permutation(
     history.doses.map(promise.as_written),
-    history.doses.map(card.as_entry).map(request.written),
-  )
-  prove is_permutation(history.doses.map(promise.as_written), request.doses_written(words[2..]))
+    request.doses_written(words[2..]),
+  ) by {
+    entries = history.doses.map(card.as_entry)
+    prove identical(history.doses.map(promise.as_written), entries.map(request.written))
+    permutation_map(entries, asked.entries, request.written)
+    prove identical(asked.entries.map(request.written), request.doses_written(words[2..]))
+  }
+
   prove promise.is_record_of(history, tables, today, words[1], words[2..])
   prove promise.is_calendar_for(plan, history, village, time.epoch_day(today))
   prove promise.is_plan_from(history, plan, tables, today, tag, words, reply)
