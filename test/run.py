@@ -10,7 +10,8 @@ import time
 
 PORT = int(os.environ["PORT"])
 MAX_REQUEST = 4096
-EVERY_DAY = {"weekdays": ["mon", "tue", "wed", "thu", "fri", "sat", "sun"]}
+WEEK = ["mon", "tue", "wed", "thu", "fri", "sat", "sun"]
+EVERY_DAY = {"weekdays": WEEK}
 
 
 @contextlib.contextmanager
@@ -172,7 +173,26 @@ def a_year_of_birthdays_to_try():
         assert reply.startswith(f"REFER 1 see a clinician: {names[0]} can't be judged"), reply
 
 
+def five_years_of_listed_dates():
+    """IPV comes only in HEXA, and its last dose is due when the child is too old for HIB."""
+    series = {
+        "DTP": {"doses": [rule(age, 28) | {"max_age_days": 2555} for age in [42, 70, 98, 365, 1460]]},
+        "HEPB": {"doses": [rule(0), rule(28, 28), rule(70, 56)], "extra": rule(0, 28)},
+        "HIB": {"doses": [rule(age, 28) | {"max_age_days": 730} for age in [42, 70, 98, 365]]},
+        "IPV": {"doses": [rule(age, 28) for age in [42, 70, 98, 1460]]},
+    }
+    vaccines = [("HEXA", list(series)), ("PENTA", ["DTP", "HEPB", "HIB"])]
+    vaccines += [(name, [name]) for name in ["DTP", "HEPB", "HIB"]]
+    series["DTP"]["extra"] = rule(98, 28)
+    series["HIB"]["extra"] = rule(0, 28) | {"max_age_days": 730}
+    days = [datetime.date.today() + datetime.timedelta(days=n) for n in range(5 * 365)]
+    with serving(series, vaccines, village={"dates": [str(day) for day in days if day.weekday() < 5]}):
+        reply = timed("five years of dates", "CARD 1 V1 35D")
+        assert reply == "REFER 1 see a clinician: no way was found to finish IPV\n", reply
+
+
 many_phones_and_an_oversized_request()
+five_years_of_listed_dates()
 a_year_of_birthdays_to_try()
 more_trades_than_can_be_tried()
 for is_spaced in [False, True]:
