@@ -4,6 +4,7 @@ import contextlib
 import datetime
 import json
 import os
+import random
 import socket
 import subprocess
 import time
@@ -12,6 +13,17 @@ PORT = int(os.environ["PORT"])
 MAX_REQUEST = 4096
 WEEK = ["mon", "tue", "wed", "thu", "fri", "sat", "sun"]
 EVERY_DAY = {"weekdays": WEEK}
+TEN_YEARS = [datetime.date.today() + datetime.timedelta(days=n) for n in range(-1, 3650)]
+
+
+def rewritten(village):
+    """Returns two more villages, with the same days for ten years, as long lists in any order."""
+    closed = [day for day in TEN_YEARS if WEEK[day.weekday()] not in village.get("weekdays", [])]
+    closed += [day - datetime.timedelta(days=4000) for day in TEN_YEARS]
+    listed = {"dates": [str(day) for day in TEN_YEARS], "closed": [str(day) for day in closed]}
+    for dates in listed.values():
+        random.Random(0).shuffle(dates)
+    return {"L1": listed, "L2": listed | {"weekdays": village.get("weekdays", [])[:1]}}
 
 
 @contextlib.contextmanager
@@ -22,7 +34,7 @@ def serving(series, vaccines, max_hold_days=0, village=EVERY_DAY):
         "max_hold_days": max_hold_days,
         "series": series,
         "vaccines": [{"name": name, "components": parts} for name, parts in vaccines],
-        "villages": {f"V{n}": village for n in range(1000)},
+        "villages": {f"V{n}": village for n in range(1000)} | rewritten(village),
     }
     with open("tables.json", "w") as file:
         json.dump(tables, file)
@@ -51,10 +63,19 @@ def receive(phone):
         return phone.recv(65_535).decode()
 
 
-def timed(label, request):
+def reply_and_seconds(request):
     began = time.monotonic()
-    reply = receive(send(request))
-    print(f"{label}: {len(reply)} bytes in {time.monotonic() - began:.3f} s")
+    return receive(send(request)), time.monotonic() - began
+
+
+def timed(label, request):
+    """Asks for V1. However its clinic days are written, the reply is the same and about as quick."""
+    reply, seconds = reply_and_seconds(request)
+    print(f"{label}: {len(reply)} bytes in {seconds:.3f} s")
+    for village in ["L1", "L2"]:
+        other_reply, other_seconds = reply_and_seconds(request.replace(" V1 ", f" {village} "))
+        assert other_reply == reply.replace(" V1 ", f" {village} "), (label, other_reply)
+        assert other_seconds < 5 * seconds + 3, (label, village, seconds, other_seconds)
     return reply
 
 
@@ -173,7 +194,7 @@ def a_year_of_birthdays_to_try():
         assert reply.startswith(f"REFER 1 see a clinician: {names[0]} can't be judged"), reply
 
 
-def five_years_of_listed_dates():
+def a_long_search_in_small_tables():
     """IPV comes only in HEXA, and its last dose is due when the child is too old for HIB."""
     series = {
         "DTP": {"doses": [rule(age, 28) | {"max_age_days": 2555} for age in [42, 70, 98, 365, 1460]]},
@@ -185,14 +206,13 @@ def five_years_of_listed_dates():
     vaccines += [(name, [name]) for name in ["DTP", "HEPB", "HIB"]]
     series["DTP"]["extra"] = rule(98, 28)
     series["HIB"]["extra"] = rule(0, 28) | {"max_age_days": 730}
-    days = [datetime.date.today() + datetime.timedelta(days=n) for n in range(5 * 365)]
-    with serving(series, vaccines, village={"dates": [str(day) for day in days if day.weekday() < 5]}):
-        reply = timed("five years of dates", "CARD 1 V1 35D")
+    with serving(series, vaccines, village={"weekdays": WEEK[:5]}):
+        reply = timed("four ordinary series", "CARD 1 V1 35D")
         assert reply == "REFER 1 see a clinician: no way was found to finish IPV\n", reply
 
 
 many_phones_and_an_oversized_request()
-five_years_of_listed_dates()
+a_long_search_in_small_tables()
 a_year_of_birthdays_to_try()
 more_trades_than_can_be_tried()
 for is_spaced in [False, True]:
