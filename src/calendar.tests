@@ -2,13 +2,15 @@ import random
 import time { Date }
 import ./age { Birth }
 import ./card
+import ./clinic { Timetable }
 import ./helpers { example_tables, example_with }
 import ./tables { Days, DoseRule, Series, Tables, Vaccine }
 
-const every_day: Village = Village { weekdays: [:mon, :tue, :wed, :thu, :fri, :sat, :sun] }
+const every_day: Village =
+  Village(Timetable { weekdays: [:mon, :tue, :wed, :thu, :fri, :sat, :sun] })
 
 fn on_days(days: [DayNumber]) -> Village {
-  Village { dates: days.map(day => Date.from_day_number(day)) }
+  Village(Timetable { dates: days.map(day => Date.from_day_number(day)) })
 }
 
 fn names(doses: [Dose]) -> Text { doses.map(dose => dose.vaccine.name).join(" ") }

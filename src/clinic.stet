@@ -7,21 +7,54 @@ pub type Weekday = mon | tue | wed | thu | fri | sat | sun
 // Week 2 is the 8th to the 14th, so it has a month's second Tuesday.
 pub type WeekOfMonth = Int where 1 <= it <= 5
 
-pub data Village is Json {
+// A village's clinic days, as the tables give them.
+pub data Timetable is Json {
   weekdays: List<Weekday> = [],
   weeks: List<WeekOfMonth> = [1, 2, 3, 4, 5],  // the weeks in which `weekdays` applies
   dates: List<Date> = [],                      // clinic days apart from the regular ones
   closed: List<Date> = [],                     // days with no clinic, whatever the rest says
 }
 
+// A search asks for the next clinic day at nearly every step, and a timetable may list years of
+// dates. So those are arranged once, as the tables are read.
+pub type Village {
+  timetable: Timetable,
+  closed: Set<DayNumber>,
+  listed: List<DayNumber>,  // the dates that aren't closed
+}
+  claim every day: DayNumber { @closed.has(day) == has_day(@timetable.closed, day) }
+  claim every day: DayNumber {
+    @listed.has(day) == (has_day(@timetable.dates, day) and not has_day(@timetable.closed, day))
+  }
+
+  claim every later in 0..@listed.size {
+    every at in 0..later { @listed[at] <= @listed[later] }
+  }
+
+pub fn Village.new(take timetable: Timetable) -> Village {
+  claim identical(result.timetable, old timetable)
+
+  closed = Set.of(timetable.closed.map(date => date.day_number()))
+  listed = timetable.dates.map(date => date.day_number()).filter(day => not closed.has(day))
+  Village { timetable, closed, listed: listed.sorted() }
+}
+
+pub Village is StandIn {
+  fn stand_in(self) -> Timetable { @timetable }
+
+  fn from_stand_in(take timetable: Timetable) -> Village? { Village(timetable) }
+}
+
 // What a clinic day is, for claims to use. It's written apart from the code that decides.
 pub spec fn Village.is_clinic_day(self, day: Int) -> Bool {
   day_of_month = time.date_of_epoch_day(day).day
-  is_regular = @weekdays.has(weekday_on(day))
-    and any week in @weeks { 7 * week - 6 <= day_of_month <= 7 * week }
-  is_listed = any date in @dates { time.epoch_day(date) == day }
-  is_closed = any date in @closed { time.epoch_day(date) == day }
-  (is_regular or is_listed) and not is_closed
+  is_regular = @timetable.weekdays.has(weekday_on(day))
+    and any week in @timetable.weeks { 7 * week - 6 <= day_of_month <= 7 * week }
+  (is_regular or has_day(@timetable.dates, day)) and not has_day(@timetable.closed, day)
+}
+
+spec fn has_day(dates: [Date], day: Int) -> Bool {
+  any date in dates { time.epoch_day(date) == day }
 }
 
 // Once the known clinic days have run out, any day could be one.
@@ -46,9 +79,16 @@ pub fn Village.has_clinic_on(self, day: DayNumber) -> Bool {
   claim result == @is_clinic_day(day)
 
   date = Date.from_day_number(day)
-  is_regular =
-    @weekdays.any(weekday => Int(weekday) + 1 == date.weekday()) and @weeks.has((date.day + 6) / 7)
-  (is_regular or @dates.has(date)) and not @closed.has(date)
+  is_regular = @timetable.weekdays.any(weekday => Int(weekday) + 1 == date.weekday())
+    and @timetable.weeks.has((date.day + 6) / 7)
+  is_regular and not @closed.has(day) or @next_listed_day(day) == day
+}
+
+fn Village.next_listed_day(self, start: DayNumber) -> DayNumber? {
+  claim if result is some(day) { day >= start and @listed.has(day) }
+  claim every other in @listed { other < start or result is some(day) and day <= other }
+
+  @listed.get(@listed.partition_point(day => day < start))
 }
 
 // Returns the first clinic day on or after `start`, or none if the clinic days have run out.
@@ -60,9 +100,8 @@ pub fn Village.next_clinic_day(self, start: DayNumber) -> DayNumber? {
     if other >= start and @is_clinic_day(other) { result is some(day) and day <= other }
   }
 
-  if @weekdays.is_empty() or @weeks.is_empty() {
-    days = @dates.map(date => date.day_number())
-    return days.filter(day => day >= start and @has_clinic_on(day)).min()
+  if @timetable.weekdays.is_empty() or @timetable.weeks.is_empty() {
+    return @next_listed_day(start)
   }
 
   var day = start

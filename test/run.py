@@ -17,7 +17,7 @@ TEN_YEARS = [datetime.date.today() + datetime.timedelta(days=n) for n in range(-
 
 
 def rewritten(village):
-    """Returns two more villages, with the same days for ten years, as long lists in any order."""
+    """Writes ten years of a village's weekdays as long lists in any order, and as a mix."""
     closed = [day for day in TEN_YEARS if WEEK[day.weekday()] not in village.get("weekdays", [])]
     closed += [day - datetime.timedelta(days=4000) for day in TEN_YEARS]
     listed = {"dates": [str(day) for day in TEN_YEARS], "closed": [str(day) for day in closed]}
