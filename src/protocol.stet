@@ -16,9 +16,11 @@ const max_tag_size = 9
 // This is the ratio that QUIC allows, and keeping to it needs no state.
 const max_amplification = 3
 
-// A reply either proposes nothing, or is a calendar for just the child that the datagram describes.
+// Only a request gets a reply, which either proposes nothing, or is a calendar for just the child
+// that the datagram describes.
 pub spec fn is_right_reply(tables: Tables, today: Date, datagram: [u8], reply: [u8]) -> Bool {
   words = words_in(datagram)
+  if words.first() != "CARD" { return false }
   proposes_nothing(reply)
     or words.size >= 2 and is_right_plan(tables, today, words[1], words[2..], reply)
 }
@@ -36,7 +38,6 @@ spec fn proposes_nothing(reply: [u8]) -> Bool {
 pub fn reply_to(tables: Tables, today: Date, datagram: [u8]) -> Text? uses nothing {
   claim if result is some(reply) { reply.size <= 3 * datagram.size }
   claim if result is some(reply) { is_right_reply(tables, today, datagram, reply) }
-  claim if result is not none { words_in(datagram).first() == "CARD" }
 
   // A byte that isn't UTF-8 spoils only the word that it's in.
   text = datagram.upper_ascii().utf8_lossy()
