@@ -1,6 +1,11 @@
 # Notes
 
 ## Open questions about the spec
+- **Should a reply warn when what's due clashes with its visits?** With no clinic today, DUE and the visits are alternatives. On 9 January 2027, `CARD 1 RIDGE 40D` has HEPB due, and PENTA, which has HEPB in it, three days later. A worker who gives both, without asking again, gives one too soon. Only README.md warns of that. A warning line would change the reply's form, and leaving such a dose out of DUE would delay it.
+- **Should a rough age be referred if some of its birthdays have their last chance today?** We give a calendar, unless there's a clinic today. With the next clinic in 20 days, `0M` is TOO-OLD for POLIO-BIRTH and has no OPV0 due, though `3D` has. A referral would ask for the birth date, but `2W` and `2Y` with blank cards would then get no calendar either.
+- **Should one series in doubt cost the whole calendar?** We say yes. With the example, a blank card at `0Y` or `1Y` is referred, over POLIO-BIRTH or ROTA alone.
+- **May visits go on past the tables' own `max_age_days`?** We say yes, since it's about the child's age today, and only a dose's `max_age_days` limits how late it's planned. But a worker who asks again at such a visit gets a referral.
+- **Is a village with no clinic days a mistake in the tables?** We accept it, even if it has `weeks` and no `weekdays`, and its series are UNDATED.
 - **May a dose be planned for today if today isn't a clinic day?** We say no. The reply says what is due today in any case, but the calendar starts on the next clinic day. Otherwise a dose that had to wait for the clinic would make every later date too early.
 - **How exact is "an age"?** "14 months" is a range of about thirty birthdays, and the rules are in exact days. So the phone may also send days or a birth date, and a rough age has to be safe for every birthday that it could mean.
 - **Is a dose that was given too early repeated?** Programs differ, so the child is referred.
@@ -24,7 +29,7 @@
 - A long gap never restarts a series.
 - A vaccine with no date or with `?`, an unknown vaccine, a dose before birth and a dose that's listed twice are each referred. A date after today is an error.
 - A dose on the card rules out any birthday after it, so a dose at birth makes a rough age nearly exact.
-- If a rough age can't settle whether a past dose was valid, or whether the child is past a maximum age, the child is referred, and the reply asks for the birth date. So is a child for whom what's due, or the calendar, would spoil a series for only some of the birthdays.
+- If a rough age can't settle whether a past dose was valid, or whether the child will be past a maximum age at a dose's first possible clinic, the child is referred, and the reply asks for the birth date. So is a child for whom what's due, or the calendar, would spoil a series for only some of the birthdays.
 - A rough age can get a calendar with a series TOO-OLD where the birth date gets a referral. An earlier dose can bring the next within its maximum age, where another series holds it up.
 - On a month's last day, an age in months or years also covers the later days of the month of birth. So a child born on 31 January may be called 0 or 1 month old on 28 February.
 - A dose isn't proposed, under DUE or at a visit, if it would leave some series with no way to be finished, when leaving it out or giving it later finishes them all.
@@ -33,4 +38,3 @@
 - A series that only its own maximum age ends is listed as TOO-OLD and doesn't count as spoiled, so the rest of the calendar stands. It can be both DUE and TOO-OLD, if today is in time and the next clinic isn't.
 - A series is UNDATED only if more clinic days, after the last known one, would let it go on to its end or to its maximum age.
 - A series that can't be finished for any other reason refers the child.
-- The tables' own `max_age_days` is about the child's age today. Only a dose's `max_age_days` limits how late it's planned.
