@@ -1,4 +1,4 @@
-import ./helpers { date, example_tables }
+import ./helpers { date, example_tables, example_with }
 
 // Pads the request with spaces, as a phone does.
 fn ask(request: [u8]) -> Text {
@@ -204,4 +204,68 @@ test "a dose isn't held if the soonest calendar has as few visits" {
 test "of two reasons to refer, the one that comes up by the last clinic day is given" {
   expect ask("CARD 1 ISLAND 23M HIB 2027-01-06").contains("ROTA can't be judged from a rough age")
   expect ask("CARD 1 KALO 23M HIB 2027-01-06").contains("no way was found to finish DTP")
+}
+
+// No village in the example has a clinic on a Saturday.
+fn ask_on_saturday(request: Str, tables: Tables = example_tables()) -> Text {
+  reply_to(tables, date("2027-01-09"), request.pad_end(200)) else "no reply"
+}
+
+test "a dose isn't due if a visit's combined vaccine would repeat it too soon" {
+  expect ask_on_saturday("CARD 1 RIDGE 40D") == """
+    PLAN 1 2027-01-09 RIDGE age 40 days
+    DUE BCG
+    2027-01-12 PENTA BCG OPV ROTA
+    2027-02-09 PENTA OPV ROTA
+    2027-03-09 PENTA OPV
+    2027-09-14 MR YF
+    2028-03-14 MR
+    TOO-OLD POLIO-BIRTH
+
+    """
+  expect ask_on_saturday("CARD 3 ISLAND 64D DTP 2026-12-18") == """
+    PLAN 3 2027-01-09 ISLAND age 64 days
+    DUE BCG OPV ROTA
+    2027-01-20 PENTA BCG OPV ROTA
+    2027-03-03 PENTA OPV ROTA
+    TOO-OLD POLIO-BIRTH
+    UNDATED POLIO HEPB HIB MEASLES RUBELLA YF
+
+    """
+}
+
+test "nor if a visit has a vaccine that's kept apart from it" {
+  expect ask_on_saturday("CARD 2 RIDGE 448D MR 2026-08-01") == """
+    PLAN 2 2027-01-09 RIDGE age 448 days
+    DUE PENTA BCG OPV ROTA
+    2027-01-12 PENTA BCG OPV ROTA YF MR
+    2027-02-09 PENTA OPV ROTA
+    2027-03-09 PENTA OPV
+    TOO-OLD POLIO-BIRTH
+
+    """
+}
+
+test "two spaced vaccines are both due if both are then crossed off" {
+  expect ask_on_saturday("CARD 4 RIDGE 300D").contains("\nDUE PENTA MR BCG OPV ROTA YF\n")
+}
+
+test "a vaccine that's in no visit can be due" {
+  reply = ask_on_saturday("CARD 5 ISLAND 14D")
+  expect reply.contains("\nDUE BCG OPV0 HEPB\n") and reply.contains("\nTOO-OLD POLIO-BIRTH\n")
+}
+
+test "a dose is due if the visit comes exactly its interval later, but not a day sooner" {
+  (first, due) = each(("2027-02-06", "BCG HEPB"), ("2027-02-05", "BCG"))
+  far = `"FAR": { "dates": ["` + first + `", "2027-03-06", "2027-04-03"] }, "TOWN"`
+  expect ask_on_saturday("CARD 6 FAR 20D", example_with(`"TOWN"`, far)) == """
+    PLAN 6 2027-01-09 FAR age 20 days
+    DUE {due}
+    {first} PENTA BCG OPV ROTA
+    2027-03-06 PENTA OPV ROTA
+    2027-04-03 PENTA OPV
+    TOO-OLD POLIO-BIRTH
+    UNDATED MEASLES RUBELLA YF
+
+    """
 }
