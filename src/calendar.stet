@@ -36,6 +36,28 @@ pub spec fn spoils_nothing(
   can_be_finished(history.tables, history.birth, history.doses + proposed, village, today, start)
 }
 
+// Returns what's left of the visits, once each due vaccine is crossed off the first that lists it.
+pub spec fn crossed_off(visits: [Dose], due: [Dose]) -> [Dose] {
+  last = due.last() else return visits
+  left = crossed_off(visits, due[..due.size - 1])
+  at = left.find_where(dose => dose.vaccine.name == last.vaccine.name) else return left
+  left[..at] + left[at + 1..]
+}
+
+// Whether a worker can give all that's due, and then what's left of the visits. The series are
+// judged as they stand on the day of the last of those doses.
+pub spec fn is_one_plan(
+  history: Record,
+  due: [Dose],
+  visits: [Dose],
+  village: Village,
+  today: Int,
+) -> Bool {
+  followed = due + crossed_off(visits, due)
+  is_safe_and_wanted(history, followed)
+    and spoils_nothing(history, followed, village, followed.last()?.day else today)
+}
+
 // A calendar is the soonest one, or else has fewer visits, and no needed dose is held too long.
 spec fn holds_are_fair(history: Record, planned: [Dose], soonest: [Dose]) -> Bool {
   is_soonest = planned.size == soonest.size and every at, dose in planned {
@@ -96,6 +118,8 @@ pub fn make(history: Record, village: Village, today: DayNumber) -> Calendar fai
     spoils_nothing(history, result.due_today, village, today)
       and spoils_nothing(history, result.doses, village, today)
   }
+
+  claim if succeeds { is_one_plan(history, result.due_today, result.doses, village, today) }
 
   // An exact age is never called rough.
   claim if fails :series_unclear(_) { history.birth.earliest < history.birth.latest }

@@ -207,6 +207,10 @@ fn Judge.new(program: Program, child: Child) -> Judge {
 
 fn Judge.knowing(self, born: Int) -> Judge { Judge { ..self, birthdays: [born] } }
 
+fn Judge.as_of(self, day: Int) -> Judge {
+  Judge { ..self, clinic_days: @clinic_days.filter(clinic => clinic >= day) }
+}
+
 // It's yesterday if the village has no clinic to come.
 fn Judge.last_known_day(self) -> Int { @clinic_days.last() else today - 1 }
 
@@ -448,12 +452,22 @@ fn plan_in(reply: Str) -> Plan? {
   plan
 }
 
+// What a worker gives by following a reply: all that's due, and what isn't then crossed off.
+fn Plan.followed(self) -> List<Shot> {
+  @due + @shots.filter(shot => {
+    is_first = @shots.all(other => other.vaccine != shot.vaccine or other.day >= shot.day)
+    not (is_first and @due.any(given => given.vaccine == shot.vaccine))
+  })
+}
+
+fn Program.can_give(self, child: Child, proposed: [Shot]) -> Bool {
+  @suits(child.card + proposed, child)
+    and every at, shot in proposed { @is_wanted(child.card + proposed[..at], shot.vaccine) }
+}
+
 fn check_is_safe_and_whole(program: Program, child: Child, plan: Plan) {
-  for proposed in [plan.due, plan.shots] {
-    expect program.suits(child.card + proposed, child)
-    for at, shot in proposed {
-      expect program.is_wanted(child.card + proposed[..at], shot.vaccine)
-    }
+  for proposed in [plan.due, plan.shots, plan.followed()] {
+    expect program.can_give(child, proposed)
   }
 
   expect plan.shots.all(shot => shot.day >= today and program.village().has_clinic(shot.day))
@@ -490,6 +504,16 @@ fn check_spoils_nothing(judge: Judge, child: Child, plan: Plan) -> Bool {
   is_in_reach
 }
 
+// The same holds after following the reply, which costs the child none of the visits' doses.
+fn check_following_spoils_nothing(judge: Judge, child: Child, plan: Plan, is_in_reach: Bool) {
+  shots = child.card + plan.followed()
+  day = plan.followed().last()?.day else today
+  for born in child.birthdays { expect judge.as_of(day).knowing(born).can_finish(shots, day) }
+
+  goal = if is_in_reach { judge.goal(child.card) } else { judge.counts(child.card + plan.shots) }
+  expect judge.can_reach(goal, shots, judge.last_known_day() + 1)
+}
+
 // A series is called too old just if it is, whichever birthday is the real one.
 fn check_too_old(judge: Judge, child: Child, plan: Plan) {
   end = progress_of(child.card + plan.shots)
@@ -519,8 +543,7 @@ fn check_can_be_followed(program: Program, judge: Judge, child: Child, plan: Pla
   last_days = plan.shots.chunks_by(shot => shot.day).map(visit => visit[0].day)
   for given in [plan.due] + last_days.map(last => plan.shots.filter(shot => shot.day <= last)) {
     day = given.last()?.day else today
-    later = Judge { ..judge, clinic_days: judge.clinic_days.filter(clinic => clinic >= day) }
-    _ = ask_again(program, later, child, given, day)
+    _ = ask_again(program, judge.as_of(day), child, given, day)
   }
 }
 
@@ -665,6 +688,7 @@ fn check_random_case(seed: u64, tightness: Tightness) -> Str {
 
   check_is_safe_and_whole(program, child, plan)
   is_in_reach = check_spoils_nothing(judge, child, plan)
+  check_following_spoils_nothing(judge, child, plan, is_in_reach)
   check_too_old(judge, child, plan)
   if plan.undated.is_empty() { check_gives_all_it_can(program, judge, child, plan) }
   check_all_is_due(program, judge, child, plan)

@@ -1,7 +1,7 @@
 // What a PLAN reply promises, from the request's words to the reply's, for claims to use.
 import time { Date }
 import ./age { Birth }
-import ./calendar { Calendar, is_safe_and_wanted, spoils_nothing }
+import ./calendar { Calendar, is_one_plan, is_safe_and_wanted, spoils_nothing }
 import ./clinic { Village }
 import ./lines { contents, listed_in }
 import ./record { Dose, Record }
@@ -79,6 +79,7 @@ pub spec fn is_calendar_for(plan: Calendar, history: Record, village: Village, t
     and are_in_order(plan.doses)
     and spoils_nothing(history, plan.due_today, village, today)
     and spoils_nothing(history, plan.doses, village, today)
+    and is_one_plan(history, plan.due_today, plan.doses, village, today)
     and (every series in plan.too_old {
       is_too_old(history.tables, history.birth, at_end, series, village, today)
     })
