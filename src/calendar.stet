@@ -1,5 +1,6 @@
 // Puts a child's remaining doses on the village's clinic days.
 import time { DayNumber }
+import ./clash
 import ./clinic { Village }
 import ./draft { Draft, Proposal }
 import ./finish { can_be_finished }
@@ -38,6 +39,8 @@ pub spec fn spoils_nothing(
 
 // Returns what's left of the visits, once each due vaccine is crossed off the first that lists it.
 pub spec fn crossed_off(visits: [Dose], due: [Dose]) -> [Dose] {
+  claim result.size <= visits.size
+
   last = due.last() else return visits
   left = crossed_off(visits, due[..due.size - 1])
   at = left.find_where(dose => dose.vaccine.name == last.vaccine.name) else return left
@@ -119,7 +122,9 @@ pub fn make(history: Record, village: Village, today: DayNumber) -> Calendar fai
       and spoils_nothing(history, result.doses, village, today)
   }
 
-  claim if succeeds { is_one_plan(history, result.due_today, result.doses, village, today) }
+  claim if succeeds {
+    is_one_plan(history, result.due_today, result.doses, village, today)
+  }
 
   // An exact age is never called rough.
   claim if fails :series_unclear(_) { history.birth.earliest < history.birth.latest }
@@ -158,9 +163,17 @@ pub fn make(history: Record, village: Village, today: DayNumber) -> Calendar fai
 
   refer_if_spoiled(due)
 
-  finish.check(plan.record, village, today, plan.planned().last()?.day else today, soonest.doses)
+  budget = Budget()
+  finish.check(
+    plan.record,
+    village,
+    today,
+    plan.planned().last()?.day else today,
+    soonest.doses,
+    edit budget,
+  )
   Calendar {
-    due_today: due_on(history, village, today, due),
+    due_today: clash.avoid(plan, goal, due_on(history, village, today, due)),
     doses: plan.planned(),
     too_old,
     undated,
@@ -181,9 +194,9 @@ fn due_on(history: Record, village: Village, day: DayNumber, found: Way) -> List
   claim if succeeds { spoils_nothing(history, result, village, day) }
   claim if fails :series_unclear(_) { history.birth.earliest < history.birth.latest }
 
-  var after = copy history
+  var after = copy history, budget = Budget()
   draft.give_proposed(edit after, day, found.doses)
-  finish.check(after, village, day, day, found.doses)
+  finish.check(after, village, day, day, found.doses, edit budget)
   after.doses[history.doses.size..]
 }
 

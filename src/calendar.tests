@@ -275,6 +275,56 @@ test "if only one of two series has to be cut short, the other gets all its dose
   expect shown(0, tables: tables) == " | 5: C | 10: B | 20: A B D | too old A"
 }
 
+test "if the best vaccine clashes with a visit, the next best is due" {
+  var tables = tables_of(
+    [("A", [rule(0), rule(0, 5)]), ("B", [rule(0)]), ("C", [rule(10)])],
+    ["AB", "A", "B", "C"],
+  )
+  keep_apart(edit tables, "B", "C", 10, 10)
+  expect shown(0, [], on_days([10, 20]), tables) == "AB | 10: AB C | 20: A"
+  expect shown(1, [], on_days([10, 20]), tables) == "A | 10: AB C | 20: A"
+}
+
+test "a vaccine that would make a visit's dose needless isn't due, even at its last chance" {
+  var tables = tables_of([("A", [rule(0)]), ("B", [rule(0, 0, 5)])], ["AB", "A"])
+  if edit tables.series.get("A") is some(series) { series.extra = rule(0, 1) }
+  expect shown(5, [], on_days([10]), tables) == "A | 10: A | too old B"
+}
+
+test "nor is one that, along with the visits, would spoil a series after the last clinic day" {
+  // C comes only in AC, so one of A's two doses has to be left for that.
+  tables = tables_of(
+    [("A", [rule(0), rule(0, 5)]), ("B", [rule(0, 0, 5)]), ("C", [rule(100)])],
+    ["AB", "A", "AC"],
+  )
+  expect shown(0, [], on_days([10]), tables) == "A | 10: A | too old B | undated A | undated C"
+  expect shown(0, [], on_days([100]), tables) == "AB | 100: AC | too old B | undated A"
+}
+
+test "a dose is still due if it brings another within its maximum age, which no visit has" {
+  doses = early_doses[..3] + penta_doses + later_doses
+  expect shown(700, doses, on_days([711, 730, 740]))
+    == "OPV ROTA | 711: OPV ROTA | 740: OPV | too old ROTA"
+}
+
+test "but not if a visit would then hold that one up, unless that's crossed off too" {
+  // With A today, its second dose is in time on day 35, but not after B on day 28. C always
+  // clashes.
+  (b_min_age, due) = each((20, ""), (0, "A B"))
+  var tables = tables_of(
+    [
+      ("A", [rule(0), rule(0, 30, 36)]),
+      ("B", [rule(b_min_age)]),
+      ("C", [rule(0)]),
+      ("D", [rule(20)]),
+    ],
+    ["A", "B", "C", "D"],
+  )
+  keep_apart(edit tables, "A", "B", 10, 10)
+  keep_apart(edit tables, "C", "D", 30, 30)
+  expect shown(0, [], on_days([28, 35]), tables) == "{due} | 28: A B C D | too old A"
+}
+
 fn with_max_age(name: Name, max_age_days: Days) -> Tables {
   var tables = example_tables()
   edit series = tables.series.get(name) else panic("it's in the example")

@@ -10,6 +10,9 @@ import ./rules { are_wanted, follow_tables, is_too_old, lacks }
 import ./tables { Name, Tables }
 import ./way { Budget, Goal }
 
+// Unlike a List, it has no limit on its size, so two can always be joined.
+spec data More { doses: List<Dose> }
+
 // Whether, whichever birthday is the real one, more doses from `start` on would take each series to
 // its end or to its own maximum age.
 pub spec fn can_be_finished(
@@ -22,7 +25,7 @@ pub spec fn can_be_finished(
 ) -> Bool {
   every born: DayNumber {
     if birth.earliest <= born <= birth.latest {
-      any more: List<Dose> {
+      any more: More {
         finishes(tables, Birth { earliest: born, latest: born }, doses, more, village, today, start)
       }
     }
@@ -33,15 +36,15 @@ spec fn finishes(
   tables: Tables,
   birth: Birth,
   doses: [Dose],
-  more: [Dose],
+  more: More,
   village: Village,
   today: Int,
   start: Int,
 ) -> Bool {
-  follow_tables(tables, birth, doses + more)
-    and are_wanted(tables, doses + more, doses.size)
-    and (every dose in more { dose.day >= start and village.could_have_clinic_on(dose.day) })
-    and are_all_over(tables, birth, doses + more, village, today)
+  follow_tables(tables, birth, doses + more.doses)
+    and are_wanted(tables, doses + more.doses, doses.size)
+    and (every dose in more.doses { dose.day >= start and village.could_have_clinic_on(dose.day) })
+    and are_all_over(tables, birth, doses + more.doses, village, today)
 }
 
 spec fn are_all_over(
@@ -57,8 +60,14 @@ spec fn are_all_over(
 }
 
 // `after` has the proposed doses, of which the last is on `start`. `hint` is the way to try first.
-pub fn check(after: Record, village: Village, today: DayNumber, start: DayNumber, hint: [Proposal])
-    fails Referral {
+pub fn check(
+  after: Record,
+  village: Village,
+  today: DayNumber,
+  start: DayNumber,
+  hint: [Proposal],
+  edit budget: Budget,
+) fails Referral {
   claim if succeeds {
     can_be_finished(after.tables, after.birth, after.doses, village, today, start)
   }
@@ -67,7 +76,6 @@ pub fn check(after: Record, village: Village, today: DayNumber, start: DayNumber
 
   if left_unfinished(after, village, today, start, hint) is none { return }
 
-  var budget = Budget()
   series = left_when_asked_again(after, village, today, start, edit budget) else return
   if after.birth.earliest == after.birth.latest { fail Referral.series_unfinished(series) }
 
@@ -123,8 +131,8 @@ fn left_unfinished(
 
   if open_series(end, village, today) is some(series) { return series }
 
-  spec more = end.doses[after.doses.size..]
-  prove identical(after.doses + more, end.doses)
+  spec more = More { doses: end.doses[after.doses.size..] }
+  prove identical(after.doses + more.doses, end.doses)
   prove finishes(after.tables, after.birth, after.doses, more, village, today, start)
   prove every born: DayNumber {
     if after.birth.earliest <= born <= after.birth.latest {
@@ -155,4 +163,51 @@ fn open_series(end: Record, village: Village, today: DayNumber) -> Name? {
   }
 
   none
+}
+
+// Series that can be finished after some visits could be finished before them, by way of those.
+pub proof fn could_be_finished_before(
+  tables: Tables,
+  birth: Birth,
+  doses: [Dose],
+  visits: [Dose],
+  village: Village,
+  today: Int,
+  start: Int,
+) {
+  require can_be_finished(tables, birth, doses + visits, village, today, start), today <= start
+  require are_wanted(tables, doses + visits, doses.size)
+  require every dose in visits { dose.day >= today and village.is_clinic_day(dose.day) }
+  claim can_be_finished(tables, birth, doses, village, today, today)
+
+  prove every born: DayNumber {
+    every more: More {
+      exact = Birth { earliest: born, latest: born }
+      if finishes(tables, exact, doses + visits, more, village, today, start) {
+        finishes(tables, exact, doses, More { doses: visits + more.doses }, village, today, today)
+      }
+    }
+  }
+}
+
+// A series that's past its maximum age stays so.
+pub proof fn can_be_finished_later(
+  tables: Tables,
+  birth: Birth,
+  doses: [Dose],
+  village: Village,
+  today: Int,
+  start: Int,
+) {
+  require can_be_finished(tables, birth, doses, village, today, start), today <= start
+  claim can_be_finished(tables, birth, doses, village, start, start)
+
+  prove every born: DayNumber {
+    every more: More {
+      exact = Birth { earliest: born, latest: born }
+      if finishes(tables, exact, doses, more, village, today, start) {
+        finishes(tables, exact, doses, more, village, start, start)
+      }
+    }
+  }
 }

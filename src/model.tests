@@ -374,21 +374,32 @@ fn Program.additions(
     .map(visit => shots + visit.map(vaccine => Shot { vaccine, day }))
 }
 
-// The soonest calendar that spoils nothing. At each clinic it takes the best vaccines that it can,
-// by the needs that they fill, then by the fewest components, and then in the tables' order.
+// Returns each visit that could be made on that day. Vaccines are preferred by the needs that they
+// fill, then by the fewest components, and then in the tables' order.
+fn Program.best_first(
+  self,
+  judge: Judge,
+  shots: [Shot],
+  day: Int,
+  child: Child,
+) -> List<List<Shot>> {
+  ranked = @vaccines.sorted_by(
+    vaccine => (-vaccine.components.count(name => @lacks(shots, name)), vaccine.components.size)
+  )
+  @additions(judge, shots, day, child)
+    .map(
+      more => ranked
+        .map(vaccine => Shot { vaccine: vaccine.name, day })
+        .filter(shot => more[shots.size..].has(shot))
+    )
+    .sorted_by(visit => ranked.map(vaccine => not visit.has(Shot { vaccine: vaccine.name, day })))
+}
+
+// The soonest calendar that spoils nothing. At each clinic it takes the best vaccines that it can.
 fn Program.soonest_shots(self, judge: Judge, child: Child, goal: [Int]) -> List<Shot> {
   var shots = copy child.card
   for day in judge.clinic_days {
-    ranked = @vaccines.sorted_by(
-      vaccine => (-vaccine.components.count(name => @lacks(shots, name)), vaccine.components.size)
-    )
-    choices = @additions(judge, shots, day, child)
-      .map(
-        more => ranked
-          .map(vaccine => Shot { vaccine: vaccine.name, day })
-          .filter(shot => more[shots.size..].has(shot))
-      )
-      .sorted_by(visit => ranked.map(vaccine => not visit.has(Shot { vaccine: vaccine.name, day })))
+    choices = @best_first(judge, shots, day, child)
     shots += choices.first_where(visit => judge.can_reach(goal, shots + visit, day + 1))
       else continue
   }
@@ -505,10 +516,20 @@ fn check_spoils_nothing(judge: Judge, child: Child, plan: Plan) -> Bool {
 }
 
 // The same holds after following the reply, which costs the child none of the visits' doses.
-fn check_following_spoils_nothing(judge: Judge, child: Child, plan: Plan, is_in_reach: Bool) {
+fn check_following_spoils_nothing(
+  program: Program,
+  judge: Judge,
+  child: Child,
+  plan: Plan,
+  is_in_reach: Bool,
+) {
   shots = child.card + plan.followed()
   day = plan.followed().last()?.day else today
-  for born in child.birthdays { expect judge.as_of(day).knowing(born).can_finish(shots, day) }
+  for born in child.birthdays {
+    // A dose that was brought forward can make room for another at the last visit itself.
+    more = program.additions(judge, shots, day, Child { ..child, birthdays: [born] })
+    expect ([shots] + more).any(given => judge.as_of(day).knowing(born).can_finish(given, day + 1))
+  }
 
   goal = if is_in_reach { judge.goal(child.card) } else { judge.counts(child.card + plan.shots) }
   expect judge.can_reach(goal, shots, judge.last_known_day() + 1)
@@ -538,10 +559,17 @@ fn check_gives_all_it_can(program: Program, judge: Judge, child: Child, plan: Pl
   }
 }
 
-// A worker who gives what's due, or keeps some of the visits, and then asks again, gets a calendar.
+// Returns what has been given by the end of each day that has a dose.
+fn stages(shots: [Shot]) -> List<List<Shot>> {
+  shots.chunks_by(shot => shot.day).map(visit => shots.filter(shot => shot.day <= visit[0].day))
+}
+
+// A worker who gives what's due, or keeps some of the visits, or follows the reply for a while, and
+// then asks again, gets a calendar.
 fn check_can_be_followed(program: Program, judge: Judge, child: Child, plan: Plan) {
-  last_days = plan.shots.chunks_by(shot => shot.day).map(visit => visit[0].day)
-  for given in [plan.due] + last_days.map(last => plan.shots.filter(shot => shot.day <= last)) {
+  var cards: List<List<Shot>> = [plan.due]
+  for given in stages(plan.shots) + stages(plan.followed()) { cards.push_unique(given) }
+  for given in cards {
     day = given.last()?.day else today
     _ = ask_again(program, judge.as_of(day), child, given, day)
   }
@@ -565,11 +593,41 @@ fn ask_again(program: Program, judge: Judge, child: Child, given: [Shot], day: I
   })
 }
 
-// A dose is left out of what's due only if it would spoil a series.
-fn check_all_is_due(program: Program, judge: Judge, child: Child, plan: Plan) {
-  for more in program.additions(judge, child.card + plan.due, today, child) {
-    expect not judge.can_reach(judge.goal(more), more, today + 1)
+// A better choice of what's due is passed over only if it would spoil a series, or clash with the
+// visits. Returns whether any was passed over for a clash.
+fn check_best_is_due(program: Program, judge: Judge, child: Child, plan: Plan) -> Bool {
+  choices = program.best_first(judge, child.card, today, child)
+  expect plan.due.is_empty() or choices.has(plan.due)
+
+  var has_clash = false
+  for due in choices {
+    if due == plan.due { break }
+    more = child.card + due
+    if not judge.can_reach(judge.goal(more), more, today + 1) { continue }
+    expect may_clash(program, judge, child, Plan { ..plan, due })
+    has_clash = true
   }
+
+  has_clash
+}
+
+// It's false if, all through following the reply, each series can get all that its own rules allow.
+fn may_clash(program: Program, judge: Judge, child: Child, plan: Plan) -> Bool {
+  followed = plan.followed()
+  if not program.can_give(child, followed) { return true }
+
+  goal = judge.goal(child.card)
+  if not plan.undated.is_empty()
+      and not judge.can_reach(goal, child.card + followed, judge.last_known_day() + 1) {
+    return true
+  }
+
+  stages(followed).any(given => {
+    (shots, day) = (child.card + given, given[given.size - 1].day)
+    ([judge.as_of(day)] + child.birthdays.map(born => judge.as_of(day).knowing(born))).any(
+      later => not later.can_reach(later.goal(shots), shots, day + 1)
+    )
+  })
 }
 
 // No clinic day is passed over on which the child could have had something more, without
@@ -688,10 +746,10 @@ fn check_random_case(seed: u64, tightness: Tightness) -> Str {
 
   check_is_safe_and_whole(program, child, plan)
   is_in_reach = check_spoils_nothing(judge, child, plan)
-  check_following_spoils_nothing(judge, child, plan, is_in_reach)
+  check_following_spoils_nothing(program, judge, child, plan, is_in_reach)
   check_too_old(judge, child, plan)
   if plan.undated.is_empty() { check_gives_all_it_can(program, judge, child, plan) }
-  check_all_is_due(program, judge, child, plan)
+  has_clash = check_best_is_due(program, judge, child, plan)
   check_can_be_followed(program, judge, child, plan)
   if not plan.undated.is_empty() { check_goes_on(program, judge, child, plan) }
 
@@ -711,6 +769,7 @@ fn check_random_case(seed: u64, tightness: Tightness) -> Str {
   check_holds(program, judge, child, plan, soonest.shots)
   if plan.visits >= soonest.visits { expect plan == soonest }
   if not is_in_reach { return "fewer doses" }
+  if has_clash { return "clash avoided" }
   if leaves_out { return "dose left out" }
   if plan.visits < soonest.visits { "fewer visits" } else { "soonest" }
 }
@@ -728,7 +787,10 @@ fn check_reaches(kinds: [Str], cases: u64, tightness: Tightness) {
 test "the random cases reach each kind of reply" {
   set_time_limit(120s)
   check_reaches(
-    ["bad card", "card in doubt", "no calendar", "dose left out", "fewer visits", "soonest"],
+    [
+      "bad card", "card in doubt", "no calendar", "clash avoided", "dose left out", "fewer visits",
+      "soonest",
+    ],
     1800,
     :loose,
   )
@@ -749,4 +811,8 @@ test "these referrals once blamed a rough age for the wrong series" {
 
 test "these can be finished only on the rough age's later days" {
   _ = check_random_case(each(55_720, 71_813), :tight)
+}
+
+test "following this one would spoil a series halfway, for just some birthdays, if all were due" {
+  _ = check_random_case(8693, :loose)
 }

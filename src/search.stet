@@ -12,9 +12,12 @@ pub fn Budget.new() -> Budget { Budget { steps: max_steps } }
 
 pub fn Budget.is_spent(self) -> Bool { @steps < 0 }
 
-type OutOfSteps {}
+// Once it's spent no search can go on, but doses can still be tried as soon as they're allowed.
+pub fn Budget.is_spent_twice(self) -> Bool { @steps < -max_steps }
 
-fn Budget.spend(edit self, steps: Int) {
+pub data OutOfSteps {}
+
+pub fn Budget.spend(edit self, steps: Int) {
   @steps -= steps
   if @is_spent() { fail OutOfSteps {} }
 }
@@ -85,7 +88,7 @@ fn Search.give_some(
 fn Search.go_on(edit self, history: Record, start: Int, edit budget: Budget) -> List<Proposal>? {
   // Doses that are given on a day with no clinic go on the card, and the worker asks again.
   if start == @goal.today + 1 and @goal.village.next_chance(@goal.today) != @goal.today {
-    spoiled = @goal.spoiled_when_asked_again(history, edit budget)
+    spoiled = @goal.spoiled_when_asked_again(history, @goal.today, edit budget)
     if spoiled.any(series => @linked.has(series)) { return none }
   }
 

@@ -170,15 +170,22 @@ pub fn Goal.way_from_today(self, edit budget: Budget) -> Way {
 
   var after = copy @card
   draft.give_proposed(edit after, @today, way.doses)
-  way.spoiled = @spoiled_when_asked_again(after, edit budget)
+  way.spoiled = @spoiled_when_asked_again(after, @today, edit budget)
   @mended(way, @card, @today, edit budget)
 }
 
 // A dose today can bring a later one within its maximum age. So once it's on the card, the child
-// may have a higher goal than this one, which has to be within reach too.
-fn Goal.spoiled_when_asked_again(self, card: Record, edit budget: Budget) -> List<Name> {
-  var goal = Goal(card, @village, @today)
-  if goal.counts == @counts { [] } else { goal.soonest_way(edit budget).spoiled }
+// may have a higher goal on that `day` than this one, which has to be within reach too.
+pub fn Goal.spoiled_when_asked_again(
+  self,
+  card: Record,
+  day: DayNumber,
+  edit budget: Budget,
+) -> List<Name> {
+  var goal = Goal(card, @village, day)
+  is_higher = @counts.keys()
+    .any(series => goal.doses_short(card, series) > max(@doses_short(card, series), 0))
+  if is_higher { goal.soonest_way(edit budget).spoiled } else { [] }
 }
 
 // Returns the soonest way on from `history`, with doses on `first` and on clinic days after it.
@@ -187,7 +194,7 @@ pub fn Goal.way_from(self, history: Record, first: DayNumber, edit budget: Budge
 }
 
 // The same, without asking whether a lowered series ends past its maximum age.
-fn Goal.way_to_counts(self, history: Record, first: DayNumber, edit budget: Budget) -> Way {
+pub fn Goal.way_to_counts(self, history: Record, first: DayNumber, edit budget: Budget) -> Way {
   rushed = rush(history, @village, first)
   doses = draft.proposals(rushed.doses[history.doses.size..])
   budget.steps -= doses.size * steps_per_day(history.tables)
