@@ -1,12 +1,14 @@
 # Notes
 
 ## Open questions about the spec
-- **Should a reply warn when what's due clashes with its visits?** With no clinic today, DUE and the visits are alternatives. On 9 January 2027, `CARD 1 RIDGE 40D` has HEPB due, and PENTA, which has HEPB in it, three days later. A worker who gives both, without asking again, gives one too soon. Only README.md warns of that. A warning line would change the reply's form, and leaving such a dose out of DUE would delay it.
+- **Is a TOO-OLD series spoiled if what's due brings its next dose back in time, but no visit has that dose?** We say no, so the vaccine stays due, and the child gets as many doses as the visits would give. But if a visit's other vaccine would then hold that dose up until it's too late, a worker who asked again there would get a referral. We count that as spoiled, by rule 8, and so as a clash. The example's tables can't do that.
+
+### Settled by the owner
 - **Should a rough age be referred if some of its birthdays have their last chance today?** We give a calendar, unless there's a clinic today. With the next clinic in 20 days, `0M` is TOO-OLD for POLIO-BIRTH and has no OPV0 due, though `3D` has. A referral would ask for the birth date, but `2W` and `2Y` with blank cards would then get no calendar either.
 - **Should one series in doubt cost the whole calendar?** We say yes. With the example, a blank card at `0Y` or `1Y` is referred, over POLIO-BIRTH or ROTA alone.
 - **May visits go on past the tables' own `max_age_days`?** We say yes, since it's about the child's age today, and only a dose's `max_age_days` limits how late it's planned. But a worker who asks again at such a visit gets a referral.
 - **Is a village with no clinic days a mistake in the tables?** We accept it, even if it has `weeks` and no `weekdays`, and its series are UNDATED.
-- **May a dose be planned for today if today isn't a clinic day?** We say no. The reply says what is due today in any case, but the calendar starts on the next clinic day. Otherwise a dose that had to wait for the clinic would make every later date too early.
+- **May a dose be planned for today if today isn't a clinic day?** We say no. The reply says what is due today in any case, so far as that doesn't clash, but the calendar starts on the next clinic day. Otherwise a dose that had to wait for the clinic would make every later date too early.
 - **How exact is "an age"?** "14 months" is a range of about thirty birthdays, and the rules are in exact days. So the phone may also send days or a birth date, and a rough age has to be safe for every birthday that it could mean.
 - **Is a dose that was given too early repeated?** Programs differ, so the child is referred.
 - **How long may a dose wait, to save a visit?** The fewest visits of all would leave a baby unprotected for months. The program's tables set the limit.
@@ -23,6 +25,8 @@
 6. Nothing about a child is stored or logged.
 7. The server can't be used to flood someone else.
 8. Giving what a reply proposes never leaves the child with a series that can't be finished, other than by that series' own maximum age.
+9. A worker who follows a reply from top to bottom never gives a dose too early, too late, too soon after another, or needlessly, and spoils no series.
+10. A vaccine that would otherwise be due is left out only because of a clash, or because the check for one gave up.
 
 ## Other rules that a user would notice
 - A datagram whose first word isn't CARD gets no reply.
@@ -34,7 +38,8 @@
 - On a month's last day, an age in months or years also covers the later days of the month of birth. So a child born on 31 January may be called 0 or 1 month old on 28 February.
 - A dose isn't proposed, under DUE or at a visit, if it would leave some series with no way to be finished, when leaving it out or giving it later finishes them all.
 - Whatever else can be given at the next clinic is planned for it. Later doses are held only if the calendar then has fewer visits than the soonest one that spoils no series, and each is at most `max_hold_days` later than in that one.
-- Among the vaccines that are allowed on a day and spoil nothing, the one that fills the most needs is chosen, then the one with the fewest components, and then the first in the tables.
+- A clash changes only DUE, where a less preferred vaccine may take the place of one that clashes. It never changes the visits, TOO-OLD or UNDATED, and never causes or lifts a referral.
+- Among the vaccines that are allowed on a day and spoil nothing, the one that fills the most needs is chosen, then the one with the fewest components, and then the first in the tables. Under DUE, it also mustn't clash, though it may need another with it to avoid that.
 - A series that only its own maximum age ends is listed as TOO-OLD and doesn't count as spoiled, so the rest of the calendar stands. It can be both DUE and TOO-OLD, if today is in time and the next clinic isn't.
 - A series is UNDATED only if more clinic days, after the last known one, would let it go on to its end or to its maximum age.
 - A series that can't be finished for any other reason refers the child.
