@@ -90,6 +90,31 @@ test "the server doesn't start with tables that it can't use" {
   })
 }
 
+// Returns what the server says as it refuses the example, once `before` is changed to `after`.
+fn refusal_with(before: Str, after: Str) -> Text {
+  expect example_json.contains(before)
+  var message = ""
+  changed = example_json.replace(before, after)
+  scenarios.run(main, autostart: false, files: [("bad.json", changed)], () => {
+    refused = run_command("--listen 127.0.0.1:8090 --tables bad.json")
+    expect refused.exit_code == 2
+    message = refused.stderr
+  })
+
+  message
+}
+
+test "a bad date is reported with its village" {
+  expect refusal_with(`"2027-03-26"`, `"2027-03-26", "2027-02-30"`)
+    .contains(`"villages.KALO.closed[1], line 72": must be a date`)
+}
+
+test "a misspelled key is reported with its series" {
+  doses = "\"HIB\": \{\n      \"doses\": [\n        \{ \"min_age_days\": 42 },\n        \{ "
+  message = refusal_with(doses, doses + `"min_agedays": 70, `)
+  expect message.contains("series.HIB.doses[1]") and message.contains("min_agedays isn't allowed")
+}
+
 test "SIGTERM stops the server cleanly" {
   with_server(() => {
     since = checkpoint()
