@@ -3,7 +3,11 @@ import ./helpers { example_json, example_tables }
 // Says what's wrong with the example once `before` is changed to `after`.
 fn mistake_with(before: Str, after: Str) -> Text {
   expect example_json.contains(before)
-  _ = parse(example_json.replace(before, after)) catch e { return "{e}" }
+  mistake_in(example_json.replace(before, after))
+}
+
+fn mistake_in(source: [u8]) -> Text {
+  _ = parse(source) catch e { return "{e}" }
   "nothing"
 }
 
@@ -73,4 +77,45 @@ test "tables may have 100 doses, and no more" {
   later = `, { "min_age_days": 0, "min_interval_days": 1 }`
   expect mistake_with(first, first.replace("]", "{later.repeat(80)}]")) == "nothing"
   expect mistake_with(first, first.replace("]", "{later.repeat(81)}]")).contains("over 100")
+}
+
+// Returns each key inside a series or a village of the example, with that one's name, and where the
+// key's closing quote is.
+fn inner_keys() -> List<(Text, Text, Int)> {
+  var keys = List<(Text, Text, Int)>(), owner: Text? = none, line_start = 0
+  for line in example_json.utf8_lossy().lines() {
+    if not line.starts_with("    ") { owner = none }
+    parts = line.split('"').list()
+    var at = line_start
+    for n, part in parts {
+      at += part.size
+      if parts.get(n + 1)?.starts_with(":") == true {
+        if n == 1 and parts[0] == "    " {
+          owner = part
+        } else if owner is some(name) {
+          keys.push((name, part, at))
+        }
+      }
+
+      at += 1
+    }
+
+    line_start += line.size + 1
+  }
+
+  keys
+}
+
+test "wherever a key is misspelled or has a bad value, its village or series is named" {
+  keys = inner_keys()
+  expect keys.size > 60
+  for (owner, key, at) in keys {
+    for (added, reason) in [
+      ("x", if is_name(key) { "must be 1 to 16" } else { "isn't allowed" }),
+      (`": true, "` + key, "must be"),
+    ] {
+      message = mistake_in(concat([example_json[..at], added, example_json[at..]]))
+      expect message.contains(".{owner}.") and message.contains(key) and message.contains(reason)
+    }
+  }
 }
