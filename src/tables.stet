@@ -98,13 +98,22 @@ pub Mistake is Shown {
 
 // An unknown key is always refused, since a misspelled rule would otherwise go unapplied.
 pub fn parse(source: [u8]) -> Tables {
-  tables = json.decode_strict<Tables>(source) catch e { fail Mistake { reason: "{e}" } }
+  tables = json.decode_strict<Tables>(source) catch e { fail Mistake { reason: explanation(e) } }
   check_size(tables)
   for name, series in tables.series { check_series(tables, name, series) }
   for vaccine in tables.vaccines { check_vaccine(tables, vaccine) }
   for name, series in tables.series { check_spacing(tables, name, series) }
 
   tables
+}
+
+// An error's own text has * for the name of a village or a series, since a key could be private.
+// These aren't, and the operator needs them.
+fn explanation(error: json.Error) -> LogLine {
+  (path, line) = error.logged_path().cut(',')
+  if not path.has('*') { return "{error}" }
+  place = if line is some(text) { "{error.path},{text}" } else { copy error.path }
+  "{place}: {error.reason}"
 }
 
 fn check_size(tables: Tables) {
