@@ -115,6 +115,11 @@ test "a misspelled key is reported with its series" {
   expect message.contains("series.HIB.doses[1]") and message.contains("min_agedays isn't allowed")
 }
 
+test "the server doesn't start if a village's weeks leave it no regular clinic" {
+  ridge = each(`{ "weeks": [2] }`, `{ "weekdays": ["tue"], "weeks": [] }`)
+  expect refusal_with(`{ "weekdays": ["tue"], "weeks": [2] }`, ridge).contains("RIDGE")
+}
+
 test "SIGTERM stops the server cleanly" {
   with_server(() => {
     since = checkpoint()

@@ -269,3 +269,13 @@ test "a dose is due if the visit comes exactly its interval later, but not a day
 
     """
 }
+
+test "a village whose days aren't fixed yet has doses due, and no visits" {
+  expect ask_on_saturday("CARD 7 NEW 100D", example_with(`"TOWN"`, `"NEW": {}, "TOWN"`)) == """
+    PLAN 7 2027-01-09 NEW age 100 days
+    DUE PENTA BCG OPV ROTA
+    TOO-OLD POLIO-BIRTH
+    UNDATED BCG POLIO DTP HEPB HIB ROTA MEASLES RUBELLA YF
+
+    """
+}
