@@ -119,3 +119,20 @@ test "wherever a key is misspelled or has a bad value, its village or series is 
     }
   }
 }
+
+test "a village is refused just if it has weekdays or weeks that would give it no clinic" {
+  weekdays = each("", `"weekdays": []`, `"weekdays": ["tue"]`)
+  weeks = each("", `"weeks": []`, `"weeks": [2]`, `"weeks": [1, 2, 3, 4, 5]`, `"weeks": null`)
+  others = each("", `"dates": ["2027-01-20"]`, `"closed": ["2027-01-12"]`)
+  keys = [weekdays, weeks, others].filter(key => not key.is_empty()).join(", ")
+  source = example_json.replace(`"TOWN"`, `"NEW": {` + keys + `}, "TOWN"`)
+  has_both = weekdays.contains("tue") and weeks.contains("2")
+  if not weeks.is_empty() and not has_both {
+    expect mistake_in(source).contains("NEW") and mistake_in(source).contains("weeks")
+    return
+  }
+
+  // It's long after any listed date.
+  next = (try parse(source).villages.get("NEW")).next_clinic_day(helpers.day("2030-01-01"))
+  expect (next is not none) == weekdays.contains("tue")
+}
