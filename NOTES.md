@@ -7,7 +7,7 @@
 - **Should a rough age be referred if some of its birthdays have their last chance today?** We give a calendar, unless there's a clinic today. With the next clinic in 20 days, `0M` is TOO-OLD for POLIO-BIRTH and has no OPV0 due, though `3D` has. A referral would ask for the birth date, but `2W` and `2Y` with blank cards would then get no calendar either.
 - **Should one series in doubt cost the whole calendar?** We say yes. With the example, a blank card at `0Y` or `1Y` is referred, over POLIO-BIRTH or ROTA alone.
 - **May visits go on past the tables' own `max_age_days`?** We say yes, since it's about the child's age today, and only a dose's `max_age_days` limits how late it's planned. But a worker who asks again at such a visit gets a referral.
-- **Is a village with no clinic days a mistake in the tables?** We accept it, even if it has `weeks` and no `weekdays`, and its series are UNDATED.
+- **Is a village with no clinic days a mistake in the tables?** Not if it has no `weeks`, since its dates may not be fixed yet. `weeks` with no `weekdays`, or with no week in it, is a mistake even if the village has `dates`.
 - **May a dose be planned for today if today isn't a clinic day?** We say no. The reply says what is due today in any case, so far as that doesn't clash, but the calendar starts on the next clinic day. Otherwise a dose that had to wait for the clinic would make every later date too early.
 - **How exact is "an age"?** "14 months" is a range of about thirty birthdays, and the rules are in exact days. So the phone may also send days or a birth date, and a rough age has to be safe for every birthday that it could mean.
 - **Is a dose that was given too early repeated?** Programs differ, so the child is referred.

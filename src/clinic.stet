@@ -8,12 +8,16 @@ pub type Weekday = mon | tue | wed | thu | fri | sat | sun
 pub type WeekOfMonth = Int where 1 <= it <= 5
 
 // A village's clinic days, as the tables give them.
-pub data Timetable is Json {
+pub data Timetable {
   weekdays: List<Weekday> = [],
-  weeks: List<WeekOfMonth> = [1, 2, 3, 4, 5],  // the weeks in which `weekdays` applies
-  dates: List<Date> = [],                      // clinic days apart from the regular ones
-  closed: List<Date> = [],                     // days with no clinic, whatever the rest says
+  weeks: List<WeekOfMonth>? = none,  // the weeks in which `weekdays` applies, if not all
+  dates: List<Date> = [],            // clinic days apart from the regular ones
+  closed: List<Date> = [],           // days with no clinic, whatever the rest says
 }
+  where weeks is not some(listed) or not listed.is_empty() and not weekdays.is_empty(),
+    "has weeks, so it needs at least one week and one of the weekdays"
+
+pub Timetable is Json { null_is_none = false }
 
 // A search asks for the next clinic day at nearly every step, and a timetable may list years of
 // dates. So those are arranged once, as the tables are read.
@@ -49,7 +53,10 @@ pub Village is StandIn {
 pub spec fn Village.is_clinic_day(self, day: Int) -> Bool {
   day_of_month = time.date_of_epoch_day(day).day
   is_regular = @timetable.weekdays.has(weekday_on(day))
-    and any week in @timetable.weeks { 7 * week - 6 <= day_of_month <= 7 * week }
+    and any week in (@timetable.weeks else [1, 2, 3, 4, 5]) {
+      7 * week - 6 <= day_of_month <= 7 * week
+    }
+
   (is_regular or has_day(@timetable.dates, day)) and not has_day(@timetable.closed, day)
 }
 
@@ -80,7 +87,7 @@ pub fn Village.has_clinic_on(self, day: DayNumber) -> Bool {
 
   date = Date.from_day_number(day)
   is_regular = @timetable.weekdays.any(weekday => Int(weekday) + 1 == date.weekday())
-    and @timetable.weeks.has((date.day + 6) / 7)
+    and (@timetable.weeks?.has((date.day + 6) / 7) else true)
   is_regular and not @closed.has(day) or @next_listed_day(day) == day
 }
 
@@ -100,9 +107,7 @@ pub fn Village.next_clinic_day(self, start: DayNumber) -> DayNumber? {
     if other >= start and @is_clinic_day(other) { result is some(day) and day <= other }
   }
 
-  if @timetable.weekdays.is_empty() or @timetable.weeks.is_empty() {
-    return @next_listed_day(start)
-  }
+  if @timetable.weekdays.is_empty() { return @next_listed_day(start) }
 
   var day = start
   while not @has_clinic_on(day) { day = try DayNumber.of(day + 1) }

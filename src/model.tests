@@ -17,7 +17,7 @@ data Vaccine { name: Text, components: List<Text>, card_only: Bool }
 data Village {
   dates: List<Date>,
   weekdays: List<Text> = [],
-  weeks: List<Int> = [1, 2, 3, 4, 5],
+  weeks: List<Int>? = none,
   closed: List<Date> = [],
 }
 
@@ -89,7 +89,12 @@ fn random_village(edit rng: Rng) -> Village {
 
   village.dates = random_dates(edit rng, 10 + rng.below(100), 60)
   village.weekdays = weekdays_from_today.filter(_ => rng.below(3) == 0)
-  if rng.below(2) == 0 { village.weeks.retain(_ => rng.below(2) == 0) }
+  if rng.below(2) > 0 { return village }
+
+  // The tables refuse weeks that would leave no regular clinic.
+  weeks = [1, 2, 3, 4, 5].filter(_ => rng.below(2) == 0)
+  if weeks.is_empty() { village.weekdays.clear() }
+  if not village.weekdays.is_empty() { village.weeks = weeks }
   village
 }
 
@@ -147,10 +152,10 @@ fn Village.has_clinic(self, day: Int) -> Bool {
   if not @weekdays.has(weekdays_from_today[(day - today).floor_mod(7)]) { return false }
 
   // Counts that weekday's turns in the month so far.
-  @weeks.has([0, 7, 14, 21, 28].count(back => date_of(day - back).month == date.month))
+  @weeks?.has([0, 7, 14, 21, 28].count(back => date_of(day - back).month == date.month)) else true
 }
 
-fn Village.is_regular(self) -> Bool { not @weekdays.is_empty() and not @weeks.is_empty() }
+fn Village.is_regular(self) -> Bool { not @weekdays.is_empty() }
 
 // Regular days never run out, but any plan is over after 250 days and this many clinics.
 const enough_clinics = 20
