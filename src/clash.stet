@@ -29,11 +29,7 @@ pub fn avoid(take plan: Draft, goal: Goal, take usual: List<Dose>) -> List<Dose>
   proved require spoils_nothing(plan.card, plan.planned(), plan.village, plan.today)
   claim can_be_due(old plan, result) and fits(old plan, result)
 
-  if plan.planned().is_empty() {
-    prove crossed_off(plan.planned(), usual).size == 0
-    prove identical(usual + crossed_off(plan.planned(), usual), usual)
-    return usual
-  }
+  if plan.planned().is_empty() { return usual }
 
   if not plan.village.has_clinic_on(plan.today) {
     var budget = Budget()
@@ -59,8 +55,6 @@ proof fn first_doses_fit(plan: Draft, count: Size) {
 
   (card, visits) = (plan.card, plan.planned())
   last = visits.last()?.day else plan.today
-  prove identical(card.doses + visits, plan.record.doses)
-  prove identical(card.doses + visits[..count] + visits[count..], plan.record.doses)
   finish.could_be_finished_before(
     card.tables,
     card.birth,
@@ -79,7 +73,6 @@ proof fn first_doses_fit(plan: Draft, count: Size) {
     last,
   )
   first_doses_are_crossed_off(visits, count)
-  prove identical(visits[..count] + crossed_off(visits, visits[..count]), visits)
 }
 
 proof fn first_doses_are_crossed_off(visits: [Dose], count: Size) {

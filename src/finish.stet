@@ -201,13 +201,4 @@ pub proof fn can_be_finished_later(
 ) {
   require can_be_finished(tables, birth, doses, village, today, start), today <= start
   claim can_be_finished(tables, birth, doses, village, start, start)
-
-  prove every born: DayNumber {
-    every more: More {
-      exact = Birth { earliest: born, latest: born }
-      if finishes(tables, exact, doses, more, village, today, start) {
-        finishes(tables, exact, doses, more, village, start, start)
-      }
-    }
-  }
 }
