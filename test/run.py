@@ -1,101 +1,8 @@
 #!/usr/bin/env python3
 """Runs the built server on a real socket, with the largest tables and requests that it allows."""
-import contextlib
 import datetime
-import json
-import os
-import random
-import socket
-import subprocess
-import time
 
-PORT = int(os.environ["PORT"])
-MAX_REQUEST = 4096
-WEEK = ["mon", "tue", "wed", "thu", "fri", "sat", "sun"]
-EVERY_DAY = {"weekdays": WEEK}
-NOT_TODAY = {"weekdays": [WEEK[(datetime.date.today().weekday() + n) % 7] for n in range(2, 6)]}
-TEN_YEARS = [datetime.date.today() + datetime.timedelta(days=n) for n in range(-1, 3650)]
-
-
-def rewritten(village):
-    """Writes ten years of a village's weekdays as long lists in any order, and as a mix."""
-    closed = [day for day in TEN_YEARS if WEEK[day.weekday()] not in village.get("weekdays", [])]
-    closed += [day - datetime.timedelta(days=4000) for day in TEN_YEARS]
-    listed = {"dates": [str(day) for day in TEN_YEARS], "closed": [str(day) for day in closed]}
-    for dates in listed.values():
-        random.Random(0).shuffle(dates)
-    return {"L1": listed, "L2": listed | {"weekdays": village.get("weekdays", [])[:1]}}
-
-
-@contextlib.contextmanager
-def serving(series, vaccines, max_hold_days=0, village=EVERY_DAY):
-    tables = {
-        "time_zone": "UTC",
-        "max_age_days": 50_000,
-        "max_hold_days": max_hold_days,
-        "series": series,
-        "vaccines": [{"name": name, "components": parts} for name, parts in vaccines],
-        "villages": {f"V{n}": village for n in range(1000)} | rewritten(village),
-    }
-    with open("tables.json", "w") as file:
-        json.dump(tables, file)
-
-    command = [os.environ["PROGRAM"], "--listen", f"127.0.0.1:{PORT}", "--tables", "tables.json"]
-    server = subprocess.Popen(command, stdout=subprocess.PIPE, stderr=subprocess.PIPE)
-    try:
-        assert server.stdout.readline().startswith(b"listening on"), server.stderr.read()
-        yield
-    finally:
-        server.terminate()
-        output, log = server.communicate(timeout=20)
-    assert (server.returncode, output, log) == (0, b"", b""), (server.returncode, output, log)
-    assert os.listdir() == ["tables.json"]
-
-
-def send(request, size=MAX_REQUEST):
-    phone = socket.socket(socket.AF_INET, socket.SOCK_DGRAM)
-    phone.settimeout(60)
-    phone.sendto(request.ljust(size).encode(), ("127.0.0.1", PORT))
-    return phone
-
-
-def receive(phone):
-    with phone:
-        return phone.recv(65_535).decode()
-
-
-def reply_and_seconds(request):
-    began = time.monotonic()
-    return receive(send(request)), time.monotonic() - began
-
-
-def timed(label, request):
-    """Asks for V1. However its clinic days are written, the reply is the same and about as quick."""
-    reply, seconds = reply_and_seconds(request)
-    print(f"{label}: {len(reply)} bytes in {seconds:.3f} s")
-    for village in ["L1", "L2"]:
-        other_reply, other_seconds = reply_and_seconds(request.replace(" V1 ", f" {village} "))
-        assert other_reply == reply.replace(" V1 ", f" {village} "), (label, other_reply)
-        assert other_seconds < 5 * seconds + 3, (label, village, seconds, other_seconds)
-    return reply
-
-
-def planned_doses(label, request):
-    reply = timed(label, request)
-    assert reply.startswith("PLAN 1 "), reply
-    return [name for line in reply.splitlines()[2:] for name in line.split()[1:]]
-
-
-def rule(min_age, min_interval=1):
-    return {"min_age_days": min_age, "min_interval_days": min_interval}
-
-
-def longest_name(n):
-    return f"S{n:015}"
-
-
-def spaced_ring(names, n, min_days):
-    return {names[(n + step) % len(names)]: min_days for step in range(-5, 6) if step}
+from harness import WEEK, longest_name, planned_doses, receive, rule, send, serving, spaced_ring, timed
 
 
 def many_phones_and_an_oversized_request():
@@ -212,66 +119,7 @@ def a_long_search_in_small_tables():
         assert reply == "REFER 1 see a clinician: no way was found to finish IPV\n", reply
 
 
-def due_today(label, series, vaccines, card=""):
-    with serving(series, vaccines, village=NOT_TODAY):
-        reply = timed(label, f"CARD 1 V1 999D {card}")
-        assert reply.startswith("PLAN 1 "), reply
-        return reply.splitlines()[1].split()[1:]
-
-
-def one_clash_among_many_linked_series(series_count, card_size):
-    """The first series isn't allowed until tomorrow, and has to come ten days after the second."""
-    names = [longest_name(n) for n in range(series_count)]
-    series = {
-        name: {
-            "doses": [rule(0, 40 + 7 * n)] * (100 // series_count),
-            "extra": rule(0),
-            "min_days_after": spaced_ring(names, n, 1),
-        }
-        for n, name in enumerate(names)
-    }
-    series[names[-1]]["doses"] = [rule(0)]
-    series[names[0]]["doses"] = [rule(1000)]
-    series[names[0]]["min_days_after"][names[1]] = 10
-    past = [datetime.date.today() - datetime.timedelta(days=5 + n) for n in range(card_size)]
-    card = " ".join([names[-1], *map(str, past)]) if past else ""
-    label = f"a clash in {series_count} series, {card_size} on the card"
-    due = due_today(label, series, [(name, [name]) for name in names], card)
-    assert due == names[2 : -1 if past else None], due
-
-
-def a_clash_that_spreads():
-    """Each of half the series is kept apart from the next, and the last from one that's not yet due."""
-    names = [longest_name(n) for n in range(100)]
-    series = {
-        name: {
-            "doses": [rule(1000 if n == 50 else 0)],
-            "min_days_after": {names[m]: 10 for m in [n - 1, n + 1] if 0 <= m < 100 and {m, n} != {50, 51}},
-        }
-        for n, name in enumerate(names)
-    }
-    assert due_today("a clash that spreads", series, [(name, [name]) for name in names]) == names[51:]
-
-
-def more_choices_of_what_is_due_than_can_be_tried():
-    """A dose of the first series today brings its last in time, but the second would hold that up."""
-    names = [longest_name(n) for n in range(99)]
-    series = {
-        name: {"doses": [rule(0)], "min_days_after": spaced_ring(names, n, 1)}
-        for n, name in enumerate(names)
-    }
-    series[names[0]]["doses"] = [rule(0), rule(0, 9) | {"max_age_days": 1008}]
-    series[names[0]]["min_days_after"][names[1]] = 9
-    series[names[1]]["doses"] = [rule(1000)]
-    assert due_today("too many choices", series, [(name, [name]) for name in names]) == names[2:]
-
-
 many_phones_and_an_oversized_request()
-for series_count in [20, 50, 100]:
-    for card_size in [0, 369]:
-        one_clash_among_many_linked_series(series_count, card_size)
-a_clash_that_spreads()
-more_choices_of_what_is_due_than_can_be_tried()
 a_long_search_in_small_tables()
 a_year_of_birthdays_to_try()
 more_trades_than_can_be_tried()
