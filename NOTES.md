@@ -2,6 +2,7 @@
 
 ## Open questions about the spec
 - **Is a TOO-OLD series spoiled if what's due brings its next dose back in time, but no visit has that dose?** We say no, so the vaccine stays due, and the child gets as many doses as the visits would give. But if a visit's other vaccine would then hold that dose up until it's too late, a worker who asked again there would get a referral. We count that as spoiled, by rule 8, and so as a clash. The example's tables can't do that.
+- **What if the check for a clash runs out of steps?** We treat that as a clash, so rule 9 wins over rule 10. We've seen it only with 20 or more linked series and an age in years.
 
 ### Settled by the owner
 - **Should a rough age be referred if some of its birthdays have their last chance today?** We give a calendar, unless there's a clinic today. With the next clinic in 20 days, `0M` is TOO-OLD for POLIO-BIRTH and has no OPV0 due, though `3D` has. A referral would ask for the birth date, but `2W` and `2Y` with blank cards would then get no calendar either.
@@ -26,7 +27,7 @@
 7. The server can't be used to flood someone else.
 8. Giving what a reply proposes never leaves the child with a series that can't be finished, other than by that series' own maximum age.
 9. A worker who follows a reply from top to bottom never gives a dose too early, too late, too soon after another, or needlessly, and spoils no series.
-10. A vaccine that would otherwise be due is left out only because of a clash, or because the check for one gave up.
+10. A vaccine that would otherwise be due is left out only because of a clash.
 
 ## Other rules that a user would notice
 - A datagram whose first word isn't CARD gets no reply.
