@@ -1,17 +1,18 @@
 # Notes
 
 ## Open questions about the spec
-- **Is a TOO-OLD series spoiled if what's due brings its next dose back in time, but no visit has that dose?** We say no, so the vaccine stays due, and the child gets as many doses as the visits would give. But if a visit's other vaccine would then hold that dose up until it's too late, a worker who asked again there would get a referral. We count that as spoiled, by rule 8, and so as a clash. The example's tables can't do that.
-- **What if the check for a clash runs out of steps?** We treat that as a clash, so rule 9 wins over rule 10. We've seen it only with 20 or more linked series and an age in years.
+- **What if the groups that aren't set aside would be referred together, though none is by itself?** They have no calendar to give, so we refer the whole child, as without `partial_plans`.
 
 ### Settled by the owner
+- **Is a TOO-OLD series spoiled if what's due brings its next dose back in time, but no visit has that dose?** We say no, so the vaccine stays due, and the child gets as many doses as the visits would give. But if a visit's other vaccine would then hold that dose up until it's too late, a worker who asked again there would get a referral. We count that as spoiled, by rule 8, and so as a clash. The example's tables can't do that.
+- **What if the check for a clash runs out of steps?** We treat that as a clash, so rule 9 wins over rule 10. We've seen it only with 20 or more linked series and an age in years.
 - **Should a rough age be referred if some of its birthdays have their last chance today?** We give a calendar, unless there's a clinic today. With the next clinic in 20 days, `0M` is TOO-OLD for POLIO-BIRTH and has no OPV0 due, though `3D` has. A referral would ask for the birth date, but `2W` and `2Y` with blank cards would then get no calendar either.
-- **Should one series in doubt cost the whole calendar?** We say yes. With the example, a blank card at `0Y` or `1Y` is referred, over POLIO-BIRTH or ROTA alone.
+- **Should one series in doubt cost the whole calendar?** Each program decides, by `partial_plans`. Without it, as in the example, a blank card at `0Y` or `1Y` is referred, over POLIO-BIRTH or ROTA alone.
 - **May visits go on past the tables' own `max_age_days`?** We say yes, since it's about the child's age today, and only a dose's `max_age_days` limits how late it's planned. But a worker who asks again at such a visit gets a referral.
 - **Is a village with no clinic days a mistake in the tables?** Not if it has no `weeks`, since its dates may not be fixed yet. `weeks` with no `weekdays`, or with no week in it, is a mistake even if the village has `dates`.
 - **May a dose be planned for today if today isn't a clinic day?** We say no. The reply says what is due today in any case, so far as that doesn't clash, but the calendar starts on the next clinic day. Otherwise a dose that had to wait for the clinic would make every later date too early.
 - **How exact is "an age"?** "14 months" is a range of about thirty birthdays, and the rules are in exact days. So the phone may also send days or a birth date, and a rough age has to be safe for every birthday that it could mean.
-- **Is a dose that was given too early repeated?** Programs differ, so the child is referred.
+- **Is a dose that was given too early repeated?** Programs differ, so it's referred.
 - **How long may a dose wait, to save a visit?** The fewest visits of all would leave a baby unprotected for months. The program's tables set the limit.
 - **Does a child who starts late need fewer doses,** as some programs say of Hib and PCV? The spec names no such rule. The tables can drop the rest of a series at a maximum age, but can't choose a shorter series by the age at its first dose.
 - **Is a series TOO-OLD if another vaccine delays one of its doses, and so a later one is past its maximum age?** If some calendar avoids that, we give that calendar. If none does, the series is TOO-OLD when the soonest calendar leaves it past that age. No dose is put off just to turn a referral into TOO-OLD, but one may be put off so that another series gets its doses. If either of two series could be cut short, the search chooses, and the tables can't say which matters more.
@@ -20,20 +21,22 @@
 ## Rules that must always hold
 1. No dose is proposed before the child is old enough for it, or too soon after another dose, counted in exact days.
 2. A combined dose counts toward each of its components, and has to be allowed for each of them.
-3. A card that the tables don't cover gets a referral, and never a calendar.
+3. A card that the tables don't cover gets a referral, and never a calendar. The one exception is for tables with `partial_plans`, where it may get a PART, which refers the groups in doubt and plans only the others.
 4. Every visit is on one of the village's clinic days, and none is in the past.
-5. No dose that the child still needs is left out without a word, and no injection is proposed that the child doesn't need.
+5. No dose that the child still needs is left out without a word, and no injection is proposed that the child doesn't need. Each series that a calendar leaves unfinished is named under REFER, TOO-OLD or UNDATED.
 6. Nothing about a child is stored or logged.
 7. The server can't be used to flood someone else.
 8. Giving what a reply proposes never leaves the child with a series that can't be finished, other than by that series' own maximum age.
 9. A worker who follows a reply from top to bottom never gives a dose too early, too late, too soon after another, or needlessly, and spoils no series.
 10. A vaccine that would otherwise be due is left out only because of a clash.
+11. A PART guesses past no doubt. Each dose that it proposes stays safe and needed, whatever the missing dates were, whether or not the doubtful doses count, and whichever offered vaccines the clinician gives for the referred series.
+12. `partial_plans` changes the reply only for a child who would be referred without it.
 
 ## Other rules that a user would notice
 - A datagram whose first word isn't CARD gets no reply.
 - A long gap never restarts a series.
 - A vaccine with no date or with `?`, an unknown vaccine, a dose before birth and a dose that's listed twice are each referred. A date after today is an error.
-- A dose on the card rules out any birthday after it, so a dose at birth makes a rough age nearly exact.
+- A dated dose on the card rules out any birthday after it, even if its group is set aside, so a dose at birth makes a rough age nearly exact.
 - If a rough age can't settle whether a past dose was valid, or whether the child will be past a maximum age at a dose's first possible clinic, the child is referred, and the reply asks for the birth date. So is a child for whom what's due, or the calendar, would spoil a series for only some of the birthdays.
 - A rough age can get a calendar with a series TOO-OLD where the birth date gets a referral. An earlier dose can bring the next within its maximum age, where another series holds it up.
 - On a month's last day, an age in months or years also covers the later days of the month of birth. So a child born on 31 January may be called 0 or 1 month old on 28 February.
@@ -44,3 +47,5 @@
 - A series that only its own maximum age ends is listed as TOO-OLD and doesn't count as spoiled, so the rest of the calendar stands. It can be both DUE and TOO-OLD, if today is in time and the next clinic isn't.
 - A series is UNDATED only if more clinic days, after the last known one, would let it go on to its end or to its maximum age.
 - A series that can't be finished for any other reason refers the child.
+- With `partial_plans`, what these rules refer is the group of series that it's in, and the rules for a calendar apply to the other groups as if the tables had no more.
+- If several things put every series in doubt, the reason given is the first unknown vaccine, or else the child's age, or else the earliest dose.
