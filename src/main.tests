@@ -120,6 +120,12 @@ test "the server doesn't start if a village's weeks leave it no regular clinic" 
   expect refusal_with(`{ "weekdays": ["tue"], "weeks": [2] }`, ridge).contains("RIDGE")
 }
 
+test "nor if partial_plans is anything but true or false" {
+  value = each(`"yes"`, `"true"`, "1", "null")
+  expect refusal_with(`"title"`, `"partial_plans": ` + value + `, "title"`)
+    .contains("partial_plans")
+}
+
 test "SIGTERM stops the server cleanly" {
   with_server(() => {
     since = checkpoint()

@@ -49,8 +49,9 @@ pub data Vaccine {
 pub data Tables is Json {
   title: Text = "",
   time_zone: ZoneName,
-  max_age_days: Days,   // the oldest child that the tables cover
-  max_hold_days: Days,  // how much later a dose may come, if that saves a visit
+  max_age_days: Days,           // the oldest child that the tables cover
+  max_hold_days: Days,          // how much later a dose may come, if that saves a visit
+  partial_plans: Bool = false,  // whether the other series are planned when some are in doubt
   series: Map<Name, Series>,
   vaccines: List<Vaccine>,  // in order of preference
   villages: Map<Name, Village>,

@@ -1,4 +1,4 @@
-import ./helpers { example_json, example_tables }
+import ./helpers { example_json, example_tables, example_with }
 
 // Says what's wrong with the example once `before` is changed to `after`.
 fn mistake_with(before: Str, after: Str) -> Text {
@@ -15,6 +15,13 @@ test "the example can be read" {
   tables = parse(example_json)
   expect tables.vaccine("MR")?.components.keys() == ["MEASLES", "RUBELLA"]
   expect tables.vaccine("MMR") is none
+}
+
+test "partial plans are off unless the tables turn them on" {
+  expect not example_tables().partial_plans
+  is_on = each(false, true)
+  expect example_with(`"title"`, `"partial_plans": ` + "{is_on}, " + `"title"`).partial_plans
+    == is_on
 }
 
 test "a series has a rule for each dose, and then only for extra ones" {
