@@ -17,3 +17,9 @@ pub fn example_with(before: Str, after: Str) -> Tables {
   expect example_json.contains(before)
   tables.parse(example_json.replace(before, after)) catch e { panic("that change is refused: {e}") }
 }
+
+// Returns the example, with a vaccine that isn't offered and would join two of its groups.
+pub fn tables_with_hexa() -> Tables {
+  hexa = `{ "name": "HEXA", "components": ["DTP", "HEPB", "HIB", "POLIO"], "card_only": true }`
+  example_with(`"vaccines": [`, `"vaccines": [` + hexa + ",")
+}

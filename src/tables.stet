@@ -68,13 +68,14 @@ pub fn Tables.vaccine(self, name: Str) -> read Vaccine? {
 }
 
 // Returns the series, and all that its doses can bear on, through a combined vaccine or spacing.
-pub fn Tables.linked_series(self, series: Name) -> Set<Name> {
+// A vaccine that isn't offered counts only if it's in `on_card`.
+pub fn Tables.linked_series(self, series: Name, on_card: Set<Name> = Set()) -> Set<Name> {
   var linked = Set<Name>(), at = 0
   linked.add(series)
   while at < linked.size {
     name = copy linked.key_at(at)
     for vaccine in @vaccines {
-      if not vaccine.card_only and vaccine.components.has(name) {
+      if (not vaccine.card_only or on_card.has(vaccine.name)) and vaccine.components.has(name) {
         linked.add_all(vaccine.components)
       }
     }
