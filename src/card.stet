@@ -50,8 +50,7 @@ pub fn read(tables: Tables, birth: Birth, entries: [Entry], today: DayNumber) ->
   // Sorting the doses only reorders the entries that they came from.
   prove identical(doses_in(tables, entries).map(as_entry), entries)
   var history = Record(tables, born_by(birth, doses.first()?.day else birth.latest))
-  if today - history.birth.latest > tables.max_age_days { fail Referral.older_than_tables }
-  if today - history.birth.earliest > tables.max_age_days { fail Referral.age_unclear }
+  check_age(tables, history.birth, today)
 
   for at, dose in doses {
     invariant identical(history.doses, doses[..at])
@@ -62,6 +61,32 @@ pub fn read(tables: Tables, birth: Birth, entries: [Entry], today: DayNumber) ->
   }
 
   history
+}
+
+// Returns the birthdays that the card leaves possible, even if some of its doses are in doubt. It
+// fails for what puts every series in doubt, whatever else is on the card.
+pub fn birthdays(tables: Tables, birth: Birth, entries: [Entry], today: DayNumber) -> Birth
+    fails Referral {
+  for entry in entries {
+    if tables.vaccine(entry.vaccine) is none { fail Referral.unknown_vaccine(entry.vaccine) }
+  }
+
+  dated = doses_in(tables, entries.filter(entry => entry.day is not none))
+  first = dated.min_by(dose => dose.day)
+  narrowed = born_by(birth, first?.day else birth.latest)
+  check_age(tables, narrowed, today)
+  if first is some(dose) and dose.day < birth.earliest {
+    objection =
+      Record(tables, birth).objection(dose) else panic("no rule allows a dose before birth")
+    fail Referral.dose_outside_rules(dose.vaccine.name, dose.day, objection)
+  }
+
+  narrowed
+}
+
+fn check_age(tables: Tables, birth: Birth, today: DayNumber) fails Referral {
+  if today - birth.latest > tables.max_age_days { fail Referral.older_than_tables }
+  if today - birth.earliest > tables.max_age_days { fail Referral.age_unclear }
 }
 
 fn doses_in(tables: Tables, entries: [Entry]) -> List<Dose> fails Referral {

@@ -39,3 +39,28 @@ test "a dose at birth narrows a rough age" {
   expect verdict([("OPV", 50), ("BCG", 9)], month).contains("rough age")
   expect verdict([("BCG", -1)], month).contains("before the minimum age")
 }
+
+// The child was born on one of the days 0 to 30.
+fn possible(doses: [(Str, DayNumber?)], today: DayNumber = 400) -> Text {
+  entries = doses.map(((vaccine, day)) => Entry { vaccine, day })
+  birth = birthdays(example_tables(), Birth { earliest: 0, latest: 30 }, entries, today) catch e {
+    return e.explanation()
+  }
+
+  "{birth.earliest} to {birth.latest}"
+}
+
+test "each dated dose rules out the birthdays after it, even if the card is in doubt" {
+  expect possible([]) == "0 to 30" and possible([("BCG", none), ("OPV", 31)]) == "0 to 30"
+  expect possible([("BCG", none), ("OPV", 20), ("MR", 9), ("MR", 9)]) == "0 to 9"
+  expect possible([("MR", 0)]) == "0 to 0"
+}
+
+test "what puts every series in doubt is found behind any other doubt" {
+  expect possible([("BCG", none), ("BCG", -1), ("MMR", none)], 9000) == "MMR isn't in the tables"
+  expect possible([("BCG", none), ("OPV", -1), ("YF", -2), ("BCG", -2)])
+    == "YF on 1969-12-30 was before the minimum age for YF"
+  expect possible([("BCG", none)], 1825) == "0 to 30"
+  expect possible([("BCG", none)], 1826).starts_with("the child can't be judged from a rough age")
+  expect possible([("BCG", none), ("MR", 0)], 1826) == "the child is older than the tables cover"
+}
