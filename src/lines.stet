@@ -1,6 +1,7 @@
 // Writes a calendar as a reply's lines, each of which is a heading and then some names.
 import time { Date }
 import ./calendar { Calendar }
+import ./doubt { Doubt }
 import ./record { Dose }
 import ./tables { Name }
 
@@ -30,6 +31,15 @@ pub spec fn contents(plan: Calendar) -> List<Listed> {
 
 spec fn under_its_date(dose: Dose) -> Listed {
   Listed { heading: time.date_text(time.date_of_epoch_day(dose.day)), name: dose.vaccine.name }
+}
+
+pub fn doubts_text(doubts: [Doubt]) -> Text {
+  var text = ""
+  for doubt in doubts {
+    text.add("REFER {doubt.series.join(" ")} see a clinician: {doubt.reason}\n")
+  }
+
+  text
 }
 
 pub fn calendar_text(plan: Calendar) -> Text {

@@ -3,10 +3,12 @@ import time { Date }
 import ./age { Birth }
 import ./calendar
 import ./card
-import ./lines { calendar_text }
+import ./clinic { Village }
+import ./doubt
+import ./lines { calendar_text, doubts_text }
 import ./promise { is_right_plan }
 import ./referral { Referral }
-import ./request { Typo }
+import ./request { Request, Typo }
 import ./tables { Tables }
 
 const max_request_size = 4096  // room for over 350 dates
@@ -66,7 +68,7 @@ fn fitted(take reply: Text, tag: Str, request_size: Size) -> Text? {
 fn full_reply(tables: Tables, today: Date, tag: Str, words: [Str]) -> Text {
   claim proposes_nothing(result) or is_right_plan(tables, today, tag, words, result)
 
-  plan_for(tables, today, tag, words) catch e {
+  calendar_for(tables, today, tag, words) catch e {
     match e {
       Typo(typo) => "ERROR {tag} {typo.explanation()}\n"
       Referral(reason) => "REFER {tag} see a clinician: {reason.explanation()}\n"
@@ -80,11 +82,26 @@ fn is_tag(word: Str) -> Bool {
   1 <= word.size <= max_tag_size and word.bytes.all(byte => byte.is_digit())
 }
 
-fn plan_for(tables: Tables, today: Date, tag: Str, words: [Str]) -> Text fails Typo | Referral {
+// Returns a PLAN, or else a PART.
+fn calendar_for(tables: Tables, today: Date, tag: Str, words: [Str]) -> Text fails Typo | Referral {
   claim if succeeds { is_right_plan(tables, today, tag, words, result) }
 
   asked = request.parse(words, today)
   village = tables.villages.get(asked.village) else fail Typo.unknown_village
+  plan_for(tables, today, tag, words, asked, village) catch reason {
+    if not tables.partial_plans { fail reason }
+    part_for(tables, today, tag, asked, village) else fail reason
+  }
+}
+
+fn plan_for(
+  tables: Tables,
+  today: Date,
+  tag: Str,
+  words: [Str],
+  asked: Request,
+  village: Village,
+) -> Text fails Referral {
   history = card.read(tables, asked.birth, asked.entries, today.day_number())
   plan = calendar.make(history, village, today.day_number())
   heading = "PLAN {tag} {today} {asked.village} age {age_text(history.birth, today)} days\n"
@@ -106,6 +123,19 @@ fn plan_for(tables: Tables, today: Date, tag: Str, words: [Str]) -> Text fails T
   prove promise.is_calendar_for(plan, history, village, time.epoch_day(today))
   prove promise.is_plan_from(history, plan, tables, today, tag, words, reply)
   reply
+}
+
+// Fails if something puts every series in doubt. Returns none if there's no PART for any other
+// reason, and then the first referral stands.
+fn part_for(tables: Tables, today: Date, tag: Str, asked: Request, village: Village) -> Text?
+    fails Referral {
+  day = today.day_number()
+  birth = card.birthdays(tables, asked.birth, asked.entries, day)
+  split = try doubt.split(tables, birth, asked.entries, village, day)
+  history = card.read(split.rest.tables, birth, split.rest.entries, day) catch _ { return none }
+  plan = calendar.make(history, village, day) catch _ { return none }
+  heading = "PART {tag} {today} {asked.village} age {age_text(history.birth, today)} days\n"
+  heading + doubts_text(split.doubts) + calendar_text(plan)
 }
 
 // The worker sees the age that was used, and so can catch a slip in typing it.

@@ -1,4 +1,4 @@
-import ./helpers { date, example_tables, example_with }
+import ./helpers { date, example_tables, example_with, tables_with_hexa }
 
 // Pads the request with spaces, as a phone does.
 fn ask(request: [u8]) -> Text {
@@ -278,4 +278,111 @@ test "a village whose days aren't fixed yet has doses due, and no visits" {
     UNDATED BCG POLIO DTP HEPB HIB ROTA MEASLES RUBELLA YF
 
     """
+}
+
+fn ask_for_part(request: Str, take tables: Tables = example_tables(), size: Size = 400) -> Text {
+  tables.partial_plans = true
+  reply_to(tables, date("2027-01-09"), request.pad_end(size)) else "no reply"
+}
+
+test "a smudged date costs only its own group, if the tables say so" {
+  request = "CARD 1 KALO 2025-10-20 BCG 2025-10-20 PENTA ? OPV 2025-12-05"
+  expect ask_on_saturday(request) == "REFER 1 see a clinician: PENTA has no date\n"
+  expect ask_for_part(request) == """
+    PART 1 2027-01-09 KALO age 446 days
+    REFER DTP HEPB HIB see a clinician: PENTA has no date
+    DUE MR OPV ROTA YF
+    2027-01-15 MR OPV ROTA YF
+    2027-02-12 OPV ROTA MR
+    TOO-OLD POLIO-BIRTH
+
+    """
+}
+
+test "each group in doubt has its own line, and the request may need padding for them" {
+  request = "CARD 2 KALO 2025-10-20 YF ? PENTA 2025-12-05 OPV 2025-12-05 OPV 2025-12-30"
+  reply = ask_for_part(request)
+  expect reply == """
+    PART 2 2027-01-09 KALO age 446 days
+    REFER POLIO see a clinician: OPV on 2025-12-30 was too soon after another dose of POLIO
+    REFER MEASLES RUBELLA YF see a clinician: YF has no date
+    DUE PENTA BCG ROTA
+    2027-01-15 PENTA BCG ROTA
+    2027-02-12 PENTA ROTA
+    TOO-OLD POLIO-BIRTH
+
+    """
+  expect ask_for_part(request, size: each(0, 89)) == "PAD 2 90\n"
+  expect ask_for_part(request, size: 90) == reply
+}
+
+test "a rough age costs only the groups that it leaves in doubt" {
+  expect ask_for_part("CARD 3 KALO 1Y") == """
+    PART 3 2027-01-09 KALO age 365-729 days
+    REFER ROTA see a clinician: ROTA can't be judged from a rough age; send the birth date if it's known
+    DUE PENTA MR BCG OPV YF
+    2027-01-15 PENTA MR BCG OPV YF
+    2027-02-12 PENTA OPV
+    2027-03-12 PENTA OPV
+    2027-04-09 MR
+    TOO-OLD POLIO-BIRTH
+
+    """
+}
+
+test "a dose that's set aside still shows how old the child is" {
+  expect ask_for_part("CARD 4 KALO 0Y PENTA 2026-03-01") == """
+    PART 4 2027-01-09 KALO age 314-364 days
+    REFER DTP HEPB HIB see a clinician: PENTA on 2026-03-01 can't be judged from a rough age; send the birth date if it's known
+    DUE MR BCG OPV ROTA YF
+    2027-01-15 MR BCG OPV ROTA YF
+    2027-02-12 OPV ROTA
+    2027-03-12 OPV
+    2027-05-28 MR
+    TOO-OLD POLIO-BIRTH
+
+    """
+}
+
+test "a group with no way to be finished is set aside, even its finished series" {
+  expect ask_for_part("CARD 5 KALO 400D DTP 2026-03-01 HIB 2026-03-01 2026-04-01 2026-05-01")
+      .lines()[..3]
+    == [
+      "PART 5 2027-01-09 KALO age 400 days",
+      "REFER DTP HEPB HIB see a clinician: no way was found to finish DTP",
+      "DUE MR BCG OPV ROTA YF",
+    ]
+}
+
+test "a doubt spreads through a vaccine on the card, even one that isn't offered" {
+  (vaccine, referred, due) = each(
+    ("HEXA", "POLIO DTP HEPB HIB", "MR BCG ROTA YF"),
+    ("PENTA", "POLIO", "PENTA MR BCG ROTA YF"),
+  )
+  expect ask_for_part("CARD 6 KALO 400D {vaccine} 2026-03-01 OPV ?", tables_with_hexa())
+      .lines()[1..3]
+    == ["REFER {referred} see a clinician: OPV has no date", "DUE {due}"]
+}
+
+test "if every series is in doubt, the whole child is referred" {
+  (words, reason) = each(
+    ("400D PENTA ? PCV 2026-03-01", "PCV isn't in the tables"),
+    ("2025-10-20 BCG 2025-10-19", "BCG on 2025-10-19 was before the minimum age for BCG"),
+    ("2025-10-20 OPV ? BCG 2025-10-19", "BCG on 2025-10-19 was before the minimum age for BCG"),
+    ("5Y OPV ?", "the child is older than the tables cover"),
+    ("260W OPV ?", "the child can't be judged from a rough age; send the birth date if it's known"),
+    ("400D BCG ? OPV0 ? OPV ? PENTA ? ROTA ? MR ?", "BCG has no date"),
+    ("400D MR ? BCG ? OPV0 ? OPV ? PENTA ? ROTA ?", "MR has no date"),
+  )
+  expect ask_for_part("CARD 7 KALO {words}") == "REFER 7 see a clinician: {reason}\n"
+}
+
+test "it's a PART even if the other groups need nothing" {
+  expect ask_for_part("CARD 7 KALO 400D BCG 2026-01-01 OPV0 ? OPV ? PENTA ? ROTA ? MR ?")
+    .ends_with("\nREFER MEASLES RUBELLA YF see a clinician: MR has no date\nDUE nothing\n")
+}
+
+test "a calendar or an error is the same with partial plans" {
+  request = each("CARD 8 RIDGE 40D", "CARD 8 NOWHERE 40D BCG ?", "CARD 8 KALO 40D BCG ? 2027-01-10")
+  expect ask_for_part(request) == ask_on_saturday(request)
 }
