@@ -135,7 +135,10 @@ fn part_for(tables: Tables, today: Date, tag: Str, asked: Request, village: Vill
   history = card.read(split.rest.tables, birth, split.rest.entries, day) catch _ { return none }
   plan = calendar.make(history, village, day) catch _ { return none }
   heading = "PART {tag} {today} {asked.village} age {age_text(history.birth, today)} days\n"
-  heading + doubts_text(split.doubts) + calendar_text(plan)
+  reply = heading + doubts_text(split.doubts) + calendar_text(plan)
+
+  // No request could be padded enough for a longer one.
+  if reply.size <= max_amplification * max_request_size { reply } else { none }
 }
 
 // The worker sees the age that was used, and so can catch a slip in typing it.

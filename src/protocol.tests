@@ -1,4 +1,5 @@
 import ./helpers { date, example_tables, example_with, tables_with_hexa }
+import ./tables { DoseRule, Name, Series, Vaccine }
 
 // Pads the request with spaces, as a phone does.
 fn ask(request: [u8]) -> Text {
@@ -385,4 +386,30 @@ test "it's a PART even if the other groups need nothing" {
 test "a calendar or an error is the same with partial plans" {
   request = each("CARD 8 RIDGE 40D", "CARD 8 NOWHERE 40D BCG ?", "CARD 8 KALO 40D BCG ? 2027-01-10")
   expect ask_for_part(request) == ask_on_saturday(request)
+}
+
+// An age of 0Y leaves each of 98 series in doubt, and not the last. The first `short` of them have
+// shorter names.
+fn tables_in_doubt(short: Size) -> Tables {
+  var series = Map<Name, Series>()
+  for n in 0..98 {
+    name = "S{n.zero_pad(if n < short { 14 } else { 15 })}"
+    series[name] = Series { doses: [DoseRule { min_age_days: 0, max_age_days: 99 }] }
+  }
+
+  series["LAST"] = Series { doses: [DoseRule { min_age_days: 0 }] }
+  vaccines = series.map((name, _) => Vaccine { name, components: Set.of([name]) })
+  Tables { ..example_tables(), series, vaccines }
+}
+
+test "a PART that no request could be padded for refers the whole child" {
+  tables = tables_in_doubt(short: 13)
+  fits = "CARD 12 KALO 0Y"
+  expect ask_for_part(fits, tables, 4096).size == 3 * 4096
+  expect ask_for_part(fits, tables, 4095) == "PAD 12 4096\n"
+
+  one_byte_over = "CARD 123 KALO 0Y"
+  referral = ask_on_saturday(one_byte_over, tables)
+  expect referral.starts_with("REFER 123 ")
+  expect ask_for_part(one_byte_over, tables, each(400, 4096)) == referral
 }
