@@ -137,8 +137,35 @@ pub fn make(history: Record, village: Village, today: DayNumber) -> Calendar fai
     }
   }
 
-  (goal, soonest) = way.soonest(history, village, today)
-  plan = plan_visits(Draft(history, village, today), goal, soonest)
+  var budget = Budget()
+  Outline { plan, goal, usual_due, too_old, undated } =
+    outline(history, village, today, edit budget)
+  doses = copy plan.planned()
+  Calendar { due_today: clash.avoid(plan, goal, usual_due), doses, too_old, undated }
+}
+
+// Fails just as `make` would, and counts its steps in the budget.
+pub fn check(history: Record, village: Village, today: DayNumber, edit budget: Budget)
+    fails Referral {
+  _ = outline(history, village, today, edit budget)
+}
+
+// A calendar before the check for a clash, which never refers a child.
+data Outline {
+  plan: Draft,
+  goal: Goal,
+  usual_due: List<Dose>,
+  too_old: List<Name>,
+  undated: List<Name>,
+}
+
+fn outline(history: Record, village: Village, today: DayNumber, edit budget: Budget) -> Outline
+    fails Referral {
+  from history, village
+
+  (goal, soonest, steps) = way.soonest(history, village, today)
+  budget.add_spent(steps)
+  plan = plan_visits(Draft(history, village, today), goal, soonest, edit budget)
 
   var too_old = List<Name>(), undated = List<Name>()
   for series, _ in history.tables.series {
@@ -154,7 +181,7 @@ pub fn make(history: Record, village: Village, today: DayNumber) -> Calendar fai
   // A dead end that lies after the last clinic day is named only if nothing comes up before it.
   refer_if_spoiled(soonest)
 
-  var budget = Budget()
+  budget.renew()
   due = if village.next_chance(today) == today {
     copy soonest
   } else {
@@ -163,7 +190,7 @@ pub fn make(history: Record, village: Village, today: DayNumber) -> Calendar fai
 
   refer_if_spoiled(due)
 
-  budget = Budget()
+  budget.renew()
   finish.check(
     plan.record,
     village,
@@ -172,20 +199,21 @@ pub fn make(history: Record, village: Village, today: DayNumber) -> Calendar fai
     soonest.doses,
     edit budget,
   )
-  Calendar {
-    due_today: clash.avoid(plan, goal, due_on(history, village, today, due)),
-    doses: plan.planned(),
-    too_old,
-    undated,
-  }
+  usual_due = due_on(history, village, today, due, edit budget)
+  Outline { plan, goal, usual_due, too_old, undated }
 }
 
 fn refer_if_spoiled(found: Way) fails Referral {
   if found.spoiled.first() is some(series) { fail Referral.series_unfinished(series) }
 }
 
-fn due_on(history: Record, village: Village, day: DayNumber, found: Way) -> List<Dose>
-    fails Referral {
+fn due_on(
+  history: Record,
+  village: Village,
+  day: DayNumber,
+  found: Way,
+  edit budget: Budget,
+) -> List<Dose> fails Referral {
   from history
   claim if succeeds {
     is_safe_and_wanted(history, result) and every dose in result { dose.day == day }
@@ -194,15 +222,16 @@ fn due_on(history: Record, village: Village, day: DayNumber, found: Way) -> List
   claim if succeeds { spoils_nothing(history, result, village, day) }
   claim if fails :series_unclear(_) { history.birth.earliest < history.birth.latest }
 
-  var after = copy history, budget = Budget()
+  var after = copy history
   draft.give_proposed(edit after, day, found.doses)
+  budget.renew()
   finish.check(after, village, day, day, found.doses, edit budget)
   after.doses[history.doses.size..]
 }
 
 // The plain plan leaves no dose out of a visit. It stands if it spoils no series, and is either the
 // soonest way's or a fair trade for it. If there's no way, it's the one that shows why.
-fn plan_visits(take start: Draft, goal: Goal, soonest_way: Way) -> Draft {
+fn plan_visits(take start: Draft, goal: Goal, soonest_way: Way, edit budget: Budget) -> Draft {
   from start
   claim result.has_same_task(old start)
   claim if soonest_way.spoiled.is_empty() {
@@ -217,7 +246,7 @@ fn plan_visits(take start: Draft, goal: Goal, soonest_way: Way) -> Draft {
   soonest = start.after(soonest_way.doses)
   is_fair = plain.visit_count() < soonest.visit_count()
     or draft.proposals(plain.planned()) == draft.proposals(soonest.planned())
-  var budget = Budget()
+  budget.renew()
   if is_fair and keeps_up(plain, soonest) and goal.can_be_reached_after(plain, edit budget) {
     return plain
   }

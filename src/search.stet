@@ -3,12 +3,23 @@
 part of way
 
 // A step is a look at one series, vaccine, dose or spacing rule.
-const max_steps = 20_000_000
+pub const max_steps = 20_000_000
 
 // The work that some searches may still do between them.
-pub type Budget { steps: Int }
+pub type Budget { steps: Int, spent_earlier: Int = 0 }
 
 pub fn Budget.new() -> Budget { Budget { steps: max_steps } }
+
+// Returns all the steps that it has paid for, however often it was renewed.
+pub fn Budget.spent_in_all(self) -> Int { @spent_earlier + max_steps - @steps }
+
+// Gives the next searches as many steps as a new one would.
+pub fn Budget.renew(edit self) {
+  self = Budget { steps: max_steps, spent_earlier: @spent_in_all() }
+}
+
+// Counts the steps of searches that had a budget of their own.
+pub fn Budget.add_spent(edit self, steps: Int) { @spent_earlier += steps }
 
 pub fn Budget.is_spent(self) -> Bool { @steps < 0 }
 

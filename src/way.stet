@@ -26,11 +26,11 @@ pub type Goal {
   is_lowered: Bool = false,  // whether any of those is less than the series' own rules allow
 }
 
-// Returns the soonest way for this child, and the goal that it meets.
-pub fn soonest(card: Record, village: Village, today: DayNumber) -> (Goal, Way) {
+// Returns the goal for this child, the soonest way to it, and the steps that it took to find.
+pub fn soonest(card: Record, village: Village, today: DayNumber) -> (Goal, Way, Int) {
   var goal = Goal(card, village, today), budget = Budget()
   way = goal.soonest_way(edit budget)
-  (goal, way)
+  (goal, way, budget.spent_in_all())
 }
 
 // Each series is to get as many of its doses as its own rules allow. So a series can't be made too

@@ -26,7 +26,7 @@ def rewritten(village):
 
 
 @contextlib.contextmanager
-def serving(series, vaccines, max_hold_days=0, village=EVERY_DAY):
+def serving(series, vaccines, max_hold_days=0, village=EVERY_DAY, **other_keys):
     tables = {
         "time_zone": "UTC",
         "max_age_days": 50_000,
@@ -34,7 +34,7 @@ def serving(series, vaccines, max_hold_days=0, village=EVERY_DAY):
         "series": series,
         "vaccines": [{"name": name, "components": parts} for name, parts in vaccines],
         "villages": {f"V{n}": village for n in range(1000)} | rewritten(village),
-    }
+    } | other_keys
     with open("tables.json", "w") as file:
         json.dump(tables, file)
 
