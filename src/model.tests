@@ -6,41 +6,42 @@ import time { Date }
 import ./protocol
 import ./tables
 
-const today = 20_826  // 2027-01-08
+pub const today = 20_826  // 2027-01-08
 const weekdays_from_today: List<Text> = ["fri", "sat", "sun", "mon", "tue", "wed", "thu"]
 const series_names: List<Text> = ["A", "B", "C", "D"]
 
-data Rule { min_age_days: Int, min_interval_days: Int, max_age_days: Int? }
-data Series { doses: List<Rule>, extra: Rule?, min_days_after: Map<Text, Int> = Map() }
-data Vaccine { name: Text, components: List<Text>, card_only: Bool }
+pub data Rule { min_age_days: Int, min_interval_days: Int, max_age_days: Int? }
+pub data Series { doses: List<Rule>, extra: Rule?, min_days_after: Map<Text, Int> = Map() }
+pub data Vaccine { name: Text, components: List<Text>, card_only: Bool }
 
-data Village {
+pub data Village {
   dates: List<Date>,
   weekdays: List<Text> = [],
   weeks: List<Int>? = none,
   closed: List<Date> = [],
 }
 
-data Program is Json {
+pub data Program is Json {
   time_zone: Text = "UTC",
   max_age_days: Int = 50_000,
   max_hold_days: Int,
+  partial_plans: Bool = false,
   series: Map<Text, Series>,
   vaccines: List<Vaccine>,
   villages: Map<Text, Village>,
 }
 
 // A vaccine's name lists its components, so AC counts toward A and C.
-data Shot { vaccine: Text, day: Int }
+pub data Shot { vaccine: Text, day: Int }
 
-fn date_of(day: Int) -> Date {
+pub fn date_of(day: Int) -> Date {
   Date.from_day_number(time.DayNumber.of(day) else panic("it's near today"))
 }
 
 // In tight tables, more doses have a maximum age, and more are held up by another series.
-type Tightness = loose | tight
+pub type Tightness = loose | tight
 
-fn random_rule(edit rng: Rng, position: Int, tightness: Tightness) -> Rule {
+pub fn random_rule(edit rng: Rng, position: Int, tightness: Tightness) -> Rule {
   min_age_days = 8 * position + rng.below(25)
   max_age_days = match tightness {
     :loose if rng.below(8) == 0 => min_age_days + rng.below(60)
@@ -78,7 +79,7 @@ fn random_program(edit rng: Rng, tightness: Tightness) -> Program {
   Program { max_hold_days: rng.below(15), series, vaccines, villages }
 }
 
-fn random_village(edit rng: Rng) -> Village {
+pub fn random_village(edit rng: Rng) -> Village {
   last = if rng.below(5) == 0 { rng.below(40) } else { 250 }
   var village = Village { dates: random_dates(edit rng, 1 + rng.below(6), last) }
   if rng.below(2) == 0 {
@@ -110,7 +111,7 @@ fn days_toward(shots: [Shot], series: Str) -> List<Int> {
 }
 
 // Judges each series by itself, from its dates alone.
-fn Program.allows(self, shots: [Shot], born: Int) -> Bool {
+pub fn Program.allows(self, shots: [Shot], born: Int) -> Bool {
   for name, series in @series {
     days = days_toward(shots, name)
     for at, day in days {
@@ -127,11 +128,11 @@ fn Program.allows(self, shots: [Shot], born: Int) -> Bool {
   true
 }
 
-fn Program.lacks(self, shots: [Shot], name: Str) -> Bool {
+pub fn Program.lacks(self, shots: [Shot], name: Str) -> Bool {
   @series.get(name) is some(series) and days_toward(shots, name).size < series.doses.size
 }
 
-fn Program.is_wanted(self, shots: [Shot], name: Str) -> Bool {
+pub fn Program.is_wanted(self, shots: [Shot], name: Str) -> Bool {
   @vaccines.any(
     vaccine => vaccine.name == name
       and not vaccine.card_only
@@ -432,7 +433,7 @@ fn random_child(edit rng: Rng, program: Program, tightness: Tightness) -> Child 
   Child { birthdays, age: "{days_old / 7}W", card }
 }
 
-data Plan {
+pub data Plan {
   due: List<Shot>,
   shots: List<Shot>,
   visits: Int,
@@ -441,13 +442,20 @@ data Plan {
 }
 
 fn reply_for(program: Program, child: Child, day: Int = today) -> Text {
-  loaded = tables.parse(json.encode(program)) catch e { panic("the tables are refused: {e}") }
-  card = child.card.map(shot => "{shot.vaccine} {date_of(shot.day)}").join(" ")
-  protocol.reply_to(loaded, date_of(day), "CARD 1 V {child.age} {card}".pad_end(400))
+  program.reply_to("{child.age} {card_words(child.card)}", day)
+}
+
+pub fn card_words(card: [Shot]) -> Text {
+  card.map(shot => "{shot.vaccine} {date_of(shot.day)}").join(" ")
+}
+
+pub fn Program.reply_to(self, age_and_card: Str, day: Int = today) -> Text {
+  loaded = tables.parse(json.encode(self)) catch e { panic("the tables are refused: {e}") }
+  protocol.reply_to(loaded, date_of(day), "CARD 1 V {age_and_card}".pad_end(400))
     else panic("there's no reply")
 }
 
-fn plan_in(reply: Str) -> Plan? {
+pub fn plan_in(reply: Str) -> Plan? {
   if not reply.starts_with("PLAN ") { return none }
   var plan = Plan { due: [], shots: [], visits: 0, too_old: [], undated: [] }
   for line in reply.lines()[1..] {
@@ -469,7 +477,7 @@ fn plan_in(reply: Str) -> Plan? {
 }
 
 // What a worker gives by following a reply: all that's due, and what isn't then crossed off.
-fn Plan.followed(self) -> List<Shot> {
+pub fn Plan.followed(self) -> List<Shot> {
   @due + @shots.filter(shot => {
     is_first = @shots.all(other => other.vaccine != shot.vaccine or other.day >= shot.day)
     not (is_first and @due.any(given => given.vaccine == shot.vaccine))

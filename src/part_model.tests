@@ -1,0 +1,248 @@
+// Tries partial plans on random tables and cards. It works out the groups by itself, and builds the
+// reply that it expects from the server's replies without the key, which model.tests checks.
+import random { Rng }
+import ./model { Plan, Program, Rule, Series, Shot, Tightness, Vaccine, today }
+
+const series_names: List<Text> = ["A", "B", "C", "D", "E", "F"]
+
+// As in model.tests, a vaccine's name lists its components. X is in no tables.
+fn vaccine_named(name: Str, card_only: Bool) -> Vaccine {
+  Vaccine { name, components: name.bytes.map(letter => "{Char(letter)}"), card_only }
+}
+
+fn random_pair(edit rng: Rng) -> (Text, Text) {
+  var names = copy series_names
+  rng.shuffle(edit names)
+  (names[0], names[1])
+}
+
+fn random_program(edit rng: Rng, tightness: Tightness) -> Program {
+  var series = Map<Text, Series>(), vaccines = List<Vaccine>(), names = copy series_names
+  rng.shuffle(edit names)
+  for name in names {
+    var doses = List<Rule>()
+    for at in 0..=rng.below(3) { doses.push(model.random_rule(edit rng, at, tightness)) }
+    extra = if rng.below(2) == 0 { model.random_rule(edit rng, 3, tightness) } else { none }
+    series[name] = Series { doses, extra }
+  }
+
+  for _ in 0..rng.below(5) {
+    (one, other) = random_pair(edit rng)
+    if vaccines.any(vaccine => vaccine.name == one + other) { continue }
+    vaccines.push(vaccine_named(one + other, rng.below(2) == 0))
+  }
+
+  for name in names {
+    is_offered = vaccines.any(vaccine => not vaccine.card_only and vaccine.components.has(name))
+    vaccines.push(vaccine_named(name, is_offered and rng.below(2) == 0))
+  }
+
+  for _ in 0..rng.below(3) {
+    (one, other) = random_pair(edit rng)
+    series[one].min_days_after[other] = rng.below(20)
+    series[other].min_days_after[one] = rng.below(20)
+  }
+
+  rng.shuffle(edit vaccines)
+  villages = Map.of_pairs([(Text("V"), model.random_village(edit rng))])
+  Program { max_age_days: 58, max_hold_days: rng.below(15), series, vaccines, villages }
+}
+
+// `birthdays` are those that the age could mean, less any that come after a dose.
+data Child { age: Text, birthdays: List<Int>, dated: List<Shot>, undated: List<Text> }
+
+fn random_child(edit rng: Rng, program: Program) -> Child {
+  days_old = rng.below(60)
+  born = today - days_old
+  var dated = List<Shot>(), undated = List<Text>()
+  for _ in 0..rng.below(10) {
+    vaccine = program.vaccines[rng.below(program.vaccines.size)].name
+    shot = Shot { vaccine, day: born + rng.below(days_old + 1) }
+    match rng.below(200) {
+      0 => dated.push(Shot { ..shot, vaccine: "X" })
+      1 | 2 => dated.push(Shot { ..shot, day: born - 1 - rng.below(7) })
+      3..=14 => undated.push(vaccine)
+      15..=39 => dated.push(shot)
+      else => if program.allows(dated + [shot], born) { dated.push(shot) }
+    }
+  }
+
+  is_rough = rng.below(2) == 0
+  described: List<Int> = if is_rough {
+    List.filled_by(7, extra => today - days_old / 7 * 7 - extra)
+  } else {
+    [born]
+  }
+
+  age = if is_rough { "{days_old / 7}W" } else { "{days_old}D" }
+  birthdays = described.filter(day => dated.all(shot => day <= shot.day))
+  Child { age, birthdays, dated, undated }
+}
+
+fn Child.words(self) -> Text {
+  "{@age} {model.card_words(@dated)} {@undated.map(name => "{name} ?").join(" ")}"
+}
+
+fn Child.vaccines(self) -> List<Text> { @dated.map(shot => shot.vaccine) + @undated }
+
+fn are_joined(program: Program, child: Child, one: Text, other: Text) -> Bool {
+  program.series[one].min_days_after.has(other)
+    or program.vaccines.any(
+      vaccine => (not vaccine.card_only or child.vaccines().has(vaccine.name))
+        and vaccine.components.has(one)
+        and vaccine.components.has(other)
+    )
+}
+
+fn groups_of(program: Program, child: Child) -> List<List<Text>> {
+  names = program.series.keys()
+  var groups = List<List<Text>>()
+  for name in names {
+    var group: List<Text> = [name]
+    for _ in names {
+      group = names.filter(
+        one => group.any(other => one == other or are_joined(program, child, one, other))
+      )
+    }
+
+    groups.push_unique(group)
+  }
+
+  groups
+}
+
+// Returns the reply if the tables had only these series. Each of the others' dates is kept as a
+// dose of Z, which no child needs, so that it still rules out the same birthdays.
+fn reply_with_only(names: [Text], program: Program, child: Child) -> Text {
+  var alone = Program {
+    ..program,
+    series: program.series.filter((name, _) => names.has(name)),
+    vaccines: program.vaccines.filter(vaccine => vaccine.components.all(name => names.has(name))),
+  }
+
+  kept = alone.vaccines.map(vaccine => vaccine.name)
+  any_day = Rule { min_age_days: 0, min_interval_days: 1, max_age_days: none }
+  alone.series["Z"] = Series { doses: [], extra: any_day }
+  alone.vaccines.push(vaccine_named("Z", true))
+
+  var dated = child.dated.filter(shot => kept.has(shot.vaccine))
+  if child.dated.map(shot => shot.day).min() is some(day) { dated.push(Shot { vaccine: "Z", day }) }
+  alone.reply_to(
+    Child { ..child, dated, undated: child.undated.filter(name => kept.has(name)) }.words()
+  )
+}
+
+const referral: Str = "REFER 1 see a clinician: "
+
+// Returns how each reason that puts every series in doubt begins.
+fn doubts_of_all(program: Program, child: Child) -> List<Text> {
+  var reasons = List<Text>()
+  if child.vaccines().has("X") { reasons.push("X isn't in the tables") }
+  if child.birthdays.any(born => today - born > program.max_age_days) { reasons.push("the child ") }
+  if child.birthdays.is_empty() {
+    first = child.dated.min_by(shot => shot.day) else panic("only a dose rules out a birthday")
+    reasons.push("{first.vaccine} on {model.date_of(first.day)} was before the minimum age")
+    if child.age is "59D" | "8W" { reasons.push("the child ") }
+  }
+
+  reasons
+}
+
+// Makes up what really happened in the referred series: any missing dates, any doses that turn out
+// not to count, and any offered vaccines that the clinician gives, on any days.
+fn random_truth(edit rng: Rng, program: Program, child: Child, referred: [Text]) -> List<Shot> {
+  in_doubt = program.vaccines.filter(vaccine => vaccine.components.any(name => referred.has(name)))
+  var shots = child.dated.filter(
+    shot => not in_doubt.any(vaccine => vaccine.name == shot.vaccine) or rng.below(2) == 0
+  )
+  for vaccine in child.undated { shots.push(Shot { vaccine, day: today - rng.below(30) }) }
+  for vaccine in in_doubt.filter(vaccine => not vaccine.card_only) {
+    for _ in 0..rng.below(3) {
+      shots.push(Shot { vaccine: vaccine.name, day: today + rng.below(60) })
+    }
+  }
+
+  shots
+}
+
+// Whatever the truth is, each proposed dose is needed, and its series breaks no rule.
+fn check_no_guess(program: Program, child: Child, plan: Plan, truth: [Shot]) {
+  for proposed in [plan.due, plan.shots, plan.followed()] {
+    series = program.series.filter((name, _) => proposed.any(shot => shot.vaccine.contains(name)))
+    for born in child.birthdays {
+      expect Program { ..program, series }.allows(truth + proposed, born)
+    }
+
+    for at, shot in proposed {
+      expect program.is_wanted(truth + proposed[..at], shot.vaccine)
+    }
+  }
+}
+
+// Returns the kind of reply that it checked.
+fn check_random_case(seed: u64, tightness: Tightness) -> Str {
+  var rng = random.new(seed)
+  program = random_program(edit rng, tightness)
+  child = random_child(edit rng, program)
+  without_key = program.reply_to(child.words())
+  reply = Program { ..program, partial_plans: true }.reply_to(child.words())
+  if not without_key.starts_with(referral) {
+    expect without_key.starts_with("PLAN ") and reply == without_key
+    return "plan"
+  }
+
+  reasons = doubts_of_all(program, child)
+  if not reasons.is_empty() {
+    expect reply.lines().size == 1 and reasons.any(reason => reply.starts_with(referral + reason))
+    if reasons.any(reason => without_key.starts_with(referral + reason)) {
+      expect reply == without_key
+    }
+
+    return "all in doubt"
+  }
+
+  var referred = List<Text>(), lines = ""
+  for group in groups_of(program, child) {
+    alone = reply_with_only(group, program, child)
+    reason = alone.strip_prefix(referral) else continue
+    lines.add("REFER {group.join(" ")} see a clinician: {reason}")
+    referred += group
+  }
+
+  rest = series_names.filter(name => not referred.has(name))
+  calendar = reply_with_only(rest, program, child)
+  if referred.is_empty() or rest.is_empty() or calendar.starts_with(referral) {
+    expect reply == without_key
+    return "as without the key"
+  }
+
+  (heading, visits) = calendar.cut('\n')
+  expect reply == "{heading.replace("PLAN", "PART")}\n{lines}{visits else ""}"
+
+  plan = model.plan_in(calendar) else panic("it isn't a referral")
+  for name in series_names.filter(name => program.lacks(child.dated + plan.shots, name)) {
+    expect (referred + plan.too_old + plan.undated).has(name)
+  }
+
+  for _ in 0..5 {
+    check_no_guess(program, child, plan, random_truth(edit rng, program, child, referred))
+  }
+
+  if lines.contains("no way") { return "part with no way" }
+  if lines.contains("rough") { return "part with a rough age" }
+  if lines.lines().size > 1 { "part with several doubts" } else { "part" }
+}
+
+test "a reply with partial plans agrees with the rules" (seed: u64, tightness: Tightness) {
+  _ = check_random_case(seed, tightness)
+}
+
+test "the random cases reach each kind of reply with partial plans" {
+  set_time_limit(120s)
+  var reached = Map<Text, Int>()
+  for seed in 0..3000 {
+    reached.increment(check_random_case(u64(seed), if seed % 2 == 0 { :loose } else { :tight }))
+  }
+
+  expect reached.size == 7 and reached.all((_, count) => count >= 30)
+}
