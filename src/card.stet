@@ -67,6 +67,24 @@ pub fn read(tables: Tables, birth: Birth, entries: [Entry], today: DayNumber) ->
 // fails for what puts every series in doubt, whatever else is on the card.
 pub fn birthdays(tables: Tables, birth: Birth, entries: [Entry], today: DayNumber) -> Birth
     fails Referral {
+  claim if succeeds {
+    every entry in entries {
+      tables.vaccines.any(vaccine => vaccine.name == entry.vaccine)
+        and (entry.day else result.latest) >= result.latest
+    }
+  }
+
+  claim if succeeds { today - birth.earliest <= tables.max_age_days }
+
+  // No birthday is ruled out, unless the card has a dose before it.
+  claim if succeeds {
+    result.earliest == birth.earliest and result.latest <= birth.latest
+  }
+
+  claim if succeeds {
+    result.latest == birth.latest or entries.any(entry => entry.day == result.latest)
+  }
+
   for entry in entries {
     if tables.vaccine(entry.vaccine) is none { fail Referral.unknown_vaccine(entry.vaccine) }
   }

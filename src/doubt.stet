@@ -14,6 +14,16 @@ pub data Doubt { series: List<Name>, reason: Text }
 
 pub data Split { doubts: List<Doubt>, rest: Share }
 
+// Each series is either planned or referred, and nothing joins the two kinds.
+pub spec fn is_split(whole: Tables, on_card: [List<u8>], doubts: [Doubt], planned: Tables) -> Bool {
+  group.is_cut_from(planned, whole)
+    and group.stands_apart(planned, whole, on_card)
+    and (every doubt in doubts { not doubt.reason.has('\n') })
+    and every series, _ in whole.series {
+      planned.series.has(series) != any doubt in doubts { doubt.series.has(series) }
+    }
+}
+
 // Returns none if no group is in doubt, if all are, or if the steps run out. `birth` has to be
 // narrowed by the whole card already, since a group sees only its own doses.
 pub fn split(
@@ -23,24 +33,38 @@ pub fn split(
   village: Village,
   today: DayNumber,
 ) -> Split? {
+  claim if result is some(found) {
+    is_split(tables, entries.map(entry => entry.vaccine.bytes), found.doubts, found.rest.tables)
+  }
+
+  claim if result is some(found) {
+    identical(
+      found.rest.entries,
+      entries.filter(entry => group.has_vaccine(found.rest.tables, entry.vaccine)),
+    )
+  }
+
   groups = group.all_in(tables, entries)
   if groups.size == 1 { return none }
 
-  var doubts = List<Doubt>(), rest = Set<Name>(), steps = List<Int>()
+  var doubts = List<Doubt>(), steps = List<Int>()
   for series in groups {
     // With a budget of its own, a group is never blamed for the steps that another used up.
     var budget = Budget()
-    match referral_for(Share(tables, entries, series), birth, village, today, edit budget) {
-      some(reason) => doubts.push(Doubt { series: series.keys(), reason: reason.explanation() })
-      none => rest.add_all(series)
+    share = Share(tables, entries, series)
+    if referral_for(share, birth, village, today, edit budget) is some(reason) {
+      doubts.push(Doubt { series: series.keys(), reason: reason.explanation() })
     }
 
     steps.push(budget.spent_in_all())
     if are_too_many(steps) { return none }
   }
 
-  if doubts.is_empty() or rest.is_empty() { return none }
-  Split { doubts, rest: Share(tables, entries, rest) }
+  others = tables.series.keys().filter(name => not doubts.any(doubt => doubt.series.has(name)))
+  if doubts.is_empty() or others.is_empty() { return none }
+  rest = Share(tables, entries, Set.of(others))
+  if not rest.is_whole_groups(tables, entries) { panic("a group bears on no other") }
+  Split { doubts, rest }
 }
 
 // One group may be as hard as it likes, and the others share one search's steps between them. So

@@ -33,7 +33,13 @@ spec fn under_its_date(dose: Dose) -> Listed {
   Listed { heading: time.date_text(time.date_of_epoch_day(dose.day)), name: dose.vaccine.name }
 }
 
+pub spec fn refer_line(doubt: Doubt) -> List<u8> {
+  "REFER " + doubt.series.join(" ") + " see a clinician: " + doubt.reason + "\n"
+}
+
 pub fn doubts_text(doubts: [Doubt]) -> Text {
+  claim result == doubts.flat_map(refer_line)
+
   var text = ""
   for doubt in doubts {
     text.add("REFER {doubt.series.join(" ")} see a clinician: {doubt.reason}\n")

@@ -1,9 +1,11 @@
-// What a PLAN reply promises, from the request's words to the reply's, for claims to use.
+// What a PLAN or a PART promises, from the request's words to the reply's, for claims to use.
 import time { Date }
 import ./age { Birth }
 import ./calendar { Calendar, is_one_plan, is_safe_and_wanted, spoils_nothing }
 import ./clinic { Village }
-import ./lines { contents, listed_in }
+import ./doubt { Doubt, is_split }
+import ./group { has_vaccine }
+import ./lines { contents, listed_in, refer_line }
 import ./record { Dose, Record }
 import ./request { Written, doses_written }
 import ./rules { are_in_order, is_too_old, lacks }
@@ -34,7 +36,7 @@ pub spec fn is_plan_from(
   reply: [u8],
 ) -> Bool {
   if words.size < 2 { return false }
-  heading = first_line(tag, today, words[0], history.birth)
+  heading = first_line("PLAN", tag, today, words[0], history.birth)
   is_record_of(history, tables, today, words[1], words[2..])
     and (any name, village in tables.villages {
       name == words[0] and is_calendar_for(plan, history, village, time.epoch_day(today))
@@ -66,6 +68,80 @@ pub spec fn is_record_of(
     }
 }
 
+pub spec data Referred { doubts: List<Doubt> }
+
+pub spec fn is_right_part(
+  tables: Tables,
+  today: Date,
+  tag: [u8],
+  words: [List<u8>],
+  reply: [u8],
+) -> Bool {
+  tables.partial_plans and any referred: Referred {
+    any history: Record {
+      any plan: Calendar {
+        is_part_from(referred, history, plan, tables, today, tag, words, reply)
+      }
+    }
+  }
+}
+
+// The record's own tables have just the series that are planned.
+pub spec fn is_part_from(
+  referred: Referred,
+  history: Record,
+  plan: Calendar,
+  tables: Tables,
+  today: Date,
+  tag: [u8],
+  words: [List<u8>],
+  reply: [u8],
+) -> Bool {
+  if words.size < 2 { return false }
+  card = doses_written(words[2..])
+  top = first_line("PART", tag, today, words[0], history.birth)
+    + referred.doubts.flat_map(refer_line)
+  is_split(tables, card.map(dose => dose.vaccine), referred.doubts, history.tables)
+    and is_record_of_rest(history, tables, today, words[1], card)
+    and (any name, village in tables.villages {
+      name == words[0] and is_calendar_for(plan, history, village, time.epoch_day(today))
+    })
+    and reply.starts_with(top)
+    and listed_in(reply[top.size..]) == contents(plan)
+}
+
+// The record has the card's doses of the planned vaccines and no others. Its birthdays are those
+// that the age and all of the card's dates leave possible.
+pub spec fn is_record_of_rest(
+  history: Record,
+  tables: Tables,
+  today: Date,
+  age_word: [u8],
+  card: [Written],
+) -> Bool {
+  (every dose in card { has_vaccine(tables, dose.vaccine) })
+    and is_permutation(
+      history.doses.map(as_written),
+      card.filter(dose => has_vaccine(history.tables, dose.vaccine)),
+    )
+    and (every dose in history.doses {
+      history.tables.vaccines.has(dose.vaccine) and dose.day <= time.epoch_day(today)
+    })
+    and are_in_order(history.doses)
+    and time.epoch_day(today) - history.birth.earliest <= tables.max_age_days
+    and are_birthdays_for(history.birth, today, age_word, card)
+}
+
+pub spec fn are_birthdays_for(birth: Birth, today: Date, age_word: [u8], card: [Written]) -> Bool {
+  every born: Date {
+    is_before_doses = every dose in card {
+      dose.day is not some(day) or time.epoch_day(born) <= day
+    }
+
+    birth.has(born) == (age.describes(age_word, born, today) and is_before_doses)
+  }
+}
+
 pub spec fn as_written(dose: Dose) -> Written {
   Written { vaccine: dose.vaccine.name, day: dose.day }
 }
@@ -89,9 +165,15 @@ pub spec fn is_calendar_for(plan: Calendar, history: Record, village: Village, t
     }
 }
 
-pub spec fn first_line(tag: [u8], today: Date, village: [u8], birth: Birth) -> List<u8> {
+pub spec fn first_line(
+  kind: [u8],
+  tag: [u8],
+  today: Date,
+  village: [u8],
+  birth: Birth,
+) -> List<u8> {
   youngest = signed_decimal(time.epoch_day(today) - birth.latest)
   oldest = signed_decimal(time.epoch_day(today) - birth.earliest)
   days = if birth.earliest == birth.latest { youngest } else { youngest + "-" + oldest }
-  "PLAN " + tag + " " + time.date_text(today) + " " + village + " age " + days + " days\n"
+  kind + " " + tag + " " + time.date_text(today) + " " + village + " age " + days + " days\n"
 }

@@ -5,8 +5,9 @@ import ./calendar
 import ./card
 import ./clinic { Village }
 import ./doubt
+import ./group
 import ./lines { calendar_text, doubts_text }
-import ./promise { is_right_plan }
+import ./promise { is_right_part, is_right_plan }
 import ./referral { Referral }
 import ./request { Request, Typo }
 import ./tables { Tables }
@@ -24,7 +25,17 @@ pub spec fn is_right_reply(tables: Tables, today: Date, datagram: [u8], reply: [
   words = words_in(datagram)
   if words.first() != "CARD" { return false }
   proposes_nothing(reply)
-    or words.size >= 2 and is_right_plan(tables, today, words[1], words[2..], reply)
+    or words.size >= 2 and is_right_calendar(tables, today, words[1], words[2..], reply)
+}
+
+spec fn is_right_calendar(
+  tables: Tables,
+  today: Date,
+  tag: [u8],
+  words: [List<u8>],
+  reply: [u8],
+) -> Bool {
+  is_right_plan(tables, today, tag, words, reply) or is_right_part(tables, today, tag, words, reply)
 }
 
 spec fn words_in(datagram: [u8]) -> List<List<u8>> {
@@ -66,7 +77,7 @@ fn fitted(take reply: Text, tag: Str, request_size: Size) -> Text? {
 }
 
 fn full_reply(tables: Tables, today: Date, tag: Str, words: [Str]) -> Text {
-  claim proposes_nothing(result) or is_right_plan(tables, today, tag, words, result)
+  claim proposes_nothing(result) or is_right_calendar(tables, today, tag, words, result)
 
   calendar_for(tables, today, tag, words) catch e {
     match e {
@@ -84,14 +95,34 @@ fn is_tag(word: Str) -> Bool {
 
 // Returns a PLAN, or else a PART.
 fn calendar_for(tables: Tables, today: Date, tag: Str, words: [Str]) -> Text fails Typo | Referral {
-  claim if succeeds { is_right_plan(tables, today, tag, words, result) }
+  claim if succeeds { is_right_calendar(tables, today, tag, words, result) }
 
   asked = request.parse(words, today)
   village = tables.villages.get(asked.village) else fail Typo.unknown_village
   plan_for(tables, today, tag, words, asked, village) catch reason {
     if not tables.partial_plans { fail reason }
-    part_for(tables, today, tag, asked, village) else fail reason
+    part_for(tables, today, tag, words, asked, village) else fail reason
   }
+}
+
+// Whether the request and the village are those that the words give.
+spec fn were_asked(
+  tables: Tables,
+  today: Date,
+  words: [List<u8>],
+  asked: Request,
+  village: Village,
+) -> Bool {
+  words.size >= 2
+    and asked.village == words[0]
+    and (tables.villages.get(asked.village) is some(named) and identical(named, village))
+    and (every born: Date {
+      asked.birth.has(born) == age.describes(words[1], born, today)
+    })
+    and asked.entries.map(request.written) == request.doses_written(words[2..])
+    and every entry in asked.entries {
+      if entry.day is some(day) { day <= time.epoch_day(today) }
+    }
 }
 
 fn plan_for(
@@ -102,11 +133,14 @@ fn plan_for(
   asked: Request,
   village: Village,
 ) -> Text fails Referral {
+  proved require were_asked(tables, today, words, asked, village)
+  claim if succeeds { is_right_plan(tables, today, tag, words, result) }
+
   history = card.read(tables, asked.birth, asked.entries, today.day_number())
   plan = calendar.make(history, village, today.day_number())
   heading = "PLAN {tag} {today} {asked.village} age {age_text(history.birth, today)} days\n"
   reply = heading + calendar_text(plan)
-  prove heading == promise.first_line(tag, today, words[0], history.birth)
+  prove heading == promise.first_line("PLAN", tag, today, words[0], history.birth)
 
   // The record's doses are the request's entries, which are what its words say.
   prove is_permutation(
@@ -127,8 +161,17 @@ fn plan_for(
 
 // Fails if something puts every series in doubt. Returns none if there's no PART for any other
 // reason, and then the first referral stands.
-fn part_for(tables: Tables, today: Date, tag: Str, asked: Request, village: Village) -> Text?
-    fails Referral {
+fn part_for(
+  tables: Tables,
+  today: Date,
+  tag: Str,
+  words: [Str],
+  asked: Request,
+  village: Village,
+) -> Text? fails Referral {
+  proved require were_asked(tables, today, words, asked, village) and tables.partial_plans
+  claim if succeeds and result is some(reply) { is_right_part(tables, today, tag, words, reply) }
+
   day = today.day_number()
   birth = card.birthdays(tables, asked.birth, asked.entries, day)
   split = try doubt.split(tables, birth, asked.entries, village, day)
@@ -136,6 +179,33 @@ fn part_for(tables: Tables, today: Date, tag: Str, asked: Request, village: Vill
   plan = calendar.make(history, village, day) catch _ { return none }
   heading = "PART {tag} {today} {asked.village} age {age_text(history.birth, today)} days\n"
   reply = heading + doubts_text(split.doubts) + calendar_text(plan)
+  prove heading == promise.first_line("PART", tag, today, words[0], history.birth)
+
+  spec written = request.doses_written(words[2..])
+  prove identical(asked.entries.map(request.written), written)
+  prove is_permutation(
+    history.doses.map(promise.as_written),
+    written.filter(dose => group.has_vaccine(history.tables, dose.vaccine)),
+  ) by {
+    entries = history.doses.map(card.as_entry)
+    prove identical(history.doses.map(promise.as_written), entries.map(request.written))
+    permutation_map(entries, split.rest.entries, request.written)
+    prove identical(
+      split.rest.entries.map(request.written),
+      written.filter(dose => group.has_vaccine(history.tables, dose.vaccine)),
+    )
+  }
+
+  prove history.birth == birth
+  prove promise.are_birthdays_for(birth, today, words[1], written)
+  prove promise.is_record_of_rest(history, tables, today, words[1], written)
+  prove identical(
+    written.map(dose => dose.vaccine),
+    asked.entries.map(entry => entry.vaccine.bytes),
+  )
+  prove promise.is_calendar_for(plan, history, village, time.epoch_day(today))
+  spec referred = promise.Referred { doubts: split.doubts }
+  prove promise.is_part_from(referred, history, plan, tables, today, tag, words, reply)
 
   // No request could be padded enough for a longer one.
   if reply.size <= max_amplification * max_request_size { reply } else { none }

@@ -1,4 +1,4 @@
-// Why a child is sent to a clinician, and gets no calendar.
+// Why a child, or a group of series, is sent to a clinician and gets no calendar.
 import time { Date, DayNumber }
 import ./record { Objection }
 import ./tables { Name }
@@ -15,6 +15,8 @@ pub type Referral =
 const rough_age: Str = "can't be judged from a rough age; send the birth date if it's known"
 
 pub fn Referral.explanation(self) -> Text {
+  claim not result.has('\n')
+
   match self {
     :older_than_tables => "the child is older than the tables cover"
     :age_unclear => "the child {rough_age}"
