@@ -141,9 +141,7 @@ proof fn others_count_for_nothing(
   if truth.size > 0 {
     (before, last) = (truth[..truth.size - 1], truth[truth.size - 1])
     others_count_for_nothing(part, whole, on_card, before, series)
-    prove identical(truth, before + [last])
     prove is_possible(whole, on_card, last.vaccine)
     prove if last.vaccine.components.has(series) { part.vaccines.has(last.vaccine) }
-    prove identical(seen_by(part, truth), seen_by(part, before) + seen_by(part, [last]))
   }
 }

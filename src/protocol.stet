@@ -181,6 +181,7 @@ fn part_for(
   reply = heading + doubts_text(split.doubts) + calendar_text(plan)
   prove heading == promise.first_line("PART", tag, today, words[0], history.birth)
 
+  // The record's doses are the planned vaccines' entries, which are what the words say of those.
   spec written = request.doses_written(words[2..])
   prove identical(asked.entries.map(request.written), written)
   prove is_permutation(
@@ -196,6 +197,7 @@ fn part_for(
     )
   }
 
+  // The whole card has already narrowed the birthdays, so its planned doses rule out no more.
   prove history.birth == birth
   prove promise.are_birthdays_for(birth, today, words[1], written)
   prove promise.is_record_of_rest(history, tables, today, words[1], written)
