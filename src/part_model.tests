@@ -179,11 +179,15 @@ fn check_no_guess(program: Program, child: Child, plan: Plan, truth: [Shot]) {
   }
 }
 
-// Returns the kind of reply that it checked.
-fn check_random_case(seed: u64, tightness: Tightness) -> Str {
+fn check_random_case(seed: u64, tightness: Tightness) -> Text {
   var rng = random.new(seed)
   program = random_program(edit rng, tightness)
   child = random_child(edit rng, program)
+  check_case(edit rng, program, child)
+}
+
+// Returns the kind of reply that it checked.
+fn check_case(edit rng: Rng, program: Program, child: Child) -> Text {
   without_key = program.reply_to(child.words())
   reply = Program { ..program, partial_plans: true }.reply_to(child.words())
   if not without_key.starts_with(referral) {
@@ -213,7 +217,8 @@ fn check_random_case(seed: u64, tightness: Tightness) -> Str {
   calendar = reply_with_only(rest, program, child)
   if referred.is_empty() or rest.is_empty() or calendar.starts_with(referral) {
     expect reply == without_key
-    return "as without the key"
+    if referred.is_empty() { return "none to blame" }
+    return if rest.is_empty() { "all set aside" } else { "rest referred" }
   }
 
   (heading, visits) = calendar.cut('\n')
@@ -245,4 +250,23 @@ test "the random cases reach each kind of reply with partial plans" {
   }
 
   expect reached.size == 7 and reached.all((_, count) => count >= 30)
+}
+
+test "groups that are referred together, though none is by itself, refer the whole child" {
+  var rng = random.new(524_545)
+  program = random_program(edit rng, :tight)
+  child = random_child(edit rng, program)
+  expect check_case(edit rng, program, child) == "rest referred"
+
+  // Only A and B were set aside.
+  others = Program {
+    ..program,
+    series: program.series.filter((name, _) => name is not "A" | "B"),
+    vaccines: program.vaccines.filter(
+      vaccine => not vaccine.name.contains("A") and not vaccine.name.contains("B")
+    ),
+  }
+
+  dated = child.dated.filter(shot => others.vaccines.any(vaccine => vaccine.name == shot.vaccine))
+  expect check_case(edit rng, others, Child { ..child, dated }) == "none to blame"
 }
