@@ -1,7 +1,8 @@
 # Notes
 
 ## Open questions about the spec
-- **What if the groups that aren't set aside would be referred together, though none is by itself?** They have no calendar to give, so we refer the whole child, as without `partial_plans`.
+- **What if the groups that aren't set aside would be referred together, though none is by itself?** They have no calendar to give, so we refer the whole child, as without `partial_plans`. That was 1 in 600,000 random cases.
+- **Is a group's REASON the one that it gets by itself, or among the other groups?** We say by itself. With one group in doubt, the two differed in about 1 of 10,000 random cases, where a series couldn't be finished or judged. The whole child's referral then mostly names a series in a sound group, which the PART goes on to plan.
 
 ### Settled by the owner
 - **Is a TOO-OLD series spoiled if what's due brings its next dose back in time, but no visit has that dose?** We say no, so the vaccine stays due, and the child gets as many doses as the visits would give. But if a visit's other vaccine would then hold that dose up until it's too late, a worker who asked again there would get a referral. We count that as spoiled, by rule 8, and so as a clash. The example's tables can't do that.
