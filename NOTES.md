@@ -49,4 +49,4 @@
 - A series is UNDATED only if more clinic days, after the last known one, would let it go on to its end or to its maximum age.
 - A series that can't be finished for any other reason refers the child.
 - With `partial_plans`, what these rules refer is the group of series that it's in, and the rules for a calendar apply to the other groups as if the tables had no more.
-- If several things put every series in doubt, the reason given is the first unknown vaccine, or else the child's age, or else the earliest dose.
+- With `partial_plans`, if several things put every series in doubt, the reason given is the first unknown vaccine, or else the child's age, or else the earliest dose.
