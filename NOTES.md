@@ -1,10 +1,11 @@
 # Notes
 
 ## Open questions about the spec
-- **What if the groups that aren't set aside would be referred together, though none is by itself?** They have no calendar to give, so we refer the whole child, as without `partial_plans`. That was 1 in 600,000 random cases.
-- **Is a group's REASON the one that it gets by itself, or among the other groups?** We say by itself. With one group in doubt, the two differed in about 1 of 10,000 random cases, where a series couldn't be finished or judged. The whole child's referral then mostly names a series in a sound group, which the PART goes on to plan.
+- **Does `grace_days` also let a dose be proposed early?** We say no, since the spec says that no proposed dose falls before its minimum age or interval. The grace is only for doses on the card. So a baby who is 39 days old on a clinic day has no PENTA due, though one that's given anyway will count.
 
 ### Settled by the owner
+- **What if the groups that aren't set aside would be referred together, though none is by itself?** They have no calendar to give, so we refer the whole child, as without `partial_plans`. That was 1 in 600,000 random cases.
+- **Is a group's REASON the one that it gets by itself, or among the other groups?** We say by itself. With one group in doubt, the two differed in about 1 of 10,000 random cases, where a series couldn't be finished or judged. The whole child's referral then mostly names a series in a sound group, which the PART goes on to plan.
 - **Is a TOO-OLD series spoiled if what's due brings its next dose back in time, but no visit has that dose?** We say no, so the vaccine stays due, and the child gets as many doses as the visits would give. But if a visit's other vaccine would then hold that dose up until it's too late, a worker who asked again there would get a referral. We count that as spoiled, by rule 8, and so as a clash. The example's tables can't do that.
 - **What if the check for a clash runs out of steps?** We treat that as a clash, so rule 9 wins over rule 10. We've seen it only with 20 or more linked series and an age in years.
 - **Should a rough age be referred if some of its birthdays have their last chance today?** We give a calendar, unless there's a clinic today. With the next clinic in 20 days, `0M` is TOO-OLD for POLIO-BIRTH and has no OPV0 due, though `3D` has. A referral would ask for the birth date, but `2W` and `2Y` with blank cards would then get no calendar either.
@@ -13,14 +14,14 @@
 - **Is a village with no clinic days a mistake in the tables?** Not if it has no `weeks`, since its dates may not be fixed yet. `weeks` with no `weekdays`, or with no week in it, is a mistake even if the village has `dates`.
 - **May a dose be planned for today if today isn't a clinic day?** We say no. The reply says what is due today in any case, so far as that doesn't clash, but the calendar starts on the next clinic day. Otherwise a dose that had to wait for the clinic would make every later date too early.
 - **How exact is "an age"?** "14 months" is a range of about thirty birthdays, and the rules are in exact days. So the phone may also send days or a birth date, and a rough age has to be safe for every birthday that it could mean.
-- **Is a dose that was given too early repeated?** Programs differ, so it's referred.
+- **Is a dose that was given too early repeated?** Programs differ, so it's referred, unless it's within the tables' `grace_days`.
 - **How long may a dose wait, to save a visit?** The fewest visits of all would leave a baby unprotected for months. The program's tables set the limit.
 - **Does a child who starts late need fewer doses,** as some programs say of Hib and PCV? The spec names no such rule. The tables can drop the rest of a series at a maximum age, but can't choose a shorter series by the age at its first dose.
 - **Is a series TOO-OLD if another vaccine delays one of its doses, and so a later one is past its maximum age?** If some calendar avoids that, we give that calendar. If none does, the series is TOO-OLD when the soonest calendar leaves it past that age. No dose is put off just to turn a referral into TOO-OLD, but one may be put off so that another series gets its doses. If either of two series could be cut short, the search chooses, and the tables can't say which matters more.
 - **May a dose be held if that brings another forward, but saves no visit?** We say no, since `max_hold_days` is for saving a visit. An earlier ticket asked that sound replies stay as they were, and about 1 in 5,000 for the example had such a hold. Those now get the soonest calendar.
 
 ## Rules that must always hold
-1. No dose is proposed before the child is old enough for it, or too soon after another dose, counted in exact days.
+1. No dose is proposed before the child is old enough for it, or too soon after another dose, counted in exact days. `grace_days` never applies to a proposed dose.
 2. A combined dose counts toward each of its components, and has to be allowed for each of them.
 3. A card that the tables don't cover gets a referral, and never a calendar. The one exception is for tables with `partial_plans`, where it may get a PART, which refers the groups in doubt and plans only the others.
 4. Every visit is on one of the village's clinic days, and none is in the past.
@@ -32,10 +33,14 @@
 10. A vaccine that would otherwise be due is left out only because of a clash.
 11. A PART guesses past no doubt. Each dose that it proposes stays safe and needed, whatever the missing dates were, whether or not the doubtful doses count, and whichever offered vaccines the clinician gives for the referred series.
 12. `partial_plans` changes the reply only for a child who would be referred without it.
+13. No child is referred, and no group is set aside, just because a dose on the card was early, if it was at most `grace_days` short of its minimum age and of its minimum interval, for every possible birthday.
+14. A dose on the card that's earlier than that is referred. Whatever the grace, so is one before birth, on the same day as another of its series, inside a `min_days_after` or after a maximum age.
+15. `grace_days` changes the reply only for a card with a dose that is, or may be, early. Left out or 0, it changes none.
 
 ## Other rules that a user would notice
 - A datagram whose first word isn't CARD gets no reply.
 - A long gap never restarts a series.
+- Whether a series is TOO-OLD, or can be finished, is judged with no grace for the doses to come, even if giving one early would bring it in time.
 - A vaccine with no date or with `?`, an unknown vaccine, a dose before birth and a dose that's listed twice are each referred. A date after today is an error.
 - A dated dose on the card rules out any birthday after it, even if its group is set aside, so a dose at birth makes a rough age nearly exact.
 - If a rough age can't settle whether a past dose was valid, or whether the child will be past a maximum age at a dose's first possible clinic, the child is referred, and the reply asks for the birth date. So is a child for whom what's due, or the calendar, would spoil a series for only some of the birthdays.
