@@ -126,6 +126,11 @@ test "nor if partial_plans is anything but true or false" {
     .contains("partial_plans")
 }
 
+test "nor if grace_days is anything but a whole number from 0 to 7" {
+  value = each("8", "-1", `"4"`, "3.5", "true", "null")
+  expect refusal_with(`"title"`, `"grace_days": ` + value + `, "title"`).contains("grace_days")
+}
+
 test "SIGTERM stops the server cleanly" {
   with_server(() => {
     since = checkpoint()

@@ -23,6 +23,7 @@ pub type Name = Text
 pub type ZoneName = Text where tzdata.load(it) is not none, "must be a zone such as Africa/Nairobi"
 
 pub type Days = Int where 0 <= it <= 50_000  // longer than anyone lives
+pub type GraceDays = Int where 0 <= it <= 7
 
 // When one dose of a series may be given. Each limit includes its own day.
 pub data DoseRule {
@@ -52,6 +53,7 @@ pub data Tables is Json {
   max_age_days: Days,           // the oldest child that the tables cover
   max_hold_days: Days,          // how much later a dose may come, if that saves a visit
   partial_plans: Bool = false,  // whether the other series are planned when some are in doubt
+  grace_days: GraceDays = 0,    // how early a dose on a card may be, and still count
   series: Map<Name, Series>,
   vaccines: List<Vaccine>,  // in order of preference
   villages: Map<Name, Village>,

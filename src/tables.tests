@@ -24,6 +24,12 @@ test "partial plans are off unless the tables turn them on" {
     == is_on
 }
 
+test "there's no grace unless the tables give some" {
+  expect example_tables().grace_days == 0
+  days = each(0..=7)
+  expect example_with(`"title"`, `"grace_days": ` + "{days}, " + `"title"`).grace_days == days
+}
+
 test "a series has a rule for each dose, and then only for extra ones" {
   tables = example_tables()
   (dtp, hepb) = (try tables.series.get("DTP"), try tables.series.get("HEPB"))
