@@ -55,7 +55,7 @@ pub fn read(tables: Tables, birth: Birth, entries: [Entry], today: DayNumber) ->
   for at, dose in doses {
     invariant identical(history.doses, doses[..at])
 
-    if history.add(dose) is some(objection) {
+    if history.add(dose, tables.grace_days) is some(objection) {
       fail Referral.dose_outside_rules(dose.vaccine.name, dose.day, objection)
     }
   }

@@ -36,6 +36,7 @@ pub fn Share.new(whole: Tables, entries: [Entry], series: Set<Name>) -> Share {
     time_zone: whole.time_zone,
     max_age_days: whole.max_age_days,
     max_hold_days: whole.max_hold_days,
+    grace_days: whole.grace_days,
     series: whole.series.filter((name, _) => series.has(name)),
     vaccines: whole.vaccines.filter(vaccine => series.has_all(vaccine.components)),
     villages: Map(),  // There may be thousands, and the child's own has been found by now.

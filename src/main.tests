@@ -14,11 +14,13 @@ fn set_clock(timestamp: Str) {
 }
 
 // Starts the server on a Friday morning.
-fn with_server(scenario: fn()) {
+fn with_server(scenario: fn()) { with_server_for(example_json, scenario) }
+
+fn with_server_for(tables_json: [u8], scenario: fn()) {
   scenarios.run(
     main,
     settings: ["--listen", "127.0.0.1:8090", "--tables", "tables.json"],
-    files: [("tables.json", example_json)],
+    files: [("tables.json", tables_json)],
     () => {
       set_clock("2027-01-08T09:00:00+03:00")
       scenario()
@@ -129,6 +131,13 @@ test "nor if partial_plans is anything but true or false" {
 test "nor if grace_days is anything but a whole number from 0 to 7" {
   value = each("8", "-1", `"4"`, "3.5", "true", "null")
   expect refusal_with(`"title"`, `"grace_days": ` + value + `, "title"`).contains("grace_days")
+}
+
+test "with the longest grace, the server starts, and counts a dose that's a week early" {
+  with_server_for(example_json.replace(`"title"`, `"grace_days": 7, "title"`), () => {
+    expect send("phone", "CARD 1 KALO 2026-10-01 OPV 2026-11-05").starts_with("PLAN 1 ")
+    expect send("phone", "CARD 2 KALO 2026-10-01 OPV 2026-11-04").starts_with("REFER 2 ")
+  })
 }
 
 test "SIGTERM stops the server cleanly" {

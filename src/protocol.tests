@@ -1,5 +1,5 @@
 import ./helpers { date, example_tables, example_with, tables_with_hexa }
-import ./tables { DoseRule, Name, Series, Vaccine }
+import ./tables { DoseRule, GraceDays, Name, Series, Vaccine }
 
 // Pads the request with spaces, as a phone does.
 fn ask(request: [u8]) -> Text {
@@ -412,4 +412,112 @@ test "a PART that no request could be padded for refers the whole child" {
   referral = ask_on_saturday(one_byte_over, tables)
   expect referral.starts_with("REFER 123 ")
   expect ask_for_part(one_byte_over, tables, each(400, 4096)) == referral
+}
+
+fn tables_with_grace(grace_days: GraceDays) -> Tables { Tables { ..example_tables(), grace_days } }
+
+fn ask_with_grace(request: Str, grace_days: GraceDays = 4) -> Text {
+  ask_on_saturday(request.pad_end(400), tables_with_grace(grace_days))
+}
+
+test "doses at 38 days count if there are four days' grace" {
+  request = "CARD 1 KALO 2025-10-01 BCG 2025-10-01 PENTA 2025-11-08 OPV 2025-11-08 ROTA 2025-11-08"
+  expect ask_with_grace(request) == """
+    PLAN 1 2027-01-09 KALO age 465 days
+    DUE PENTA MR OPV ROTA YF
+    2027-01-15 PENTA MR OPV ROTA YF
+    2027-02-12 PENTA OPV MR
+    TOO-OLD POLIO-BIRTH
+
+    """
+  referral = "REFER 1 see a clinician: PENTA on 2025-11-08 was before the minimum age for DTP\n"
+  expect ask_with_grace(request, each(3, 0)) == referral and ask_on_saturday(request) == referral
+}
+
+test "so do doses that are 24 days apart, but not 23" {
+  expect ask_with_grace("CARD 2 KALO 2025-10-01 OPV 2026-11-24 2026-12-18") == """
+    PLAN 2 2027-01-09 KALO age 465 days
+    DUE PENTA MR BCG ROTA YF
+    2027-01-15 PENTA MR BCG OPV ROTA YF
+    2027-02-12 PENTA ROTA MR
+    2027-03-12 PENTA
+    TOO-OLD POLIO-BIRTH
+
+    """
+  expect ask_with_grace("CARD 2 KALO 2025-10-01 OPV 2026-11-25 2026-12-18")
+    == "REFER 2 see a clinician: OPV on 2026-12-18 was too soon after another dose of POLIO\n"
+}
+
+test "a dose may be short of both its age and its interval, but graces don't add up" {
+  request = "CARD 3 KALO 2025-10-01 PENTA 2025-11-12 2025-12-06"
+  reply = ask_with_grace("{request} 2026-01-03")
+  expect reply.starts_with("PLAN 3 ") and reply.contains("\nDUE MR BCG OPV ROTA YF\n")
+  expect not reply.contains("PENTA")
+  expect ask_with_grace("{request} 2025-12-30")
+    == "REFER 3 see a clinician: PENTA on 2025-12-30 was before the minimum age for DTP\n"
+}
+
+test "there's no grace for spacing, for a maximum age or before birth" {
+  (words, reason) = each(
+    (
+      "MR 2026-08-01 YF 2026-08-28",
+      "YF on 2026-08-28 was too soon after a vaccine that's kept apart from YF",
+    ),
+    ("OPV0 2025-10-16", "OPV0 on 2025-10-16 was after the maximum age for POLIO-BIRTH"),
+    ("BCG 2025-09-30", "BCG on 2025-09-30 was before the minimum age for BCG"),
+  )
+  expect ask_with_grace("CARD 4 KALO 2025-10-01 {words}") == "REFER 4 see a clinician: {reason}\n"
+}
+
+test "nor for the tables' own maximum age" {
+  expect ask_with_grace("CARD 4 KALO 1826D")
+    == "REFER 4 see a clinician: the child is older than the tables cover\n"
+}
+
+test "two doses on one day are referred, even if the grace is as long as their interval" {
+  short = example_with(`"min_interval_days": 28`, `"min_interval_days": 4`)
+  tables = Tables { ..short, grace_days: each(4, 7) }
+  request = "CARD 4 KALO 2025-10-01 OPV 2026-06-01"
+  expect ask_on_saturday("{request} 2026-06-02", tables).starts_with("PLAN 4 ")
+  expect ask_on_saturday("{request} 2026-06-01", tables)
+    == "REFER 4 see a clinician: OPV on 2026-06-01 was too soon after another dose of POLIO\n"
+}
+
+test "with a rough age, a dose has to be within the grace for every birthday" {
+  reply = ask_with_grace("CARD 5 KALO 66W OPV 2025-11-11")
+  expect reply.starts_with("PLAN 5 ") and reply.contains("\nDUE PENTA MR BCG OPV ROTA YF\n")
+
+  rough = "can't be judged from a rough age; send the birth date if it's known"
+  (given, fault) = each(
+    ("2025-11-10", rough[..]),
+    ("2025-11-05", rough[..]),
+    ("2025-11-04", "was before the minimum age for POLIO"),
+  )
+  expect ask_with_grace("CARD 5 KALO 66W OPV {given}")
+    == "REFER 5 see a clinician: OPV on {given} {fault}\n"
+}
+
+test "a dose within the grace puts no group in doubt" {
+  expect ask_for_part("CARD 6 KALO 2025-10-01 MR 2026-06-25 OPV 2025-11-07", tables_with_grace(4))
+    == """
+      PART 6 2027-01-09 KALO age 465 days
+      REFER POLIO see a clinician: OPV on 2025-11-07 was before the minimum age for POLIO
+      DUE PENTA BCG ROTA YF MR
+      2027-01-15 PENTA BCG ROTA YF MR
+      2027-02-12 PENTA ROTA
+      2027-03-12 PENTA
+      TOO-OLD POLIO-BIRTH
+
+      """
+}
+
+test "no dose is due or planned early, however much grace there is" {
+  request = each(
+    "CARD 7 KALO 39D",                  // Today is three days short of PENTA's minimum age.
+    "CARD 7 KALO 35D",                  // The next clinic is one day short of it.
+    "CARD 7 KALO 400D OPV 2026-12-13",  // Today is one day short of OPV's interval.
+    "CARD 7 KALO 400D OPV 2026-12-19",  // So is the next clinic.
+  )
+  reply = ask_on_saturday(request)
+  expect reply.starts_with("PLAN 7 ") and ask_with_grace(request, 7) == reply
 }

@@ -1,9 +1,10 @@
 // A child's doses, both given and planned, and the one place that decides whether another may
-// follow. A dose on the card and a dose in the calendar pass the same test.
+// follow. A dose on the card and a dose in the calendar pass the same test, but only the one on the
+// card gets any grace.
 import time { DayNumber }
 import ./age { Birth }
 import ./rules { days_toward, follow_tables, is_of_age, lacks, may_follow, suits }
-import ./tables { Days, DoseRule, Name, Tables, Vaccine }
+import ./tables { Days, DoseRule, GraceDays, Name, Tables, Vaccine }
 
 pub data Dose { vaccine: read Vaccine, day: DayNumber }
 
@@ -37,15 +38,15 @@ pub type Reason = too_many | too_soon | too_close | too_young | too_old | age_un
 // Why a dose isn't allowed, and for which of its components.
 pub data Objection { series: Name, reason: Reason }
 
-// Adds the dose, or else says why not.
-pub fn Record.add(edit self, dose: Dose) -> Objection? {
+// Adds the dose, or else says why not. It may be up to `grace` days early.
+pub fn Record.add(edit self, dose: Dose, grace: GraceDays = 0) -> Objection? {
   from dose
   claim (result is none) == may_follow(@tables, @birth, old @doses, dose)
   claim identical(@doses, if result is none { old @doses + [dose] } else { old @doses })
   claim identical(@tables, old @tables) and @birth == old @birth
   claim if result?.reason == :age_unclear { @birth.earliest < @birth.latest }
 
-  if @objection(dose) is some(objection) { return objection }
+  if @objection(dose, grace) is some(objection) { return objection }
   @doses.push(dose)
   add_day(edit @days, dose.vaccine.components, dose.day)
   none
@@ -68,22 +69,24 @@ fn add_day(edit days: Map<Name, List<DayNumber>>, components: Set<Name>, day: Da
   }
 }
 
-pub fn Record.objection(self, dose: Dose) -> Objection? {
+pub fn Record.objection(self, dose: Dose, grace: GraceDays = 0) -> Objection? {
   claim (result is none) == may_follow(@tables, @birth, @doses, dose)
   claim if result?.reason == :age_unclear { @birth.earliest < @birth.latest }
 
   for series in dose.vaccine.components {
-    if @reason_against(series, dose.day) is some(reason) { return Objection { series, reason } }
+    if @reason_against(series, dose.day, grace) is some(reason) {
+      return Objection { series, reason }
+    }
   }
 
   none
 }
 
-fn Record.reason_against(self, series: Name, day: DayNumber) -> Reason? {
+fn Record.reason_against(self, series: Name, day: DayNumber, grace: GraceDays) -> Reason? {
   claim (result is none) == suits(@tables, @birth, @doses, series, day)
 
   rules = @tables.series.get(series) else return :too_many
-  rule = rules.rule_after(@days_of(series).size) else return :too_many
+  rule = rules.rule_after(@days_of(series).size)?.eased_by(grace) else return :too_many
   if @is_too_soon(series, day, rule.min_interval_days) { return :too_soon }
   if rules.min_days_after.any((other, min_days) => @is_too_close(other, day, min_days)) {
     return :too_close

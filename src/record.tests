@@ -1,12 +1,16 @@
 import ./helpers { example_tables }
 
 // Adds each vaccine on its day, and returns the first objection. By default, a day is an age too.
-fn first_objection(doses: [(Str, DayNumber)], birth: Birth = Birth.on(0)) -> Text {
-  tables = example_tables()
+fn first_objection(
+  doses: [(Str, DayNumber)],
+  birth: Birth = Birth.on(0),
+  grace: GraceDays = 0,
+) -> Text {
+  tables = Tables { ..example_tables(), grace_days: grace }
   var record = Record(tables, birth)
   for at, (name, day) in doses {
     vaccine = tables.vaccine(name) else panic("{name} isn't in the example")
-    if record.add(Dose { vaccine, day }) is some(objection) {
+    if record.add(Dose { vaccine, day }, grace) is some(objection) {
       expect record.doses.size == at
       return "{objection.series} {objection.reason.name}"
     }
@@ -61,4 +65,24 @@ test "with a rough age, a dose has to suit every birthday" {
   expect first_objection([("OPV0", 14)], week) == "none"
   expect first_objection([("OPV0", each(15, 20))], week) == "POLIO-BIRTH age_unclear"
   expect first_objection([("OPV0", 21)], week) == "POLIO-BIRTH too_old"
+}
+
+test "the grace for a minimum age or an interval is exact to the day" {
+  grace = try GraceDays.of(each(0..=7))
+  expect first_objection([("OPV", 42 - grace)], grace: grace) == "none"
+  expect first_objection([("OPV", 41 - grace)], grace: grace) == "POLIO too_young"
+  expect first_objection([("OPV", 100), ("OPV", 128 - grace)], grace: grace) == "none"
+  expect first_objection([("OPV", 100), ("OPV", 127 - grace)], grace: grace) == "POLIO too_soon"
+}
+
+test "the next interval runs from an early dose's real date" {
+  expect first_objection([("OPV", 100), ("OPV", 124), ("OPV", 148)], grace: 4) == "none"
+  expect first_objection([("OPV", 100), ("OPV", 124), ("OPV", 147)], grace: 4) == "POLIO too_soon"
+}
+
+test "an extra dose has the same grace" {
+  (third, fourth, objection) =
+    each((70, 94, "none"), (69, 93, "HEPB too_young"), (71, 94, "HEPB too_soon"))
+  expect first_objection([("HEPB", 0), ("HEPB", 42), ("HEPB", third), ("HEPB", fourth)], grace: 4)
+    == objection
 }

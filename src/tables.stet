@@ -32,6 +32,15 @@ pub data DoseRule {
   max_age_days: Days? = none,
 }
 
+// Returns the rule for a dose that may be so many days early, though never before birth.
+pub fn DoseRule.eased_by(self, grace: GraceDays) -> DoseRule {
+  DoseRule {
+    ..self,
+    min_age_days: max(@min_age_days - grace, 0),
+    min_interval_days: max(@min_interval_days - grace, 0),
+  }
+}
+
 // The doses that a child needs against one disease, or against several that always go together.
 pub data Series {
   doses: List<DoseRule>,
