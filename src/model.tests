@@ -4,7 +4,7 @@ import json { Json }
 import random { Rng }
 import time { Date }
 import ./protocol
-import ./tables
+import ./tables { GraceDays }
 
 pub const today = 20_826  // 2027-01-08
 const weekdays_from_today: List<Text> = ["fri", "sat", "sun", "mon", "tue", "wed", "thu"]
@@ -26,13 +26,14 @@ pub data Program is Json {
   max_age_days: Int = 50_000,
   max_hold_days: Int,
   partial_plans: Bool = false,
+  grace_days: Int = 0,
   series: Map<Text, Series>,
   vaccines: List<Vaccine>,
   villages: Map<Text, Village>,
 }
 
 // A vaccine's name lists its components, so AC counts toward A and C.
-pub data Shot { vaccine: Text, day: Int }
+pub data Shot { vaccine: Text, day: Int, is_on_card: Bool = false }
 
 pub fn date_of(day: Int) -> Date {
   Date.from_day_number(time.DayNumber.of(day) else panic("it's near today"))
@@ -110,15 +111,28 @@ fn days_toward(shots: [Shot], series: Str) -> List<Int> {
   shots.filter(shot => shot.vaccine.contains(series)).map(shot => shot.day).sorted()
 }
 
+fn Program.grace_for(self, shot: Shot) -> Int {
+  if shot.is_on_card { @grace_days } else { 0 }
+}
+
+fn Program.is_of_age(self, rule: Rule, shot: Shot, born: Int) -> Bool {
+  age = shot.day - born
+  0 <= age <= (rule.max_age_days else age) and rule.min_age_days - age <= @grace_for(shot)
+}
+
 // Judges each series by itself, from its dates alone.
 pub fn Program.allows(self, shots: [Shot], born: Int) -> Bool {
   for name, series in @series {
-    days = days_toward(shots, name)
-    for at, day in days {
+    given = shots.filter(shot => shot.vaccine.contains(name)).sorted_by(shot => shot.day)
+    for at, shot in given {
+      day = shot.day
       rule = if at < series.doses.size { series.doses[at] } else { series.extra else return false }
-      if day - born < rule.min_age_days { return false }
-      if rule.max_age_days is some(max_age) and day - born > max_age { return false }
-      if at > 0 and day - days[at - 1] < rule.min_interval_days { return false }
+      if not @is_of_age(rule, shot, born) { return false }
+      if at > 0 {
+        gap = day - given[at - 1].day
+        if gap == 0 or rule.min_interval_days - gap > @grace_for(shot) { return false }
+      }
+
       for other, min_days in series.min_days_after {
         if days_toward(shots, other).any(earlier => 0 < day - earlier < min_days) { return false }
       }
@@ -422,6 +436,7 @@ fn random_child(edit rng: Rng, program: Program, tightness: Tightness) -> Child 
     shot = Shot {
       vaccine: program.vaccines[rng.below(7)].name,
       day: born + rng.below(days_old + 1),
+      is_on_card: true,
     }
 
     if program.allows(card + [shot], born) or rng.below(25) == 0 { card.push(shot) }
@@ -701,9 +716,7 @@ fn check_bad_card(program: Program, child: Child, reply: Str) {
 
   expect program.series.any((name, series) => {
     rule = series.doses.get(days_toward(card[..at], name).size) else series.extra else return false
-    of_age = child.birthdays.count(
-      born => rule.min_age_days <= shot.day - born <= (rule.max_age_days else Int.max_value())
-    )
+    of_age = child.birthdays.count(born => program.is_of_age(rule, shot, born))
     shot.vaccine.contains(name) and 0 < of_age < child.birthdays.size
   })
 }
@@ -727,11 +740,14 @@ fn check_is_in_doubt(program: Program, judge: Judge, child: Child, series: Str) 
   }
 }
 
-// Returns the kind of reply that it checked.
-fn check_random_case(seed: u64, tightness: Tightness) -> Str {
+fn check_random_case(seed: u64, tightness: Tightness) -> Text {
   var rng = random.new(seed)
   program = random_program(edit rng, tightness)
-  child = random_child(edit rng, program, tightness)
+  check_case(program, random_child(edit rng, program, tightness))
+}
+
+// Returns the kind of reply that it checked.
+fn check_case(program: Program, child: Child) -> Text {
   reply = reply_for(program, child)
   if not program.suits(child.card, child) {
     check_bad_card(program, child, reply)
@@ -828,4 +844,32 @@ test "these can be finished only on the rough age's later days" {
 
 test "following this one would spoil a series halfway, for just some birthdays, if all were due" {
   _ = check_random_case(8693, :loose)
+}
+
+// Returns the kind of reply that it checked, unless no dose on the card needs any grace.
+fn check_with_grace(seed: u64, tightness: Tightness, grace_days: Int) -> Text? {
+  var rng = random.new(seed)
+  strict = random_program(edit rng, tightness)
+  program = Program { ..strict, grace_days }
+  child = random_child(edit rng, program, tightness)
+  if not strict.suits(child.card, child) { return check_case(program, child) }
+  expect reply_for(program, child) == reply_for(strict, child)
+  none
+}
+
+test "a reply with grace agrees with the rules" (seed: u64, tightness: Tightness, days: GraceDays) {
+  _ = check_with_grace(seed, tightness, days)
+}
+
+test "cards with early doses reach each kind of reply" {
+  set_time_limit(120s)
+  var reached = Map<Text, Int>()
+  for seed in 0..2000 {
+    tightness: Tightness = if seed % 3 == 0 { :tight } else { :loose }
+    reached.increment(check_with_grace(u64(seed), tightness, 1 + seed % 7) else continue)
+  }
+
+  for kind in ["bad card", "card in doubt", "no calendar", "fewer visits", "soonest"] {
+    expect (reached.get(kind) else 0) >= 30
+  }
 }

@@ -2,6 +2,7 @@
 // reply that it expects from the server's replies without the key, which model.tests checks.
 import random { Rng }
 import ./model { Plan, Program, Rule, Series, Shot, Tightness, Vaccine, today }
+import ./tables { GraceDays }
 
 const series_names: List<Text> = ["A", "B", "C", "D", "E", "F"]
 
@@ -57,7 +58,7 @@ fn random_child(edit rng: Rng, program: Program) -> Child {
   var dated = List<Shot>(), undated = List<Text>()
   for _ in 0..rng.below(10) {
     vaccine = program.vaccines[rng.below(program.vaccines.size)].name
-    shot = Shot { vaccine, day: born + rng.below(days_old + 1) }
+    shot = Shot { vaccine, day: born + rng.below(days_old + 1), is_on_card: true }
     match rng.below(200) {
       0 => dated.push(Shot { ..shot, vaccine: "X" })
       1 | 2 => dated.push(Shot { ..shot, day: born - 1 - rng.below(7) })
@@ -179,9 +180,9 @@ fn check_no_guess(program: Program, child: Child, plan: Plan, truth: [Shot]) {
   }
 }
 
-fn check_random_case(seed: u64, tightness: Tightness) -> Text {
+fn check_random_case(seed: u64, tightness: Tightness, grace_days: Int = 0) -> Text {
   var rng = random.new(seed)
-  program = random_program(edit rng, tightness)
+  program = Program { ..random_program(edit rng, tightness), grace_days }
   child = random_child(edit rng, program)
   check_case(edit rng, program, child)
 }
@@ -242,11 +243,18 @@ test "a reply with partial plans agrees with the rules" (seed: u64, tightness: T
   _ = check_random_case(seed, tightness)
 }
 
+test "so does one with grace as well" (seed: u64, tightness: Tightness, days: GraceDays) {
+  _ = check_random_case(seed, tightness, days)
+}
+
 test "the random cases reach each kind of reply with partial plans" {
   set_time_limit(120s)
+  has_grace = each(false, true)
   var reached = Map<Text, Int>()
   for seed in 0..3000 {
-    reached.increment(check_random_case(u64(seed), if seed % 2 == 0 { :loose } else { :tight }))
+    tightness: Tightness = if seed % 2 == 0 { :loose } else { :tight }
+    grace_days = if has_grace { 1 + seed % 7 } else { 0 }
+    reached.increment(check_random_case(u64(seed), tightness, grace_days))
   }
 
   expect reached.size == 7 and reached.all((_, count) => count >= 30)
