@@ -7,7 +7,7 @@ import ./finish { can_be_finished }
 import ./record { Dose, Record }
 import ./referral { Referral }
 import ./rules {
-  are_in_order, are_wanted, days_toward, follow_tables, is_too_old, lacks, visits_in,
+  are_in_order, are_wanted, days_toward, follow_tables, is_too_old, lacks, need_no_grace, visits_in,
 }
 import ./tables { Name }
 import ./way { Budget, Goal, Way }
@@ -24,6 +24,7 @@ pub data Calendar {
 
 pub spec fn is_safe_and_wanted(history: Record, proposed: [Dose]) -> Bool {
   follow_tables(history.tables, history.birth, history.doses + proposed)
+    and need_no_grace(history.tables, history.birth, history.doses + proposed, history.doses.size)
     and are_wanted(history.tables, history.doses + proposed, history.doses.size)
 }
 

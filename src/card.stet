@@ -21,7 +21,7 @@ pub fn read(tables: Tables, birth: Birth, entries: [Entry], today: DayNumber) ->
   claim if succeeds { are_in_order(result.doses) }
   claim if succeeds { today - birth.earliest <= tables.max_age_days }
 
-  // A card that the tables cover is accepted.
+  // A card that the tables cover is accepted, even if its doses need the grace.
   claim if doses_in(tables, entries) returns listed {
     in_order = by_day(listed)
     narrowed = born_by(birth, in_order.first()?.day else birth.latest)

@@ -2,7 +2,7 @@
 import time { DayNumber }
 import ./clinic { Village }
 import ./record { Dose, Record }
-import ./rules { are_in_order, are_wanted, visits_in }
+import ./rules { are_in_order, are_wanted, need_no_grace, visits_in }
 import ./tables { Name, Vaccine }
 
 // A dose that a search has chosen. It's planned only if the record allows it.
@@ -24,12 +24,13 @@ pub type Draft {
     dose.day >= @today and @village.is_clinic_day(dose.day)
   }
 
-// Whether `later` is the same child's record, with only wanted doses added.
+// Whether `later` is the same child's record, with only wanted doses added, and none early.
 pub spec fn continues(later: Record, earlier: Record) -> Bool {
   identical(later.tables, earlier.tables)
     and later.birth == earlier.birth
     and earlier.doses.size <= later.doses.size
     and identical(later.doses[..earlier.doses.size], earlier.doses)
+    and need_no_grace(later.tables, later.birth, later.doses, earlier.doses.size)
     and are_wanted(later.tables, later.doses, earlier.doses.size)
 }
 

@@ -6,7 +6,7 @@ import ./clinic { Village }
 import ./draft { Proposal }
 import ./record { Dose, Record }
 import ./referral { Referral }
-import ./rules { are_wanted, follow_tables, is_too_old, lacks }
+import ./rules { are_wanted, follow_tables, is_too_old, lacks, need_no_grace }
 import ./tables { Name, Tables }
 import ./way { Budget, Goal }
 
@@ -42,6 +42,7 @@ spec fn finishes(
   start: Int,
 ) -> Bool {
   follow_tables(tables, birth, doses + more.doses)
+    and need_no_grace(tables, birth, doses + more.doses, doses.size)
     and are_wanted(tables, doses + more.doses, doses.size)
     and (every dose in more.doses { dose.day >= start and village.could_have_clinic_on(dose.day) })
     and are_all_over(tables, birth, doses + more.doses, village, today)
@@ -176,6 +177,7 @@ pub proof fn could_be_finished_before(
   start: Int,
 ) {
   require can_be_finished(tables, birth, doses + visits, village, today, start), today <= start
+  require need_no_grace(tables, birth, doses + visits, doses.size)
   require are_wanted(tables, doses + visits, doses.size)
   require every dose in visits { dose.day >= today and village.is_clinic_day(dose.day) }
   claim can_be_finished(tables, birth, doses, village, today, today)
@@ -183,7 +185,8 @@ pub proof fn could_be_finished_before(
   prove every born: DayNumber {
     every more: More {
       exact = Birth { earliest: born, latest: born }
-      if finishes(tables, exact, doses + visits, more, village, today, start) {
+      if birth.earliest <= born <= birth.latest
+          and finishes(tables, exact, doses + visits, more, village, today, start) {
         finishes(tables, exact, doses, More { doses: visits + more.doses }, village, today, today)
       }
     }

@@ -54,6 +54,7 @@ pub spec fn has_vaccine(tables: Tables, name: [u8]) -> Bool {
 pub spec fn is_cut_from(part: Tables, whole: Tables) -> Bool {
   part.max_age_days == whole.max_age_days
     and part.max_hold_days == whole.max_hold_days
+    and part.grace_days == whole.grace_days
     and (every name, rules in part.series {
       whole.series.get(name) is some(own) and identical(own, rules)
     })
@@ -110,12 +111,12 @@ pub proof fn no_doubt_is_guessed_past(
   require is_safe_and_wanted(history, proposed), at < proposed.size
   require every dose in truth { is_possible(whole, on_card, dose.vaccine) }
   require identical(seen_by(history.tables, truth), history.doses + proposed[..at])
-  claim may_follow(whole, history.birth, truth, proposed[at])
+  claim may_follow(whole, history.birth, truth, proposed[at], grace: 0)
   claim is_wanted(whole, truth, proposed[at].vaccine)
 
   (part, seen) = (history.tables, history.doses + proposed[..at])
   prove identical((history.doses + proposed)[..history.doses.size + at], seen)
-  prove may_follow(part, history.birth, seen, proposed[at])
+  prove may_follow(part, history.birth, seen, proposed[at], grace: 0)
     and is_wanted(part, seen, proposed[at].vaccine)
   prove every series: Name {
     if part.series.has(series) { days_toward(truth, series) == days_toward(seen, series) }

@@ -41,7 +41,8 @@ pub data Objection { series: Name, reason: Reason }
 // Adds the dose, or else says why not. It may be up to `grace` days early.
 pub fn Record.add(edit self, dose: Dose, grace: GraceDays = 0) -> Objection? {
   from dose
-  claim (result is none) == may_follow(@tables, @birth, old @doses, dose)
+  proved require grace <= @tables.grace_days
+  claim (result is none) == may_follow(@tables, @birth, old @doses, dose, grace)
   claim identical(@doses, if result is none { old @doses + [dose] } else { old @doses })
   claim identical(@tables, old @tables) and @birth == old @birth
   claim if result?.reason == :age_unclear { @birth.earliest < @birth.latest }
@@ -70,7 +71,7 @@ fn add_day(edit days: Map<Name, List<DayNumber>>, components: Set<Name>, day: Da
 }
 
 pub fn Record.objection(self, dose: Dose, grace: GraceDays = 0) -> Objection? {
-  claim (result is none) == may_follow(@tables, @birth, @doses, dose)
+  claim (result is none) == may_follow(@tables, @birth, @doses, dose, grace)
   claim if result?.reason == :age_unclear { @birth.earliest < @birth.latest }
 
   for series in dose.vaccine.components {
@@ -83,7 +84,7 @@ pub fn Record.objection(self, dose: Dose, grace: GraceDays = 0) -> Objection? {
 }
 
 fn Record.reason_against(self, series: Name, day: DayNumber, grace: GraceDays) -> Reason? {
-  claim (result is none) == suits(@tables, @birth, @doses, series, day)
+  claim (result is none) == suits(@tables, @birth, @doses, series, day, grace)
 
   rules = @tables.series.get(series) else return :too_many
   rule = rules.rule_after(@days_of(series).size)?.eased_by(grace) else return :too_many

@@ -2,6 +2,7 @@
 // code that decides, and none of it is built.
 import time { DayNumber }
 import ./age { Birth }
+import ./calendar { is_safe_and_wanted }
 import ./clinic { Village }
 import ./record { Dose, Record }
 import ./tables { DoseRule, Name, Series, Tables, Vaccine }
@@ -19,25 +20,52 @@ pub spec fn is_of_age(rule: DoseRule, days_old: Int) -> Bool {
   rule.min_age_days <= days_old <= (rule.max_age_days else days_old)
 }
 
-// Whether the series may have a dose on that day, whichever of the birthdays is the child's.
-pub spec fn suits(tables: Tables, birth: Birth, earlier: [Dose], series: Name, day: Int) -> Bool {
+// Whether the series may have a dose on that day, whichever of the birthdays is the child's. It
+// may be up to `grace` days short of its minimum age and its interval.
+pub spec fn suits(
+  tables: Tables,
+  birth: Birth,
+  earlier: [Dose],
+  series: Name,
+  day: Int,
+  grace: Int,
+) -> Bool {
   rules = tables.series.get(series) else return false
   given = days_toward(earlier, series)
   rule = rule_for(rules, given.size) else return false
-  day - birth.latest >= rule.min_age_days
+  day >= birth.latest
+    and day - birth.latest + grace >= rule.min_age_days
     and (if rule.max_age_days is some(max_age) { day - birth.earliest <= max_age } else { true })
-    and every before in given { before < day and day - before >= rule.min_interval_days }
+    and every before in given {
+      before < day and day - before + grace >= rule.min_interval_days
+    }
     and every other, min_days in rules.min_days_after {
       every before in days_toward(earlier, other) { before == day or day - before >= min_days }
     }
 }
 
-pub spec fn may_follow(tables: Tables, birth: Birth, earlier: [Dose], dose: Dose) -> Bool {
-  every series in dose.vaccine.components { suits(tables, birth, earlier, series, dose.day) }
+pub spec fn may_follow(
+  tables: Tables,
+  birth: Birth,
+  earlier: [Dose],
+  dose: Dose,
+  grace: Int,
+) -> Bool {
+  every series in dose.vaccine.components { suits(tables, birth, earlier, series, dose.day, grace) }
 }
 
+// Whether each dose counts, with the tables' grace.
 pub spec fn follow_tables(tables: Tables, birth: Birth, doses: [Dose]) -> Bool {
-  every at in 0..doses.size { may_follow(tables, birth, doses[..at], doses[at]) }
+  every at in 0..doses.size {
+    may_follow(tables, birth, doses[..at], doses[at], tables.grace_days)
+  }
+}
+
+// Whether each dose from `start` on keeps the rules to the day, as a proposed one has to.
+pub spec fn need_no_grace(tables: Tables, birth: Birth, doses: [Dose], start: Int) -> Bool {
+  every at in 0..doses.size {
+    at < start or may_follow(tables, birth, doses[..at], doses[at], grace: 0)
+  }
 }
 
 pub spec fn are_in_order(doses: [Dose]) -> Bool {
@@ -90,16 +118,40 @@ pub spec fn is_too_old(
 }
 
 // The harm that must never happen, seen from one series' dates alone: whichever birthday is the
-// real one, no dose comes too young, on the same day as another, or too soon after any before it.
-pub proof fn no_dose_is_early(record: Record, born: Int, series: Name, at: Size) {
-  require record.birth.earliest <= born <= record.birth.latest
-  require at < days_toward(record.doses, series).size
-  claim is_on_time(record.tables, born, series, days_toward(record.doses, series), at)
+// real one, no proposed dose comes too young, on the same day as another, or too soon after any
+// before it, by even a day.
+pub proof fn no_dose_is_early(card: Record, proposed: [Dose], born: Int, series: Name, at: Size) {
+  require is_safe_and_wanted(card, proposed), card.birth.earliest <= born <= card.birth.latest
+  require days_toward(card.doses, series).size
+    <= at
+    < days_toward(card.doses + proposed, series).size
+  claim is_on_time(card.tables, born, series, days_toward(card.doses + proposed, series), at, 0)
 
-  series_is_on_time(record.tables, record.birth, record.doses, born, series, at)
+  series_is_on_time(
+    card.tables,
+    card.birth,
+    card.doses + proposed,
+    card.doses.size,
+    0,
+    born,
+    series,
+    at,
+  )
 }
 
-// The same for two series that are kept apart, seen from any two doses' dates.
+// Nor does any dose count that came before birth, on the same day as another, or earlier than the
+// grace allows.
+pub proof fn no_dose_counts_past_the_grace(record: Record, born: Int, series: Name, at: Size) {
+  require record.birth.earliest <= born <= record.birth.latest
+  require at < days_toward(record.doses, series).size
+
+  spec grace = record.tables.grace_days
+  claim is_on_time(record.tables, born, series, days_toward(record.doses, series), at, grace)
+
+  series_is_on_time(record.tables, record.birth, record.doses, 0, grace, born, series, at)
+}
+
+// Two series that are kept apart get no grace, as any two doses' dates show.
 pub proof fn no_doses_are_too_close(
   record: Record,
   first: Size,
@@ -119,28 +171,44 @@ pub proof fn no_doses_are_too_close(
   }
 }
 
-spec fn is_on_time(tables: Tables, born: Int, series: Name, days: [DayNumber], at: Size) -> Bool {
+spec fn is_on_time(
+  tables: Tables,
+  born: Int,
+  series: Name,
+  days: [DayNumber],
+  at: Size,
+  grace: Int,
+) -> Bool {
   rules = tables.series.get(series) else return false
   rule = rule_for(rules, at) else return false
-  at < days.size and days[at] - born >= rule.min_age_days and every before in days[..at] {
-    before < days[at] and before + rule.min_interval_days <= days[at]
-  }
+  at < days.size
+    and born <= days[at]
+    and days[at] - born + grace >= rule.min_age_days
+    and every before in days[..at] {
+      before < days[at] and before + rule.min_interval_days <= days[at] + grace
+    }
 }
 
 proof fn series_is_on_time(
   tables: Tables,
   birth: Birth,
   doses: [Dose],
+  start: Size,
+  grace: Int,
   born: Int,
   series: Name,
   at: Size,
 ) {
-  require follow_tables(tables, birth, doses), born <= birth.latest
-  require at < days_toward(doses, series).size
-  claim is_on_time(tables, born, series, days_toward(doses, series), at)
+  require start <= doses.size, born <= birth.latest
+  require every later in start..doses.size {
+    may_follow(tables, birth, doses[..later], doses[later], grace)
+  }
+
+  require days_toward(doses[..start], series).size <= at < days_toward(doses, series).size
+  claim is_on_time(tables, born, series, days_toward(doses, series), at, grace)
 
   earlier = doses[..doses.size - 1]
   if at < days_toward(earlier, series).size {
-    series_is_on_time(tables, birth, earlier, born, series, at)
+    series_is_on_time(tables, birth, earlier, start, grace, born, series, at)
   }
 }
