@@ -529,12 +529,18 @@ fn check_is_safe_and_whole(program: Program, child: Child, plan: Plan) {
 // Whichever birthday is the real one, every series can be finished after what's due, and after the
 // calendar. If each could get all that its own maximum age allows, it still can. Returns whether
 // they could.
-fn check_spoils_nothing(judge: Judge, child: Child, plan: Plan) -> Bool {
+fn check_spoils_nothing(program: Program, judge: Judge, child: Child, plan: Plan) -> Bool {
   goal = judge.goal(child.card)
   is_in_reach = judge.can_reach(goal, child.card, today)
   for (given, start) in [(plan.due, today + 1), (plan.shots, judge.last_known_day() + 1)] {
     for born in child.birthdays {
-      expect judge.knowing(born).can_finish(child.card + given, start)
+      if judge.knowing(born).can_finish(child.card + given, start) { continue }
+
+      // With no clinic to come, `start` is today. A dose can then go with one on the card that
+      // it's kept apart from, which the judge doesn't try.
+      more =
+        program.additions(judge, child.card + given, start, Child { ..child, birthdays: [born] })
+      expect start == today and more.any(shots => judge.knowing(born).can_finish(shots, start + 1))
     }
 
     if is_in_reach { expect judge.can_reach(goal, child.card + given, start) }
@@ -774,7 +780,7 @@ fn check_case(program: Program, child: Child) -> Text {
   }
 
   check_is_safe_and_whole(program, child, plan)
-  is_in_reach = check_spoils_nothing(judge, child, plan)
+  is_in_reach = check_spoils_nothing(program, judge, child, plan)
   check_following_spoils_nothing(program, judge, child, plan, is_in_reach)
   check_too_old(judge, child, plan)
   if plan.undated.is_empty() { check_gives_all_it_can(program, judge, child, plan) }
@@ -872,4 +878,8 @@ test "cards with early doses reach each kind of reply" {
   for kind in ["bad card", "card in doubt", "no calendar", "fewer visits", "soonest"] {
     expect (reached.get(kind) else 0) >= 30
   }
+}
+
+test "this one can be finished only by a spaced dose on the same day as the card's last" {
+  expect check_with_grace(18_345, :tight, 6) == "fewer doses"
 }
