@@ -39,6 +39,23 @@ def largest_tables(series_count, max_hold_days, card_size):
             assert sum(name in components[dose] for dose in doses) >= 100 // series_count, name
 
 
+def the_longest_card_of_early_doses():
+    """Each of 369 doses is a week short of its interval, in tables with 100 spaced series."""
+    names = [longest_name(n) for n in range(100)]
+    series = {
+        name: {"doses": [rule(0)], "extra": rule(0, 8), "min_days_after": spaced_ring(names, n, 2)}
+        for n, name in enumerate(names)
+    }
+    vaccines = [(name, [name]) for name in names]
+    past = [datetime.date.today() - datetime.timedelta(days=5 + n) for n in range(369)]
+    request = " ".join(["CARD 1 V1 999D", names[0], *map(str, past)])
+    with serving(series, vaccines, grace_days=7):
+        assert planned_doses("369 doses within the grace", request) == names[1:]
+    with serving(series, vaccines, grace_days=6):
+        reply = timed("369 doses past the grace", request)
+        assert reply.startswith(f"REFER 1 see a clinician: {names[0]} on {past[-2]} was too soon"), reply
+
+
 def largest_tables_with_spoiling_doses(is_spaced):
     """Has 16 pairs, in which the second's own vaccine is allowed first and would spoil the first."""
     names = [longest_name(n) for n in range(32)]
@@ -123,6 +140,7 @@ many_phones_and_an_oversized_request()
 a_long_search_in_small_tables()
 a_year_of_birthdays_to_try()
 more_trades_than_can_be_tried()
+the_longest_card_of_early_doses()
 for is_spaced in [False, True]:
     largest_tables_with_spoiling_doses(is_spaced)
 a_search_that_gives_up()
