@@ -345,6 +345,27 @@ test "a dose that's set aside still shows how old the child is" {
     """
 }
 
+test "a date that's referred doesn't make a baby old enough for a dose" {
+  // It's a slip for 2026-12-20. POLIO-BIRTH can't be judged for 0 to 364 days.
+  expect ask_for_part("CARD 1 KALO 0Y PENTA 2026-01-20")
+    == "REFER 1 see a clinician: PENTA on 2026-01-20 was before the minimum age for DTP\n"
+}
+
+test "only the planned series' doses narrow a PART's age" {
+  expect ask_for_part("CARD 2 KALO 0Y PENTA 2026-01-20 BCG 2026-11-01") == """
+    PART 2 2027-01-09 KALO age 69-364 days
+    REFER DTP HEPB HIB see a clinician: PENTA on 2026-01-20 was before the minimum age for DTP
+    DUE OPV ROTA
+    2027-01-15 OPV ROTA
+    2027-02-12 OPV ROTA
+    2027-03-12 OPV
+    2027-07-30 MR YF
+    2028-01-28 MR
+    TOO-OLD POLIO-BIRTH
+
+    """
+}
+
 test "a group with no way to be finished is set aside, even its finished series" {
   expect ask_for_part("CARD 5 KALO 400D DTP 2026-03-01 HIB 2026-03-01 2026-04-01 2026-05-01")
       .lines()[..3]
