@@ -49,8 +49,21 @@ fn random_program(edit rng: Rng, tightness: Tightness) -> Program {
   Program { max_age_days: 58, max_hold_days: rng.below(15), series, vaccines, villages }
 }
 
-// `birthdays` are those that the age could mean, less any that come after a dose.
-data Child { age: Text, birthdays: List<Int>, dated: List<Shot>, undated: List<Text> }
+// `described` has the birthdays that the age could mean.
+data Child { age: Text, described: List<Int>, dated: List<Shot>, undated: List<Text> }
+
+fn Child.birthdays(self) -> List<Int> {
+  @described.filter(day => @dated.all(shot => day <= shot.day))
+}
+
+// Returns the child with just the doses of these series on the card.
+fn Child.with_only(self, names: [Text]) -> Child {
+  Child {
+    ..self,
+    dated: @dated.filter(shot => names.any(name => shot.vaccine.contains(name))),
+    undated: @undated.filter(vaccine => names.any(name => vaccine.contains(name))),
+  }
+}
 
 fn random_child(edit rng: Rng, program: Program) -> Child {
   days_old = rng.below(60)
@@ -76,8 +89,7 @@ fn random_child(edit rng: Rng, program: Program) -> Child {
   }
 
   age = if is_rough { "{days_old / 7}W" } else { "{days_old}D" }
-  birthdays = described.filter(day => dated.all(shot => day <= shot.day))
-  Child { age, birthdays, dated, undated }
+  Child { age, described, dated, undated }
 }
 
 fn Child.words(self) -> Text {
@@ -139,8 +151,11 @@ const referral: Str = "REFER 1 see a clinician: "
 fn doubts_of_all(program: Program, child: Child) -> List<Text> {
   var reasons = List<Text>()
   if child.vaccines().has("X") { reasons.push("X isn't in the tables") }
-  if child.birthdays.any(born => today - born > program.max_age_days) { reasons.push("the child ") }
-  if child.birthdays.is_empty() {
+  if child.birthdays().any(born => today - born > program.max_age_days) {
+    reasons.push("the child ")
+  }
+
+  if child.birthdays().is_empty() {
     first = child.dated.min_by(shot => shot.day) else panic("only a dose rules out a birthday")
     reasons.push("{first.vaccine} on {model.date_of(first.day)} was before the minimum age")
     if child.age is "59D" | "8W" { reasons.push("the child ") }
@@ -167,10 +182,10 @@ fn random_truth(edit rng: Rng, program: Program, child: Child, referred: [Text])
 }
 
 // Whatever the truth is, each proposed dose is needed, and its series breaks no rule.
-fn check_no_guess(program: Program, child: Child, plan: Plan, truth: [Shot]) {
+fn check_no_guess(program: Program, birthdays: [Int], plan: Plan, truth: [Shot]) {
   for proposed in [plan.due, plan.shots, plan.followed()] {
     series = program.series.filter((name, _) => proposed.any(shot => shot.vaccine.contains(name)))
-    for born in child.birthdays {
+    for born in birthdays {
       expect Program { ..program, series }.allows(truth + proposed, born)
     }
 
@@ -230,8 +245,10 @@ fn check_case(edit rng: Rng, program: Program, child: Child) -> Text {
     expect (referred + plan.too_old + plan.undated).has(name)
   }
 
+  // Any of the referred doses' dates may be a slip, so they rule out no birthday.
+  birthdays = child.with_only(rest).birthdays()
   for _ in 0..5 {
-    check_no_guess(program, child, plan, random_truth(edit rng, program, child, referred))
+    check_no_guess(program, birthdays, plan, random_truth(edit rng, program, child, referred))
   }
 
   if lines.contains("no way") { return "part with no way" }

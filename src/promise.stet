@@ -61,11 +61,16 @@ pub spec fn is_record_of(
     })
     and are_in_order(history.doses)
     and time.epoch_day(today) - history.birth.earliest <= tables.max_age_days
-    and every born: Date {
-      is_before_doses = every dose in history.doses { time.epoch_day(born) <= dose.day }
-      is_described = age.describes(age_word, born, today)
-      if history.birth.has(born) { is_described } else { not (is_described and is_before_doses) }
-    }
+    and has_the_birthdays(history, today, age_word)
+}
+
+// Only the age, and the record's own doses, rule a birthday out.
+spec fn has_the_birthdays(history: Record, today: Date, age_word: [u8]) -> Bool {
+  every born: Date {
+    is_before_doses = every dose in history.doses { time.epoch_day(born) <= dose.day }
+    is_described = age.describes(age_word, born, today)
+    if history.birth.has(born) { is_described } else { not (is_described and is_before_doses) }
+  }
 }
 
 pub spec data Referred { doubts: List<Doubt> }
@@ -111,7 +116,7 @@ pub spec fn is_part_from(
 }
 
 // The record has the card's doses of the planned vaccines and no others. Its birthdays are those
-// that the age and all of the card's dates leave possible.
+// that the age and those doses leave possible, so a date that's referred has no say in them.
 pub spec fn is_record_of_rest(
   history: Record,
   tables: Tables,
@@ -119,27 +124,15 @@ pub spec fn is_record_of_rest(
   age_word: [u8],
   card: [Written],
 ) -> Bool {
+  planned = card.filter(dose => has_vaccine(history.tables, dose.vaccine))
   (every dose in card { has_vaccine(tables, dose.vaccine) })
-    and is_permutation(
-      history.doses.map(as_written),
-      card.filter(dose => has_vaccine(history.tables, dose.vaccine)),
-    )
+    and is_permutation(history.doses.map(as_written), planned)
     and (every dose in history.doses {
       history.tables.vaccines.has(dose.vaccine) and dose.day <= time.epoch_day(today)
     })
     and are_in_order(history.doses)
     and time.epoch_day(today) - history.birth.earliest <= tables.max_age_days
-    and are_birthdays_for(history.birth, today, age_word, card)
-}
-
-pub spec fn are_birthdays_for(birth: Birth, today: Date, age_word: [u8], card: [Written]) -> Bool {
-  every born: Date {
-    is_before_doses = every dose in card {
-      dose.day is not some(day) or time.epoch_day(born) <= day
-    }
-
-    birth.has(born) == (age.describes(age_word, born, today) and is_before_doses)
-  }
+    and has_the_birthdays(history, today, age_word)
 }
 
 pub spec fn as_written(dose: Dose) -> Written {

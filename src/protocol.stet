@@ -197,9 +197,6 @@ fn part_for(
     )
   }
 
-  // The whole card has already narrowed the birthdays, so its planned doses rule out no more.
-  prove history.birth == birth
-  prove promise.are_birthdays_for(birth, today, words[1], written)
   prove promise.is_record_of_rest(history, tables, today, words[1], written)
   prove identical(
     written.map(dose => dose.vaccine),
