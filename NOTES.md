@@ -31,7 +31,7 @@
 8. Giving what a reply proposes never leaves the child with a series that can't be finished, other than by that series' own maximum age.
 9. A worker who follows a reply from top to bottom never gives a dose too early, too late, too soon after another, or needlessly, and spoils no series.
 10. A vaccine that would otherwise be due is left out only because of a clash.
-11. A PART guesses past no doubt. Each dose that it proposes stays safe and needed, whatever the missing dates were, whether or not the doubtful doses count, and whichever offered vaccines the clinician gives for the referred series.
+11. A PART guesses past no doubt. Each dose that it proposes stays safe and needed, for every birthday that the age and the planned series' doses allow, whatever the referred doses' true dates were, whether or not they count, and whichever offered vaccines the clinician gives for the referred series.
 12. `partial_plans` changes the reply only for a child who would be referred without it.
 13. No child is referred, and no group is set aside, just because a dose on the card was early, if it was at most `grace_days` short of its minimum age and of its minimum interval, for every possible birthday.
 14. A dose on the card that's earlier than that is referred. Whatever the grace, so is one before birth, on the same day as another of its series, inside a `min_days_after` or after a maximum age.
@@ -42,7 +42,7 @@
 - A long gap never restarts a series.
 - Whether a series is TOO-OLD, or can be finished, is judged with no grace for the doses to come, even if giving one early would bring it in time.
 - A vaccine with no date or with `?`, an unknown vaccine, a dose before birth and a dose that's listed twice are each referred. A date after today is an error.
-- A dated dose on the card rules out any birthday after it, even if its group is set aside, so a dose at birth makes a rough age nearly exact.
+- A dated dose on the card rules out any birthday after it, so a dose at birth makes a rough age nearly exact. Every date counts toward deciding which groups are set aside, and why. Only the planned series' dates count toward a PART's calendar and its first line.
 - If a rough age can't settle whether a past dose was valid, or whether the child will be past a maximum age at a dose's first possible clinic, the child is referred, and the reply asks for the birth date. So is a child for whom what's due, or the calendar, would spoil a series for only some of the birthdays.
 - A rough age can get a calendar with a series TOO-OLD where the birth date gets a referral. An earlier dose can bring the next within its maximum age, where another series holds it up.
 - On a month's last day, an age in months or years also covers the later days of the month of birth. So a child born on 31 January may be called 0 or 1 month old on 28 February.

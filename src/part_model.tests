@@ -124,25 +124,26 @@ fn groups_of(program: Program, child: Child) -> List<List<Text>> {
   groups
 }
 
-// Returns the reply if the tables had only these series. Each of the others' dates is kept as a
-// dose of Z, which no child needs, so that it still rules out the same birthdays.
-fn reply_with_only(names: [Text], program: Program, child: Child) -> Text {
-  var alone = Program {
-    ..program,
-    series: program.series.filter((name, _) => names.has(name)),
-    vaccines: program.vaccines.filter(vaccine => vaccine.components.all(name => names.has(name))),
+fn Program.with_only(self, names: [Text]) -> Program {
+  Program {
+    ..self,
+    series: @series.filter((name, _) => names.has(name)),
+    vaccines: @vaccines.filter(vaccine => vaccine.components.all(name => names.has(name))),
   }
+}
 
-  kept = alone.vaccines.map(vaccine => vaccine.name)
+// Returns the reply if the tables had only this group. The card's first date is kept as a dose of
+// Z, which no child needs, so that it still rules out the same birthdays.
+fn reply_for_group(names: [Text], program: Program, child: Child) -> Text {
+  var alone = program.with_only(names), own = child.with_only(names)
   any_day = Rule { min_age_days: 0, min_interval_days: 1, max_age_days: none }
   alone.series["Z"] = Series { doses: [], extra: any_day }
   alone.vaccines.push(vaccine_named("Z", true))
+  if child.dated.map(shot => shot.day).min() is some(day) {
+    own.dated.push(Shot { vaccine: "Z", day })
+  }
 
-  var dated = child.dated.filter(shot => kept.has(shot.vaccine))
-  if child.dated.map(shot => shot.day).min() is some(day) { dated.push(Shot { vaccine: "Z", day }) }
-  alone.reply_to(
-    Child { ..child, dated, undated: child.undated.filter(name => kept.has(name)) }.words()
-  )
+  alone.reply_to(own.words())
 }
 
 const referral: Str = "REFER 1 see a clinician: "
@@ -223,14 +224,14 @@ fn check_case(edit rng: Rng, program: Program, child: Child) -> Text {
 
   var referred = List<Text>(), lines = ""
   for group in groups_of(program, child) {
-    alone = reply_with_only(group, program, child)
+    alone = reply_for_group(group, program, child)
     reason = alone.strip_prefix(referral) else continue
     lines.add("REFER {group.join(" ")} see a clinician: {reason}")
     referred += group
   }
 
   rest = series_names.filter(name => not referred.has(name))
-  calendar = reply_with_only(rest, program, child)
+  calendar = program.with_only(rest).reply_to(child.with_only(rest).words())
   if referred.is_empty() or rest.is_empty() or calendar.starts_with(referral) {
     expect reply == without_key
     if referred.is_empty() { return "none to blame" }
@@ -274,7 +275,9 @@ test "the random cases reach each kind of reply with partial plans" {
     reached.increment(check_random_case(u64(seed), tightness, grace_days))
   }
 
-  expect reached.size == 7 and reached.all((_, count) => count >= 30)
+  // The rarest kind needs a referred date to settle what the age alone can't.
+  expect reached.size == 8
+  expect reached.all((kind, count) => count >= 30 or kind == "rest referred")
 }
 
 test "groups that are referred together, though none is by itself, refer the whole child" {

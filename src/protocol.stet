@@ -175,7 +175,12 @@ fn part_for(
   day = today.day_number()
   birth = card.birthdays(tables, asked.birth, asked.entries, day)
   split = try doubt.split(tables, birth, asked.entries, village, day)
-  history = card.read(split.rest.tables, birth, split.rest.entries, day) catch _ { return none }
+
+  // A date that's referred may be a slip, so the rest start again from the age as it was sent.
+  history = card.read(split.rest.tables, asked.birth, split.rest.entries, day) catch _ {
+    return none
+  }
+
   plan = calendar.make(history, village, day) catch _ { return none }
   heading = "PART {tag} {today} {asked.village} age {age_text(history.birth, today)} days\n"
   reply = heading + doubts_text(split.doubts) + calendar_text(plan)
@@ -191,10 +196,7 @@ fn part_for(
     entries = history.doses.map(card.as_entry)
     prove identical(history.doses.map(promise.as_written), entries.map(request.written))
     permutation_map(entries, split.rest.entries, request.written)
-    prove identical(
-      split.rest.entries.map(request.written),
-      written.filter(dose => group.has_vaccine(history.tables, dose.vaccine)),
-    )
+    planned_entries_are_written(asked.entries, history.tables)
   }
 
   prove promise.is_record_of_rest(history, tables, today, words[1], written)
@@ -208,6 +210,13 @@ fn part_for(
 
   // No request could be padded enough for a longer one.
   if reply.size <= max_amplification * max_request_size { reply } else { none }
+}
+
+proof fn planned_entries_are_written(entries: [card.Entry], planned: Tables) {
+  claim identical(
+    entries.filter(entry => group.has_vaccine(planned, entry.vaccine)).map(request.written),
+    entries.map(request.written).filter(dose => group.has_vaccine(planned, dose.vaccine)),
+  )
 }
 
 // The worker sees the age that was used, and so can catch a slip in typing it.

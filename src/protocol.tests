@@ -331,18 +331,11 @@ test "a rough age costs only the groups that it leaves in doubt" {
     """
 }
 
-test "a dose that's set aside still shows how old the child is" {
-  expect ask_for_part("CARD 4 KALO 0Y PENTA 2026-03-01") == """
-    PART 4 2027-01-09 KALO age 314-364 days
-    REFER DTP HEPB HIB see a clinician: PENTA on 2026-03-01 can't be judged from a rough age; send the birth date if it's known
-    DUE MR BCG OPV ROTA YF
-    2027-01-15 MR BCG OPV ROTA YF
-    2027-02-12 OPV ROTA
-    2027-03-12 OPV
-    2027-05-28 MR
-    TOO-OLD POLIO-BIRTH
-
-    """
+test "the whole child is referred if the rest have a calendar only by a date that's set aside" {
+  // Without the PENTA's date, the age can't settle POLIO-BIRTH, or whether the OPV counts.
+  request = "CARD 4 KALO 0Y PENTA 2026-03-01 {each("", "OPV 2026-06-01")}"
+  expect ask_for_part(request) == ask_on_saturday(request)
+  expect ask_for_part(request).starts_with("REFER 4 see a clinician: PENTA on 2026-03-01 can't be")
 }
 
 test "a date that's referred doesn't make a baby old enough for a dose" {
