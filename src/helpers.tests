@@ -4,9 +4,14 @@ import ./tables { Tables }
 
 pub const example_json: [u8] = embed "../example/tables.json"
 
-pub fn example_tables() -> Tables {
-  tables.parse(example_json) catch e { panic("the example can't be read: {e}") }
+pub fn tables_in(source: [u8]) -> Tables {
+  tables.parse(source) catch e { panic("the tables can't be read: {e}") }
 }
+
+pub fn example_tables() -> Tables { tables_in(example_json) }
+
+// All seven are linked. DTP comes only in PENTA, which has a maximum age, and once in DTP-IPV.
+pub const seven_series_json: [u8] = embed "../test/tables/seven_series.json"
 
 pub fn date(text: Str) -> Date { Date.parse(text) else panic("{text} isn't a date") }
 

@@ -1,4 +1,6 @@
-import ./helpers { date, example_tables, example_with, tables_with_hexa }
+import ./helpers {
+  date, example_tables, example_with, seven_series_json, tables_in, tables_with_hexa,
+}
 import ./tables { DoseRule, GraceDays, Name, Series, Vaccine }
 
 // Pads the request with spaces, as a phone does.
@@ -279,6 +281,12 @@ test "a village whose days aren't fixed yet has doses due, and no visits" {
     UNDATED BCG POLIO DTP HEPB HIB ROTA MEASLES RUBELLA YF
 
     """
+}
+
+test "a vaccine is saved for the dose that's too late for any other" {
+  reply = ask_on_saturday("CARD 7 KALO {each(1400..=1413)}D", tables_in(seven_series_json))
+  expect reply.starts_with("PLAN 7 ") and reply.ends_with(" DTP-IPV\n")
+  expect not reply.contains("TOO-OLD") and not reply.contains("UNDATED")
 }
 
 fn ask_for_part(request: Str, take tables: Tables = example_tables(), size: Size = 400) -> Text {
