@@ -6,7 +6,13 @@ part of way
 pub const max_steps = 20_000_000
 
 // The work that some searches may still do between them.
-pub type Budget { steps: Int, spent_earlier: Int = 0 }
+pub type Budget {
+  steps: Int,
+  spent_earlier: Int = 0,
+
+  // These are for a check that can only shorten a search, and so mustn't make one give up.
+  spare_steps: Int = max_steps,
+}
 
 pub fn Budget.new() -> Budget { Budget { steps: max_steps } }
 
@@ -133,22 +139,69 @@ fn Search.note_if_new(edit self, history: Record, start: Int, edit budget: Budge
 // How many more doses a series has to get, and how many it can take.
 data Tally { short: Int, room: Int }
 
+// What lies ahead of a series, if it waits only for its own rules.
+data Outlook {
+  short: Size,
+  days: List<DayNumber>,  // the first day for each further dose that it can take
+  last_day: Int?,         // After this, the child is too old for any of them.
+}
+
+fn Outlook.tally(self) -> Tally { Tally { short: @short, room: @days.size } }
+
+// The same, for just the doses that can't come by that day.
+fn Outlook.tally_after(self, day: Int) -> Tally {
+  Tally {
+    short: @days.first_items(@short).count(first => first > day),
+    room: if @last_day is some(last) and last <= day { 0 } else { @days.size },
+  }
+}
+
+fn last_day_for(history: Record, series: Name) -> Int? {
+  rules = try history.tables.series.get(series)
+  var oldest = if rules.extra is some(extra) { try extra.max_age_days } else { 0 }
+  for at in history.days_of(series).size..rules.doses.size {
+    oldest = max(oldest, try rules.doses[at].max_age_days)
+  }
+
+  history.birth.earliest + oldest
+}
+
 // Whether the counts could still come out right, if each series waited only for its own rules.
 // This is what keeps a search short. With no maximum ages, it spots every dead end at once.
 fn Search.has_room(self, history: Record, day: DayNumber, edit budget: Budget) -> Bool {
   limit = @linked.map(series => max(@goal.doses_short(history, series), 0)).sum()
-  tallies = @linked.map(series => Tally {
-    short: @goal.doses_short(history, series),
-    room: room(history, @goal.village, series, day, limit),
+  outlooks = @linked.map(series => Outlook {
+    short: max(@goal.doses_short(history, series), 0),
+    days: chances(history, @goal.village, series, day, limit),
+    last_day: last_day_for(history, series),
   })
 
-  budget.spend(tallies.sum(tally => tally.room) + history.tables.vaccines.size)
+  budget.spend(outlooks.sum(outlook => outlook.days.size) + history.tables.vaccines.size)
   offered = history.tables.vaccines.filter_map(vaccine => {
     positions = vaccine.components.filter_map(series => @linked.position(series))
     if vaccine.card_only or positions.is_empty() { none } else { positions }
   })
 
-  can_fill(tallies, offered, edit budget)
+  if not can_fill(outlooks.map(outlook => outlook.tally()), offered, edit budget) { return false }
+
+  var spare = Budget { steps: budget.spare_steps }
+  has_room = can_fill_late_doses(outlooks, offered, edit spare) catch OutOfSteps(_) { true }
+  budget.spare_steps = spare.steps
+  has_room
+}
+
+// Whether the doses that can't come by some vaccine's last day can do without that vaccine.
+fn can_fill_late_doses(outlooks: [Outlook], vaccines: [List<Int>], edit budget: Budget) -> Bool {
+  var last_days = Set<Int>()
+  for vaccine in vaccines {
+    budget.spend(vaccine.size)
+    last = vaccine.filter_map(at => outlooks[at].last_day).min() else continue
+    if vaccine.any(at => outlooks[at].tally_after(last).short > 0) { last_days.add(last) }
+  }
+
+  last_days.all(
+    last => can_fill(outlooks.map(outlook => outlook.tally_after(last)), vaccines, edit budget)
+  )
 }
 
 // Each vaccine is given as the positions of its components in `tallies`.

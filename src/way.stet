@@ -40,26 +40,34 @@ pub fn Goal.new(card: Record, village: Village, today: DayNumber) -> Goal {
   var counts = Map<Name, Size>()
   for series, rules in card.tables.series {
     given = card.days_of(series).size
-    counts[series] = given + room(card, village, series, first, rules.doses.size - given)
+    counts[series] = given + chances(card, village, series, first, rules.doses.size - given).size
   }
 
   Goal { card, village, today, counts }
 }
 
-// Counts the further doses, up to `limit`, that the series' own rules allow from `first` on.
-fn room(history: Record, village: Village, series: Name, first: DayNumber, limit: Int) -> Size {
-  rules = history.tables.series.get(series) else return 0
-  var count = 0, last = history.days_of(series).last()
-  while count < limit and rules.rule_after(history.days_of(series).size + count) is some(rule) {
-    interval_ends = last.map(day => day + rule.min_interval_days) else first
+// Returns the first days of the further doses, up to `limit`, that the series' own rules allow from
+// `first` on.
+fn chances(
+  history: Record,
+  village: Village,
+  series: Name,
+  first: DayNumber,
+  limit: Int,
+) -> List<DayNumber> {
+  rules = history.tables.series.get(series) else return []
+  given = history.days_of(series)
+  var days = List<DayNumber>()
+  while days.size < limit and rules.rule_after(given.size + days.size) is some(rule) {
+    interval_ends =
+      (days.last() else given.last()).map(day => day + rule.min_interval_days) else first
     due = DayNumber.of(max(history.birth.latest + rule.min_age_days, interval_ends)) else break
     day = if due <= first { first } else { village.next_chance(due) }
     if record.reason_by_age(rule, history.birth, day) is not none { break }
-    count += 1
-    last = day
+    days.push(day)
   }
 
-  count
+  days
 }
 
 // Returns the soonest way from the card. A series may have to wait for another vaccine, and so

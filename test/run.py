@@ -73,8 +73,9 @@ def largest_tables_with_spoiling_doses(is_spaced):
         assert sorted(doses) == sorted(3 * [name for name, _ in pairs]), doses
 
 
-def a_search_that_gives_up():
-    """The last two series share a vaccine and no day, which shows only after all the other doses."""
+def a_late_dead_end(is_hidden):
+    """The last two series have a day each, after all the other doses. If they share a vaccine, the
+    search sees that at once. If they're kept apart, it gives up."""
     names = [longest_name(n) for n in range(50)]
     series = {
         name: {"doses": [rule(1000 + n, 20)] * 2, "min_days_after": spaced_ring(names, n, 2)}
@@ -87,9 +88,12 @@ def a_search_that_gives_up():
     series[names[49]]["doses"] = [rule(2000) | {"max_age_days": 2000}]
     vaccines = [(name, [name]) for name in names[:48]] + [(names[49], names[48:])]
     vaccines += [(longest_name(n), names[38:48]) for n in range(50, 101)]
+    if is_hidden:
+        series[names[48]]["doses"] = [rule(2001) | {"max_age_days": 2001}]
+        vaccines[48:50] = [(name, [name]) for name in names[48:]]
     past = [datetime.date.today() - datetime.timedelta(days=5 + n) for n in range(369)]
     with serving(series, vaccines, 50_000):
-        reply = timed("giving up", " ".join(["CARD 1 V1 999D", names[0], *map(str, past)]))
+        reply = timed(f"a late dead end, hidden {is_hidden}", " ".join(["CARD 1 V1 999D", names[0], *map(str, past)]))
         assert reply == f"REFER 1 see a clinician: no way was found to finish {names[48]}\n", reply
 
 
@@ -119,7 +123,7 @@ def a_year_of_birthdays_to_try():
         assert reply.startswith(f"REFER 1 see a clinician: {names[0]} can't be judged"), reply
 
 
-def a_long_search_in_small_tables():
+def a_dead_end_in_small_tables():
     """IPV comes only in HEXA, and its last dose is due when the child is too old for HIB."""
     series = {
         "DTP": {"doses": [rule(age, 28) | {"max_age_days": 2555} for age in [42, 70, 98, 365, 1460]]},
@@ -137,13 +141,14 @@ def a_long_search_in_small_tables():
 
 
 many_phones_and_an_oversized_request()
-a_long_search_in_small_tables()
+a_dead_end_in_small_tables()
 a_year_of_birthdays_to_try()
 more_trades_than_can_be_tried()
 the_longest_card_of_early_doses()
 for is_spaced in [False, True]:
     largest_tables_with_spoiling_doses(is_spaced)
-a_search_that_gives_up()
+for is_hidden in [False, True]:
+    a_late_dead_end(is_hidden)
 for series_count in [20, 50, 100]:
     for max_hold_days in [0, 14, 50_000]:
         for card_size in [0, 369]:
