@@ -289,6 +289,20 @@ test "a vaccine is saved for the dose that's too late for any other" {
   expect not reply.contains("TOO-OLD") and not reply.contains("UNDATED")
 }
 
+const three_spaced_json: [u8] = embed "../test/tables/three_spaced.json"
+
+test "a hold may put off all that's left until after the last clinic day" {
+  request = "CARD 6 ISLAND {each("100D", "2026-10-01")}"
+  expect ask_on_saturday(request, tables_in(three_spaced_json)) == """
+    PLAN 6 2027-01-09 ISLAND age 100 days
+    DUE nothing
+    2027-02-02 A B C
+    2027-03-16 A
+    UNDATED B C
+
+    """
+}
+
 fn ask_for_part(request: Str, take tables: Tables = example_tables(), size: Size = 400) -> Text {
   tables.partial_plans = true
   reply_to(tables, date("2027-01-09"), request.pad_end(size)) else "no reply"
