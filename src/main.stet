@@ -2,6 +2,10 @@
 //
 // A stateless UDP server that turns a child's age and vaccination card into a catch-up calendar.
 
+// A panic leaves a request unanswered. So each index and sum has to be proved safe, in every
+// module, and anything that's only assumed is written as a `panic`.
+must only panic explicitly
+
 import cli
 import cores
 import io
