@@ -281,6 +281,7 @@ fn with_few_visits(
     invariant holds_are_fair(best.card, best.planned(), soonest.planned())
       and best.visit_count() <= soonest.visit_count()
 
+    var next_visit = first
     for day in Set.of(settled.ready_days().sorted()) {
       invariant holds_are_fair(best.card, best.planned(), soonest.planned())
         and best.visit_count() <= soonest.visit_count()
@@ -289,13 +290,16 @@ fn with_few_visits(
       if attempts == max_attempts { return best }
       attempts += 1
       attempt = settled.after(plan_from(settled.record, day) else continue)
+
+      // It's no saving to leave all the rest until after the last clinic day.
+      held_until = attempt.planned().get(settled.planned().size)?.day else continue
       if attempt.visit_count() < best.visit_count() and keeps_up(attempt, soonest) {
         best = attempt
+        next_visit = held_until
       }
     }
 
-    rest = draft.proposals(best.planned()[settled.planned().size..])
-    settled.visit(rest[0].day, rest)
+    settled.visit(next_visit, draft.proposals(best.planned()))
   }
 
   best

@@ -291,7 +291,7 @@ test "a vaccine is saved for the dose that's too late for any other" {
 
 const three_spaced_json: [u8] = embed "../test/tables/three_spaced.json"
 
-test "a hold may put off all that's left until after the last clinic day" {
+test "a hold doesn't put off all that's left until after the last clinic day" {
   request = "CARD 6 ISLAND {each("100D", "2026-10-01")}"
   expect ask_on_saturday(request, tables_in(three_spaced_json)) == """
     PLAN 6 2027-01-09 ISLAND age 100 days
