@@ -58,6 +58,8 @@ pub fn parse(word: Str, today: Date) -> Birth? {
 }
 
 fn aged_in_days(fewest: Size, most: Size, today: Date) -> Birth? {
+  require fewest <= most
+
   Birth {
     earliest: try DayNumber.of(today.day_number() - most),
     latest: try DayNumber.of(today.day_number() - fewest),

@@ -47,7 +47,7 @@ pub fn split(
   groups = group.all_in(tables, entries)
   if groups.size == 1 { return none }
 
-  var doubts = List<Doubt>(), steps = List<Int>()
+  var doubts = List<Doubt>(), steps = List<Size>()
   for series in groups {
     // With a budget of its own, a group is never blamed for the steps that another used up.
     var budget = Budget()
@@ -69,8 +69,8 @@ pub fn split(
 
 // One group may be as hard as it likes, and the others share one search's steps between them. So
 // more groups can't multiply the time.
-fn are_too_many(steps_by_group: [Int]) -> Bool {
-  steps_by_group.sum() - (steps_by_group.max() else 0) > way.max_steps
+fn are_too_many(steps_by_group: [Size]) -> Bool {
+  steps_by_group.sum(steps => i128(steps)) - (steps_by_group.max() else 0) > way.max_steps
 }
 
 fn referral_for(

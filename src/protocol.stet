@@ -52,6 +52,9 @@ pub fn reply_to(tables: Tables, today: Date, datagram: [u8]) -> Text? uses nothi
   claim if result is some(reply) { reply.size <= 3 * datagram.size }
   claim if result is some(reply) { is_right_reply(tables, today, datagram, reply) }
 
+  // Twelve bytes leave room for any PAD.
+  claim if words_in(datagram).first() == "CARD" and datagram.size >= 12 { result is not none }
+
   // A byte that isn't UTF-8 spoils only the word that it's in.
   text = datagram.upper_ascii().utf8_lossy()
   words = text.words().list()
@@ -71,6 +74,7 @@ pub fn reply_to(tables: Tables, today: Date, datagram: [u8]) -> Text? uses nothi
 // In place of a reply that's too long, tells the phone how many bytes to pad its request to.
 fn fitted(take reply: Text, tag: Str, request_size: Size) -> Text? {
   needed = reply.size.ceil_div(max_amplification)
+  proof number_reads_back(needed, 0)  // It has at most 19 digits.
   if request_size >= needed { return reply }
   notice = "PAD {tag} {needed}\n"
   if notice.size <= max_amplification * request_size { notice } else { none }

@@ -7,45 +7,55 @@ pub const max_steps = 20_000_000
 
 // The work that some searches may still do between them.
 pub type Budget {
-  steps: Int,
-  spent_earlier: Int = 0,
+  spent: Size = 0,
+  spent_earlier: Size = 0,  // before it was last renewed
 
   // These are for a check that can only shorten a search, and so mustn't make one give up.
-  spare_steps: Int = max_steps,
+  spare_spent: Size = 0,
 }
 
-pub fn Budget.new() -> Budget { Budget { steps: max_steps } }
+pub fn Budget.new() -> Budget { Budget {} }
+
+fn as_steps(count: i128) -> Size {
+  Size.of(count) else panic("no request lasts long enough to take 2^56 steps")
+}
 
 // Returns all the steps that it has paid for, however often it was renewed.
-pub fn Budget.spent_in_all(self) -> Int { @spent_earlier + max_steps - @steps }
+pub fn Budget.spent_in_all(self) -> Size { as_steps(@spent_earlier + @spent) }
 
 // Gives the next searches as many steps as a new one would.
-pub fn Budget.renew(edit self) {
-  self = Budget { steps: max_steps, spent_earlier: @spent_in_all() }
-}
+pub fn Budget.renew(edit self) { self = Budget { spent_earlier: @spent_in_all() } }
 
 // Counts the steps of searches that had a budget of their own.
-pub fn Budget.add_spent(edit self, steps: Int) { @spent_earlier += steps }
+pub fn Budget.add_spent(edit self, steps: Size) {
+  @spent_earlier = as_steps(@spent_earlier + steps)
+}
 
-pub fn Budget.is_spent(self) -> Bool { @steps < 0 }
+pub fn Budget.is_spent(self) -> Bool { @spent > max_steps }
 
 // Once it's spent no search can go on, but doses can still be tried as soon as they're allowed.
-pub fn Budget.is_spent_twice(self) -> Bool { @steps < -max_steps }
+pub fn Budget.is_spent_twice(self) -> Bool { @spent > 2 * max_steps }
 
 pub data OutOfSteps {}
 
-pub fn Budget.spend(edit self, steps: Int) {
-  @steps -= steps
+// Pays for work that goes on even if the budget is spent.
+fn Budget.charge(edit self, steps: i128) { @spent = as_steps(as_steps(steps) + @spent) }
+
+pub fn Budget.spend(edit self, steps: i128) {
+  @charge(steps)
   if @is_spent() { fail OutOfSteps {} }
 }
 
 // What it takes to see which vaccines are allowed on a day.
-fn steps_per_day(tables: Tables) -> Int {
-  tables.vaccines.sum(
-    vaccine => vaccine.components
-      .map(series => 1 + (tables.series.get(series)?.min_days_after.size else 0))
-      .sum()
-  )
+fn steps_per_day(tables: Tables) -> Size {
+  var steps: Size = 0
+  for vaccine in tables.vaccines {
+    for series in vaccine.components {
+      steps = as_steps(steps + 1 + (tables.series.get(series)?.min_days_after.size else 0))
+    }
+  }
+
+  steps
 }
 
 type Search {
@@ -55,6 +65,9 @@ type Search {
   // For each set of counts that it has gone on from, the days from which the series were free.
   tried: Map<List<Int>, List<List<Int>>> = Map(),
 }
+  claim every _, failed in @tried {
+    every days in failed { days.size == @linked.size }
+  }
 
 // Returns the doses of `history` and then the way's, or none if there's no way or it gives up.
 fn Search.run(
@@ -63,6 +76,8 @@ fn Search.run(
   first: DayNumber,
   edit budget: Budget,
 ) -> List<Proposal>? {
+  claim if result is some(found) { found.size >= history.doses.size }
+
   {
     found = @give_some(history, choices_on(history, @linked, first), edit budget)
     found else @go_on(history, first + 1, edit budget)
@@ -88,6 +103,8 @@ fn Search.give_some(
   choices: [Dose],
   edit budget: Budget,
 ) -> List<Proposal>? {
+  claim if succeeds and result is some(found) { found.size >= history.doses.size }
+
   for at, dose in choices {
     budget.spend(history.doses.size + history.tables.series.size)
     var next = copy history
@@ -103,6 +120,8 @@ fn Search.give_some(
 // A visit needs to be tried only on a day when some vaccine becomes ready. On any later day, the
 // same doses would only hold up the ones after them.
 fn Search.go_on(edit self, history: Record, start: Int, edit budget: Budget) -> List<Proposal>? {
+  claim if succeeds and result is some(found) { found.size >= history.doses.size }
+
   // Doses that are given on a day with no clinic go on the card, and the worker asks again.
   if start == @goal.today + 1 and @goal.village.next_chance(@goal.today) != @goal.today {
     spoiled = @goal.spoiled_when_asked_again(history, @goal.today, edit budget)
@@ -137,7 +156,7 @@ fn Search.note_if_new(edit self, history: Record, start: Int, edit budget: Budge
 }
 
 // How many more doses a series has to get, and how many it can take.
-data Tally { short: Int, room: Int }
+data Tally { short: Size, room: Size }
 
 // What lies ahead of a series, if it waits only for its own rules.
 data Outlook {
@@ -169,14 +188,14 @@ fn last_day_for(history: Record, series: Name) -> Int? {
 // Whether the counts could still come out right, if each series waited only for its own rules.
 // This is what keeps a search short. With no maximum ages, it spots every dead end at once.
 fn Search.has_room(self, history: Record, day: DayNumber, edit budget: Budget) -> Bool {
-  limit = @linked.map(series => max(@goal.doses_short(history, series), 0)).sum()
+  limit = @linked.keys().sum(series => i128(max(@goal.doses_short(history, series), 0)))
   outlooks = @linked.map(series => Outlook {
     short: max(@goal.doses_short(history, series), 0),
     days: chances(history, @goal.village, series, day, limit),
     last_day: last_day_for(history, series),
   })
 
-  budget.spend(outlooks.sum(outlook => outlook.days.size) + history.tables.vaccines.size)
+  budget.spend(outlooks.sum(outlook => i128(outlook.days.size)) + history.tables.vaccines.size)
   offered = history.tables.vaccines.filter_map(vaccine => {
     positions = vaccine.components.filter_map(series => @linked.position(series))
     if vaccine.card_only or positions.is_empty() { none } else { positions }
@@ -184,14 +203,16 @@ fn Search.has_room(self, history: Record, day: DayNumber, edit budget: Budget) -
 
   if not can_fill(outlooks.map(outlook => outlook.tally()), offered, edit budget) { return false }
 
-  var spare = Budget { steps: budget.spare_steps }
+  var spare = Budget { spent: budget.spare_spent }
   has_room = can_fill_late_doses(outlooks, offered, edit spare) catch OutOfSteps(_) { true }
-  budget.spare_steps = spare.steps
+  budget.spare_spent = spare.spent
   has_room
 }
 
 // Whether the doses that can't come by some vaccine's last day can do without that vaccine.
 fn can_fill_late_doses(outlooks: [Outlook], vaccines: [List<Int>], edit budget: Budget) -> Bool {
+  proved require are_positions(vaccines, outlooks.size)
+
   var last_days = Set<Int>()
   for vaccine in vaccines {
     budget.spend(vaccine.size)
@@ -204,9 +225,17 @@ fn can_fill_late_doses(outlooks: [Outlook], vaccines: [List<Int>], edit budget: 
   )
 }
 
-// Each vaccine is given as the positions of its components in `tallies`.
+// Each vaccine is given as the positions of its components among the linked series.
+spec fn are_positions(vaccines: [List<Int>], size: Int) -> Bool {
+  every vaccine in vaccines {
+    every at in vaccine { 0 <= at < size }
+  }
+}
+
 // allow(may-not-terminate): Each level fills one of at most 100 doses, or drops a vaccine.
 fn can_fill(tallies: [Tally], vaccines: [List<Int>], edit budget: Budget) -> Bool {
+  proved require are_positions(vaccines, tallies.size)
+
   budget.spend(tallies.size + vaccines.size)
   var usable = vaccines.filter(vaccine => vaccine.all(at => tallies[at].room > 0))
   var options = List.filled(tallies.size, 0)
@@ -222,7 +251,7 @@ fn can_fill(tallies: [Tally], vaccines: [List<Int>], edit budget: Budget) -> Boo
   // Either that vaccine is given once more, or it's never given again.
   var after = copy tallies
   for at in usable[chosen] {
-    after[at] = Tally { short: after[at].short - 1, room: after[at].room - 1 }
+    after[at] = Tally { short: max(tallies[at].short - 1, 0), room: tallies[at].room - 1 }
   }
 
   if can_fill(after, usable, edit budget) { return true }

@@ -130,7 +130,7 @@ fn explanation(error: json.Error) -> LogLine {
 }
 
 fn check_size(tables: Tables) {
-  doses = tables.series.values().sum(series => series.doses.size)
+  doses = tables.series.values().flat_map(series => series.doses).size
   sizes = [doses, tables.series.size, tables.vaccines.size]
   if sizes.any(size => size > max_entries) {
     fail Mistake { reason: "there are over {max_entries} series, doses or vaccines" }

@@ -27,7 +27,7 @@ pub type Goal {
 }
 
 // Returns the goal for this child, the soonest way to it, and the steps that it took to find.
-pub fn soonest(card: Record, village: Village, today: DayNumber) -> (Goal, Way, Int) {
+pub fn soonest(card: Record, village: Village, today: DayNumber) -> (Goal, Way, Size) {
   var goal = Goal(card, village, today), budget = Budget()
   way = goal.soonest_way(edit budget)
   (goal, way, budget.spent_in_all())
@@ -53,7 +53,7 @@ fn chances(
   village: Village,
   series: Name,
   first: DayNumber,
-  limit: Int,
+  limit: i128,
 ) -> List<DayNumber> {
   rules = history.tables.series.get(series) else return []
   given = history.days_of(series)
@@ -115,15 +115,15 @@ fn Goal.highest_way(edit self, linked: [Name], kept: Record, edit budget: Budget
   if budget.is_spent() { return none }
   series = linked.first() else {
     // A try that finds no dose to give would otherwise cost nothing.
-    budget.steps -= @card.tables.series.size * steps_per_day(@card.tables)
+    budget.charge(@card.tables.series.size * steps_per_day(@card.tables))
     way = @way_from(@card, @village.next_chance(@today), edit budget)
     return if way.spoiled.is_empty() { way } else { none }
   }
 
   rules = @card.tables.series.get(series) else panic("it came from the tables")
-  most = @counts.get(series) else panic("each series has a goal")
+  most = @count_for(series)
   for count in reverse min(kept.days_of(series).size, most)..=most {
-    if count < most and rules.doses[count].max_age_days is none { continue }
+    if count < most and rules.doses.get(count)?.max_age_days is none { continue }
     @counts[series] = count
     if @highest_way(linked[1..], kept, edit budget) is some(way) { return way }
   }
@@ -139,9 +139,10 @@ fn Goal.lower(edit self, spoiled: [Name], rushed: Record) -> Bool {
   for series in spoiled {
     given = rushed.days_of(series).size
     rules = rushed.tables.series.get(series) else panic("it came from the tables")
-    missing = rules.doses[given..given + @doses_short(rushed, series)]
-    last_with_limit = missing.find_last_where(rule => rule.max_age_days is not none) else continue
-    @counts[series] = if @is_ended_by_age(rushed, series) { given } else { given + last_with_limit }
+    wanted = rules.doses.first_items(@count_for(series))
+    last_with_limit = wanted.find_last_where(rule => rule.max_age_days is not none) else continue
+    if last_with_limit < given { continue }
+    @counts[series] = if @is_ended_by_age(rushed, series) { given } else { last_with_limit }
     @is_lowered = true
   }
 
@@ -205,7 +206,7 @@ pub fn Goal.way_from(self, history: Record, first: DayNumber, edit budget: Budge
 pub fn Goal.way_to_counts(self, history: Record, first: DayNumber, edit budget: Budget) -> Way {
   rushed = rush(history, @village, first)
   doses = draft.proposals(rushed.doses[history.doses.size..])
-  budget.steps -= doses.size * steps_per_day(history.tables)
+  budget.charge(doses.size * steps_per_day(history.tables))
   spoiled = history.tables.series.keys().filter(series => @doses_short(rushed, series) > 0)
   @mended(Way { doses, spoiled }, history, first, edit budget)
 }
@@ -252,8 +253,12 @@ fn rush(history: Record, village: Village, first: DayNumber) -> Record {
   }
 }
 
+fn Goal.count_for(self, series: Name) -> Size {
+  @counts.get(series) else panic("each series has a goal")
+}
+
 fn Goal.doses_short(self, history: Record, series: Name) -> Int {
-  (@counts.get(series) else panic("each series has a goal")) - history.days_of(series).size
+  @count_for(series) - history.days_of(series).size
 }
 
 fn Goal.is_ended_by_age(self, end: Record, series: Name) -> Bool {
