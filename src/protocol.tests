@@ -283,6 +283,45 @@ test "a village whose days aren't fixed yet has doses due, and no visits" {
     """
 }
 
+test "a lone HEPB waits for PENTA, if that saves a visit" {
+  expect ask_on_saturday("CARD 3 KALO 35D") == """
+    PLAN 3 2027-01-09 KALO age 35 days
+    DUE BCG
+    2027-01-15 BCG
+    2027-01-22 PENTA OPV ROTA
+    2027-02-19 PENTA OPV ROTA
+    2027-03-19 PENTA OPV
+    2027-09-03 MR YF
+    2028-03-03 MR
+    TOO-OLD POLIO-BIRTH
+
+    """
+  (village, ages) = each(("KALO", [29, 35]), ("TOWN", [29, 39]))
+  expect not ask_on_saturday("CARD 3 {village} {each(ages[0]..=ages[1])}D").contains("HEPB")
+}
+
+test "even if that leaves nothing for the next clinic" {
+  expect ask_on_saturday("CARD 4 TOWN 35D BCG 2026-12-05") == """
+    PLAN 4 2027-01-09 TOWN age 35 days
+    DUE nothing
+    2027-01-18 PENTA OPV ROTA
+    2027-02-15 PENTA OPV ROTA
+    2027-03-15 PENTA OPV
+    2027-09-01 MR YF
+    2028-02-28 MR
+    TOO-OLD POLIO-BIRTH
+
+    """
+}
+
+test "but not if there are as many visits either way, or the wait is too long" {
+  expect ask_on_saturday("CARD 5 TOWN 27D").contains("\nDUE BCG HEPB\n2027-01-11 BCG HEPB\n")
+
+  (max_hold_days, first) = each((6, "BCG HEPB"), (7, "BCG"))
+  expect ask_on_saturday("CARD 5 KALO 35D", Tables { ..example_tables(), max_hold_days })
+    .contains("\nDUE {first}\n2027-01-15 {first}\n")
+}
+
 test "a vaccine is saved for the dose that's too late for any other" {
   reply = ask_on_saturday("CARD 7 KALO {each(1400..=1413)}D", tables_in(seven_series_json))
   expect reply.starts_with("PLAN 7 ") and reply.ends_with(" DTP-IPV\n")
