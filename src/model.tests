@@ -684,17 +684,73 @@ fn check_is_soonest(program: Program, judge: Judge, child: Child, plan: Plan) ->
   leaves_out
 }
 
+fn is_part_of(vaccine: Str, combined: Str) -> Bool {
+  vaccine.size < combined.size and vaccine.bytes.all(letter => combined.has(letter))
+}
+
+// Whether the shot is the first of these to have any of the vaccine's components.
+fn Shot.stands_in_for(self, vaccine: Str, shots: [Shot]) -> Bool {
+  shots.first_where(shot => vaccine.bytes.any(letter => shot.vaccine.has(letter))) == self
+}
+
+// Returns the calendar in which the next clinic's vaccines that would put this one off wait for it.
+// It's none if there are no such vaccines, or if it isn't then given.
+fn Program.waiting_for(
+  self,
+  combined: Text,
+  judge: Judge,
+  child: Child,
+  goal: [Int],
+  soonest: [Shot],
+) -> List<Shot>? {
+  first = try judge.clinic_days.first()
+  visit = soonest.filter(shot => shot.day == first)
+  others = visit.filter(shot => not is_part_of(shot.vaccine, combined))
+  day = try judge.clinic_days[1..].first_where(
+    day => @can_give(child, others + [Shot { vaccine: combined, day }])
+  )
+
+  awaited = Shot { vaccine: combined, day }
+  kept =
+    visit.filter(shot => others.has(shot) or @suits(child.card + others + [shot, awaited], child))
+  if kept == visit or not judge.can_reach(goal, child.card + kept, day) { return none }
+  rest = @soonest_shots(judge.as_of(day), Child { ..child, card: child.card + kept }, goal)
+  if visit.all(shot => kept.has(shot) or awaited.stands_in_for(shot.vaccine, rest)) {
+    kept + rest
+  } else {
+    none
+  }
+}
+
+// No vaccine at the next clinic costs the child a visit, by putting off a combined one that it
+// could have waited for.
+fn check_no_wait_is_missed(program: Program, judge: Judge, child: Child, plan: Plan) {
+  goal = judge.goal(child.card)
+  soonest = program.soonest_shots(judge, child, goal)
+  for vaccine in program.vaccines {
+    waited = program.waiting_for(vaccine.name, judge, child, goal, soonest) else continue
+    if program.keeps_up(child, waited, soonest) {
+      expect plan.visits <= waited.chunks_by(shot => shot.day).size
+    }
+  }
+}
+
+// Whether each needed dose in the soonest calendar is given, and none is held too long.
+fn Program.keeps_up(self, child: Child, shots: [Shot], soonest: [Shot]) -> Bool {
+  @series.all((name, series) => {
+    days = days_toward(child.card + shots, name)
+    every at, day in days_toward(child.card + soonest, name).first_items(series.doses.size) {
+      at < days.size and days[at] <= day + @max_hold_days
+    }
+  })
+}
+
 // Nothing is held at the next clinic, no dose is held too long, and holding saves a visit.
 fn check_holds(program: Program, judge: Judge, child: Child, plan: Plan, soonest: [Shot]) {
   first = judge.clinic_days.first()
   expect plan.shots.filter(shot => shot.day == first) == soonest.filter(shot => shot.day == first)
   expect plan.visits < soonest.chunks_by(shot => shot.day).size or plan.shots == soonest
-  for name, series in program.series {
-    days = days_toward(child.card + plan.shots, name)
-    for at, day in days_toward(child.card + soonest, name).first_items(series.doses.size) {
-      expect at < days.size and days[at] <= day + program.max_hold_days
-    }
-  }
+  expect program.keeps_up(child, plan.shots, soonest)
 }
 
 // Keeps every visit, and asks again once there's a clinic on each day after the last known one.
@@ -792,6 +848,8 @@ fn check_case(program: Program, child: Child) -> Text {
     goal = if is_in_reach { judge.goal(child.card) } else { judge.counts(child.card + plan.shots) }
     check_holds(program, judge, child, plan, program.soonest_shots(judge, child, goal))
   }
+
+  if is_in_reach { check_no_wait_is_missed(program, judge, child, plan) }
 
   unheld = reply_for(Program { ..program, max_hold_days: 0 }, child)
   soonest = plan_in(unheld) else {
