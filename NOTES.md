@@ -48,7 +48,8 @@
 - A rough age can get a calendar with a series TOO-OLD where the birth date gets a referral. An earlier dose can bring the next within its maximum age, where another series holds it up.
 - On a month's last day, an age in months or years also covers the later days of the month of birth. So a child born on 31 January may be called 0 or 1 month old on 28 February.
 - A dose isn't proposed, under DUE or at a visit, if it would leave some series with no way to be finished, when leaving it out or giving it later finishes them all.
-- Whatever else can be given at the next clinic is planned for it. Later doses are held only if the calendar then has fewer visits than the soonest one that spoils no series, and each is at most `max_hold_days` later than in that one. A hold never puts off all the remaining visits until after the last clinic day.
+- Whatever else can be given at the next clinic is planned for it, unless it waits for a combined vaccine. Later doses are held only if the calendar then has fewer visits than the soonest one that spoils no series, and each is at most `max_hold_days` later than in that one. A hold never puts off all the remaining visits until after the last clinic day.
+- A vaccine waits only if giving it at the next clinic would rule out the combined one on the day that the calendar has that, even if it would rule it out for good. Several may wait, if they save a visit only together, and a lesser vaccine that puts nothing off is given in place of one that waits. A wait costs no dose that the calendar without it has, and never causes or lifts a referral.
 - A clash changes only DUE, where a less preferred vaccine may take the place of one that clashes. It never changes the visits, TOO-OLD or UNDATED, and never causes or lifts a referral.
 - Among the vaccines that are allowed on a day and spoil nothing, the one that fills the most needs is chosen, then the one with the fewest components, and then the first in the tables. Under DUE, it also mustn't clash, though it may need another with it to avoid that.
 - A series that only its own maximum age ends is listed as TOO-OLD and doesn't count as spoiled, so the rest of the calendar stands. It can be both DUE and TOO-OLD, if today is in time and the next clinic isn't.

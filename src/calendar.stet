@@ -1,4 +1,6 @@
 // Puts a child's remaining doses on the village's clinic days.
+part wait
+
 import time { DayNumber }
 import ./clash
 import ./clinic { Village }
@@ -9,7 +11,7 @@ import ./referral { Referral }
 import ./rules {
   are_in_order, are_wanted, days_toward, follow_tables, is_too_old, lacks, need_no_grace, visits_in,
 }
-import ./tables { Name }
+import ./tables { Name, Vaccine }
 import ./way { Budget, Goal, Way }
 
 // The most plans that are tried for one child, so that the largest tables still answer in seconds.
@@ -139,10 +141,39 @@ pub fn make(history: Record, village: Village, today: DayNumber) -> Calendar fai
   }
 
   var budget = Budget()
-  Outline { plan, goal, usual_due, too_old, undated } =
+  Outline { plan: unwaited, soonest, goal, usual_due } =
     outline(history, village, today, edit budget)
+  start = Draft(history, village, today)
+  plan = with_waits(start, unwaited, start.after(soonest.doses), goal) else unwaited
+
+  prove identical(plan.card, history)
+    and identical(plan.record.doses, history.doses + plan.planned())
+  (too_old, undated) = unfinished_series(plan)
   doses = copy plan.planned()
   Calendar { due_today: clash.avoid(plan, goal, usual_due), doses, too_old, undated }
+}
+
+// Returns the series that the child is too old for, and the others that the plan leaves unfinished.
+fn unfinished_series(plan: Draft) -> (List<Name>, List<Name>) {
+  spec end = plan.record
+  claim every series in result.0 {
+    is_too_old(end.tables, end.birth, end.doses, series, plan.village, plan.today)
+  }
+
+  claim every series: Name {
+    lacks(end.tables, end.doses, series) == (result.0.has(series) or result.1.has(series))
+  }
+
+  var too_old = List<Name>(), undated = List<Name>()
+  for series, _ in plan.record.tables.series {
+    match outcome(plan, series) {
+      :finished => {}
+      :too_old => too_old.push(series)
+      :age_unclear | :blocked | :waiting => undated.push(series)
+    }
+  }
+
+  (too_old, undated)
 }
 
 // Fails just as `make` would, and counts its steps in the budget.
@@ -151,14 +182,8 @@ pub fn check(history: Record, village: Village, today: DayNumber, edit budget: B
   _ = outline(history, village, today, edit budget)
 }
 
-// A calendar before the check for a clash, which never refers a child.
-data Outline {
-  plan: Draft,
-  goal: Goal,
-  usual_due: List<Dose>,
-  too_old: List<Name>,
-  undated: List<Name>,
-}
+// A calendar before any waits, and before the check for a clash. Neither ever refers a child.
+data Outline { plan: Draft, soonest: Way, goal: Goal, usual_due: List<Dose> }
 
 fn outline(history: Record, village: Village, today: DayNumber, edit budget: Budget) -> Outline
     fails Referral {
@@ -168,14 +193,11 @@ fn outline(history: Record, village: Village, today: DayNumber, edit budget: Bud
   budget.add_spent(steps)
   plan = plan_visits(Draft(history, village, today), goal, soonest, edit budget)
 
-  var too_old = List<Name>(), undated = List<Name>()
   for series, _ in history.tables.series {
     match outcome(plan, series) {
-      :finished => {}
-      :too_old => too_old.push(series)
       :age_unclear => fail Referral.series_unclear(series)
       :blocked if soonest.spoiled.has(series) => fail Referral.series_unfinished(series)
-      :blocked | :waiting => undated.push(series)
+      :finished | :too_old | :blocked | :waiting => {}
     }
   }
 
@@ -201,7 +223,7 @@ fn outline(history: Record, village: Village, today: DayNumber, edit budget: Bud
     edit budget,
   )
   usual_due = due_on(history, village, today, due, edit budget)
-  Outline { plan, goal, usual_due, too_old, undated }
+  Outline { plan, soonest, goal, usual_due }
 }
 
 fn refer_if_spoiled(found: Way) fails Referral {
@@ -241,7 +263,12 @@ fn plan_visits(take start: Draft, goal: Goal, soonest_way: Way, edit budget: Bud
 
   village = start.village
   rushed = way.rushed_doses(start.card, village, village.next_chance(start.today))
-  plain = with_few_visits(start, rushed, (history, day) => way.rushed_doses(history, village, day))
+  plain = with_few_visits(
+    start,
+    rushed,
+    start.after(rushed),
+    (history, day) => way.rushed_doses(history, village, day),
+  )
   if not soonest_way.spoiled.is_empty() { return plain }
 
   soonest = start.after(soonest_way.doses)
@@ -252,39 +279,49 @@ fn plan_visits(take start: Draft, goal: Goal, soonest_way: Way, edit budget: Bud
     return plain
   }
 
-  with_few_visits(start, soonest_way.doses, (history, day) => {
-    held = goal.way_from(history, day, edit budget)
-    if held.spoiled.is_empty() { held.doses } else { none }
-  })
+  with_few_visits(
+    start,
+    soonest_way.doses,
+    soonest,
+    (history, day) => goal.doses_from(history, day, edit budget),
+  )
 }
 
-// Starts from the soonest doses. Then it takes each visit in turn, and tries putting it off until
+// Starts from the `unheld` doses. Then it takes each visit in turn, and tries putting it off until
 // another vaccine is ready, with the doses that `plan_from` proposes from that day on. That finds
-// few visits, though not always the fewest.
+// few visits, though not always the fewest. Each hold has to keep up with `soonest`.
 fn with_few_visits(
   take start: Draft,
-  soonest_doses: [Proposal],
+  unheld: [Proposal],
+  soonest: Draft,
   plan_from: fn(Record, DayNumber) -> List<Proposal>?,
 ) -> Draft {
   from start
+  proved require start.has_same_task(soonest)
   claim result.has_same_task(old start)
-  claim holds_are_fair(result.card, result.planned(), (old start).after(soonest_doses).planned())
+  claim if identical((old start).after(unheld), soonest) {
+    holds_are_fair(result.card, result.planned(), soonest.planned())
+  }
 
-  soonest = start.after(soonest_doses)
+  var best = start.after(unheld), attempts = 0
+  spec is_from_soonest = identical(best, soonest)
 
-  // Nothing is held back at the next clinic, since the child may not come to another.
+  // No more is held back at the next clinic, since the child may not come to another.
   var settled = start
-  settled.visit(settled.village.next_chance(settled.today), soonest_doses)
+  settled.visit(settled.village.next_chance(settled.today), unheld)
 
-  var best = copy soonest, attempts = 0
   while best.planned().get(settled.planned().size)?.day is some(first) {
-    invariant holds_are_fair(best.card, best.planned(), soonest.planned())
-      and best.visit_count() <= soonest.visit_count()
+    invariant if is_from_soonest {
+      holds_are_fair(best.card, best.planned(), soonest.planned())
+        and best.visit_count() <= soonest.visit_count()
+    }
 
     var next_visit = first
     for day in Set.of(settled.ready_days().sorted()) {
-      invariant holds_are_fair(best.card, best.planned(), soonest.planned())
-        and best.visit_count() <= soonest.visit_count()
+      invariant if is_from_soonest {
+        holds_are_fair(best.card, best.planned(), soonest.planned())
+          and best.visit_count() <= soonest.visit_count()
+      }
 
       if not (first < day <= first + settled.record.tables.max_hold_days) { continue }
       if attempts == max_attempts { return best }
@@ -314,13 +351,24 @@ fn keeps_up(plan: Draft, soonest: Draft) -> Bool {
   prove identical(plan.record.doses, plan.card.doses + plan.planned())
   prove identical(soonest.record.doses, plan.card.doses + soonest.planned())
   tables = soonest.record.tables
-  tables.series.all((series, rules) => {
+  is_in_time = tables.series.all((series, rules) => {
     days = plan.record.days_of(series).first_items(rules.doses.size)
     soonest_days = soonest.record.days_of(series).first_items(rules.doses.size)
     days.size >= soonest_days.size
       and every at in 0..soonest_days.size { days[at] <= soonest_days[at] + tables.max_hold_days }
-      and (not plan.record.needs(series) or outcome(plan, series) == outcome(soonest, series))
   })
+
+  is_in_time and loses_nothing(plan, soonest)
+}
+
+// Whether each series is finished, or else has as many doses as in the other plan, and stands the
+// same.
+fn loses_nothing(plan: Draft, other: Draft) -> Bool {
+  plan.record.tables.series.all(
+    (series, _) => not plan.record.needs(series)
+      or plan.record.days_of(series).size >= other.record.days_of(series).size
+        and outcome(plan, series) == outcome(other, series)
+  )
 }
 
 // A series is waiting if a further clinic could give its next dose, and blocked if as things stand

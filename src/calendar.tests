@@ -199,6 +199,30 @@ fn tables_of(series: [(Name, List<DoseRule>)], vaccines: [Name]) -> Tables {
   }
 }
 
+test "two vaccines wait for one combined vaccine, if either would put it off" {
+  two = [rule(0), rule(0, 28)]
+  tables =
+    tables_of([("A", two), ("B", two), ("C", [rule(5), rule(0, 28)])], ["ABC", "A", "B", "C"])
+  expect shown(0, tables: tables) == " | 5: ABC | 33: ABC"
+}
+
+test "two waits may save a visit only together, and one that saves none isn't made" {
+  (early, late) = ([rule(0)], [rule(5)])
+  pairs: List<(Name, List<DoseRule>)> = [("A", early), ("B", late), ("C", early), ("D", late)]
+  vaccines: List<Name> = ["AB", "CD", "A", "B", "C", "D"]
+  expect shown(0, tables: tables_of(pairs, vaccines)) == " | 5: AB CD"
+  expect shown(0, tables: tables_of(pairs + [("E", early)], vaccines + ["E"]))
+    == "A C E | 0: A C E | 5: B D"
+}
+
+test "a vaccine doesn't wait for a combined one that it wouldn't put off" {
+  (interval, calendar) = each((5, "A | 0: A | 5: AB | 10: AB"), (6, " | 5: AB | 11: AB"))
+  var tables =
+    tables_of([("A", [rule(0), rule(0, interval)]), ("B", [rule(5), rule(0, 5)])], ["AB", "A"])
+  if edit tables.series.get("A") is some(series) { series.extra = rule(0, interval) }
+  expect shown(0, tables: tables) == calendar
+}
+
 test "a dose isn't due if the child would be referred once it's on the card" {
   // With B on day 16, A is too old after its first dose. With B today, A's second dose would be
   // in time on day 26, but would have to wait for B.

@@ -137,6 +137,16 @@ pub fn choices(
     .sorted_by(dose => (-worth(history, dose.vaccine), dose.vaccine.components.size))
 }
 
+// Whether giving this dose would rule out the `awaited` one, of another vaccine on a later day.
+pub fn puts_off(history: Record, dose: Dose, awaited: Dose) -> Bool {
+  if dose.day >= awaited.day or dose.vaccine.name == awaited.vaccine.name { return false }
+
+  // Most vaccines aren't allowed on most days, and those needn't cost a copy.
+  if history.objection(dose) is not none { return false }
+  var after = copy history
+  after.add(dose) is none and after.objection(awaited) is not none
+}
+
 // Counts the series in which offering this vaccine would fill a need.
 pub fn worth(history: Record, vaccine: Vaccine) -> Size {
   if vaccine.card_only { 0 } else { vaccine.components.count(series => history.needs(series)) }

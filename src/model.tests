@@ -640,6 +640,10 @@ fn check_best_is_due(program: Program, judge: Judge, child: Child, plan: Plan) -
     if not judge.can_reach(judge.goal(more), more, today + 1) { continue }
     expect may_clash(program, judge, child, Plan { ..plan, due })
     has_clash = true
+
+    // With a clinic today, DUE is just that visit, even if a vaccine waits.
+    is_wait = due.any(shot => program.is_waiting(child, shot, plan.shots))
+    if is_wait and program.village().has_clinic(today) { break }
   }
 
   has_clash
@@ -688,9 +692,15 @@ fn is_part_of(vaccine: Str, combined: Str) -> Bool {
   vaccine.size < combined.size and vaccine.bytes.all(letter => combined.has(letter))
 }
 
-// Whether the shot is the first of these to have any of the vaccine's components.
-fn Shot.stands_in_for(self, vaccine: Str, shots: [Shot]) -> Bool {
-  shots.first_where(shot => vaccine.bytes.any(letter => shot.vaccine.has(letter))) == self
+// Whether the next of the shots to have all of this one's components is a combined vaccine, which
+// this one would put off.
+fn Program.is_waiting(self, child: Child, shot: Shot, shots: [Shot]) -> Bool {
+  next = shots.first_where(
+    later => later.day > shot.day and shot.vaccine.bytes.all(letter => later.vaccine.has(letter))
+  )
+  next is some(combined)
+    and is_part_of(shot.vaccine, combined.vaccine)
+    and not @suits(child.card + [shot, combined], child)
 }
 
 // Returns the calendar in which the next clinic's vaccines that would put this one off wait for it.
@@ -706,17 +716,24 @@ fn Program.waiting_for(
   first = try judge.clinic_days.first()
   visit = soonest.filter(shot => shot.day == first)
   others = visit.filter(shot => not is_part_of(shot.vaccine, combined))
-  day = try judge.clinic_days[1..].first_where(
-    day => @can_give(child, others + [Shot { vaccine: combined, day }])
+  if others == visit { return none }
+  day = try judge.clinic_days.first_where(
+    day => first < day <= first + @max_hold_days
+      and @can_give(child, others + [Shot { vaccine: combined, day }])
   )
 
   awaited = Shot { vaccine: combined, day }
-  kept =
-    visit.filter(shot => others.has(shot) or @suits(child.card + others + [shot, awaited], child))
-  if kept == visit or not judge.can_reach(goal, child.card + kept, day) { return none }
-  rest = @soonest_shots(judge.as_of(day), Child { ..child, card: child.card + kept }, goal)
-  if visit.all(shot => kept.has(shot) or awaited.stands_in_for(shot.vaccine, rest)) {
-    kept + rest
+  if @suits(child.card + visit + [awaited], child) { return none }
+
+  // All that doesn't put it off is still given.
+  given = try (@best_first(judge, child.card, first, child) + [[]]).first_where(
+    shots => @suits(child.card + shots + [awaited], child)
+      and judge.can_reach(goal, child.card + shots, first + 1)
+  )
+  rest = @soonest_shots(judge.as_of(day), Child { ..child, card: child.card + given }, goal)
+  only_waits = visit.all(shot => given.has(shot) or @is_waiting(child, shot, rest))
+  if only_waits and rest.has(awaited) and judge.can_reach(goal, child.card + given, day) {
+    given + rest
   } else {
     none
   }
@@ -729,7 +746,14 @@ fn check_no_wait_is_missed(program: Program, judge: Judge, child: Child, plan: P
   soonest = program.soonest_shots(judge, child, goal)
   for vaccine in program.vaccines {
     waited = program.waiting_for(vaccine.name, judge, child, goal, soonest) else continue
-    if program.keeps_up(child, waited, soonest) {
+
+    // It mustn't lose a dose that the plan has, or leave a rough age in doubt.
+    (counts, end) = (judge.counts(child.card + waited), progress_of(child.card + waited))
+    is_as_good = every at, count in judge.counts(child.card + plan.shots) {
+      counts[at] >= count and not judge.is_in_doubt(at, end)
+    }
+
+    if is_as_good and program.keeps_up(child, waited, soonest) {
       expect plan.visits <= waited.chunks_by(shot => shot.day).size
     }
   }
@@ -745,10 +769,21 @@ fn Program.keeps_up(self, child: Child, shots: [Shot], soonest: [Shot]) -> Bool 
   })
 }
 
-// Nothing is held at the next clinic, no dose is held too long, and holding saves a visit.
+// Returns the vaccines at the soonest calendar's next clinic that the plan leaves out.
+fn Plan.waiting(self, judge: Judge, soonest: [Shot]) -> List<Shot> {
+  soonest.filter(shot => shot.day == judge.clinic_days.first() and not @shots.has(shot))
+}
+
+// Nothing is held at the next clinic but to wait for a combined vaccine, no dose is held too long,
+// and holding saves a visit.
 fn check_holds(program: Program, judge: Judge, child: Child, plan: Plan, soonest: [Shot]) {
   first = judge.clinic_days.first()
-  expect plan.shots.filter(shot => shot.day == first) == soonest.filter(shot => shot.day == first)
+  waiting = plan.waiting(judge, soonest)
+  expect waiting.all(shot => program.is_waiting(child, shot, plan.shots))
+  if waiting.is_empty() {
+    expect plan.shots.filter(shot => shot.day == first) == soonest.filter(shot => shot.day == first)
+  }
+
   expect plan.visits < soonest.chunks_by(shot => shot.day).size or plan.shots == soonest
   expect program.keeps_up(child, plan.shots, soonest)
 }
@@ -862,6 +897,7 @@ fn check_case(program: Program, child: Child) -> Text {
   check_holds(program, judge, child, plan, soonest.shots)
   if plan.visits >= soonest.visits { expect plan == soonest }
   if not is_in_reach { return "fewer doses" }
+  if not plan.waiting(judge, soonest.shots).is_empty() { return "waited" }
   if has_clash { return "clash avoided" }
   if leaves_out { return "dose left out" }
   if plan.visits < soonest.visits { "fewer visits" } else { "soonest" }
@@ -892,6 +928,25 @@ test "the random cases reach each kind of reply" {
 test "tight tables reach calendars in which a series can't have all that its age allows" {
   set_time_limit(300s)
   check_reaches(["fewer doses", "series in doubt"], 1200, :tight)
+}
+
+// A young child with a blank card is often old enough for a vaccine, and not yet for a combined
+// one.
+fn check_young_child(seed: u64) -> Text {
+  var rng = random.new(seed)
+  program = Program { ..random_program(edit rng, :loose), max_hold_days: 5 + rng.below(25) }
+  days_old = rng.below(20)
+  check_case(program, Child { birthdays: [today - days_old], age: "{days_old}D", card: [] })
+}
+
+test "young children reach calendars in which a vaccine waits for a combined one" {
+  set_time_limit(120s)
+  expect range_days(0, 599).count(seed => check_young_child(u64(seed)) == "waited") >= 30
+}
+
+test "a wait would cost the first of these a dose, and get the second referred" {
+  expect check_young_child(4354) == "fewer visits"
+  expect check_random_case(21_004, :tight) != "waited"
 }
 
 test "these calendars once led to a referral when they were followed" {

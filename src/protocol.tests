@@ -125,7 +125,11 @@ fn first_of_three_penta(reply: Str) -> Text {
 }
 
 test "a five-week-old with a blank card gets a calendar" {
-  reply = ask("CARD 1 KALO 35D")
+  expect first_of_three_penta(ask("CARD 1 KALO 35D")) == "2027-01-15"
+
+  // Here HEPB can't wait for PENTA.
+  tables = Tables { ..example_tables(), max_hold_days: 6 }
+  reply = reply_to(tables, date("2027-01-08"), "CARD 1 KALO 35D".pad_end(200)) else "no reply"
   expect reply.contains("\nDUE BCG HEPB\n2027-01-08 BCG HEPB\n")
   expect "2027-02-05" <= first_of_three_penta(reply) <= "2027-02-19"
   _ = first_of_three_penta(ask("CARD 1 TOWN {each(29..42)}D"))

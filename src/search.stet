@@ -79,7 +79,7 @@ fn Search.run(
   claim if result is some(found) { found.size >= history.doses.size }
 
   {
-    found = @give_some(history, choices_on(history, @linked, first), edit budget)
+    found = @give_some(history, @choices_on(history, first), edit budget)
     found else @go_on(history, first + 1, edit budget)
   } catch OutOfSteps(_) {
     none
@@ -88,10 +88,16 @@ fn Search.run(
 
 fn is_linked(vaccine: Vaccine, linked: Set<Name>) -> Bool { vaccine.components.has_any(linked) }
 
-fn choices_on(history: Record, linked: Set<Name>, day: DayNumber) -> List<Dose> {
+fn Search.choices_on(self, history: Record, day: DayNumber) -> List<Dose> {
   from history
 
-  draft.choices(history, history.tables.vaccines, day, vaccine => is_linked(vaccine, linked))
+  waiting = waiting_on(history, day, @goal.awaited)
+  draft.choices(
+    history,
+    history.tables.vaccines,
+    day,
+    vaccine => is_linked(vaccine, @linked) and not waiting.has(vaccine.name),
+  )
 }
 
 // Gives one or more of a day's choices, and goes on to the end.
@@ -136,9 +142,7 @@ fn Search.go_on(edit self, history: Record, start: Int, edit budget: Budget) -> 
   if not @note_if_new(history, start, edit budget) { return none }
   for day in Set.of(days.sorted()) {
     budget.spend(steps_per_day(history.tables))
-    if @give_some(history, choices_on(history, @linked, day), edit budget) is some(found) {
-      return found
-    }
+    if @give_some(history, @choices_on(history, day), edit budget) is some(found) { return found }
   }
 
   none

@@ -24,6 +24,7 @@ pub type Goal {
   today: DayNumber,
   counts: Map<Name, Size>,   // how many doses each series has to end with
   is_lowered: Bool = false,  // whether any of those is less than the series' own rules allow
+  awaited: List<Dose> = [],  // combined vaccines that no earlier dose may put off
 }
 
 // Returns the goal for this child, the soonest way to it, and the steps that it took to find.
@@ -44,6 +45,12 @@ pub fn Goal.new(card: Record, village: Village, today: DayNumber) -> Goal {
   }
 
   Goal { card, village, today, counts }
+}
+
+pub fn Goal.awaiting(self, take awaited: List<Dose>) -> Goal {
+  from self, awaited
+
+  Goal { ..self, awaited }
 }
 
 // Returns the first days of the further doses, up to `limit`, that the series' own rules allow from
@@ -198,15 +205,29 @@ pub fn Goal.spoiled_when_asked_again(
 }
 
 // Returns the soonest way on from `history`, with doses on `first` and on clinic days after it.
-pub fn Goal.way_from(self, history: Record, first: DayNumber, edit budget: Budget) -> Way {
+fn Goal.way_from(self, history: Record, first: DayNumber, edit budget: Budget) -> Way {
   @with_stuck_series(@way_to_counts(history, first, edit budget), history)
 }
 
-// The same, without asking whether a lowered series ends past its maximum age.
+// The same, but just its doses, or none if it spoils a series.
+pub fn Goal.doses_from(
+  self,
+  history: Record,
+  first: DayNumber,
+  edit budget: Budget,
+) -> List<Proposal>? {
+  way = @way_from(history, first, edit budget)
+  if way.spoiled.is_empty() { way.doses } else { none }
+}
+
+// Like `way_from`, without asking whether a lowered series ends past its maximum age.
 pub fn Goal.way_to_counts(self, history: Record, first: DayNumber, edit budget: Budget) -> Way {
-  rushed = rush(history, @village, first)
+  rushed = rush(history, @village, first, @awaited)
   doses = draft.proposals(rushed.doses[history.doses.size..])
-  budget.charge(doses.size * steps_per_day(history.tables))
+
+  // Each awaited dose takes another look at each day's vaccines.
+  steps = as_steps(doses.size * steps_per_day(history.tables))
+  budget.charge(steps * (1 + @awaited.size))
   spoiled = history.tables.series.keys().filter(series => @doses_short(rushed, series) > 0)
   @mended(Way { doses, spoiled }, history, first, edit budget)
 }
@@ -245,12 +266,25 @@ pub fn rushed_doses(history: Record, village: Village, first: DayNumber) -> List
 }
 
 // Gives each dose as soon as it's allowed, whatever that does to later ones.
-fn rush(history: Record, village: Village, first: DayNumber) -> Record {
+fn rush(history: Record, village: Village, first: DayNumber, awaited: [Dose] = []) -> Record {
   var end = copy history, day = first
   loop {
-    draft.give_what_is_due(edit end, day, _ => true)
-    day = draft.ready_days(end, village, day + 1, _ => true).min() else return end
+    waiting = waiting_on(end, day, awaited)
+    draft.give_what_is_due(edit end, day, vaccine => not waiting.has(vaccine.name))
+    day = draft.ready_days(end, village, day + 1, vaccine => not waiting.has(vaccine.name)).min()
+      else return end
   }
+}
+
+// Returns the vaccines that would put off an awaited dose, if they were given on that day.
+fn waiting_on(history: Record, day: DayNumber, awaited: [Dose]) -> List<Name> {
+  if awaited.is_empty() { return [] }
+  history.tables.vaccines
+    .filter(
+      vaccine => draft.worth(history, vaccine) > 0
+        and awaited.any(dose => draft.puts_off(history, Dose { vaccine, day }, dose))
+    )
+    .map(vaccine => vaccine.name)
 }
 
 fn Goal.count_for(self, series: Name) -> Size {

@@ -73,6 +73,24 @@ def largest_tables_with_spoiling_doses(is_spaced):
         assert sorted(doses) == sorted(3 * [name for name, _ in pairs]), doses
 
 
+def more_waits_than_can_be_tried(is_spaced):
+    """In each of 33 pairs, a single vaccine would put off the pair's. Only one wait saves a visit."""
+    names = [longest_name(n) for n in range(66)]
+    series = {
+        name: {
+            "doses": [rule(1010 if n % 2 else 0)],
+            "min_days_after": spaced_ring(names, n, 1) if is_spaced else {},
+        }
+        for n, name in enumerate(names)
+    }
+    series[names[0]]["extra"] = rule(0, 28)
+    series["NOW"] = {"doses": [rule(0)]}
+    pairs = [(f"P{n}", names[n : n + 2]) for n in range(0, 66, 2)]
+    with serving(series, pairs + [(name, [name]) for name in series if name != names[1]], 14):
+        doses = planned_doses(f"too many waits, spaced {is_spaced}", "CARD 1 V1 999D")
+        assert [dose for dose in doses if dose.startswith("P")] == ["P0"] and names[0] not in doses, doses
+
+
 def a_late_dead_end(is_hidden):
     """The last two series have a day each, after all the other doses. If they share a vaccine, the
     search sees that at once. If they're kept apart, it gives up."""
@@ -147,6 +165,7 @@ more_trades_than_can_be_tried()
 the_longest_card_of_early_doses()
 for is_spaced in [False, True]:
     largest_tables_with_spoiling_doses(is_spaced)
+    more_waits_than_can_be_tried(is_spaced)
 for is_hidden in [False, True]:
     a_late_dead_end(is_hidden)
 for series_count in [20, 50, 100]:
