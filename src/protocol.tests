@@ -1,7 +1,7 @@
 import ./helpers {
   date, example_tables, example_with, seven_series_json, tables_in, tables_with_hexa,
 }
-import ./tables { DoseRule, GraceDays, Name, Series, Vaccine }
+import ./tables { Days, DoseRule, GraceDays, Name, Series, Vaccine }
 
 // Pads the request with spaces, as a phone does.
 fn ask(request: [u8]) -> Text {
@@ -401,6 +401,33 @@ test "the whole child is referred if the rest have a calendar only by a date tha
   request = "CARD 4 KALO 0Y PENTA 2026-03-01 {each("", "OPV 2026-06-01")}"
   expect ask_for_part(request) == ask_on_saturday(request)
   expect ask_for_part(request).starts_with("REFER 4 see a clinician: PENTA on 2026-03-01 can't be")
+}
+
+const asks_for_birth_date: Str =
+  "can't be judged from a rough age; send the birth date if it's known"
+
+fn tables_with_hib_until(max_age_days: Days) -> Tables {
+  var tables = example_tables()
+  edit series = tables.series.get("HIB") else panic("it's in the example")
+  for edit dose in series.doses { dose.max_age_days = max_age_days }
+  tables
+}
+
+test "a referral asks for the birth date if some birthday would get a calendar" {
+  tables = tables_with_hib_until(730)
+  expect ask_on_saturday("CARD 8 TOWN 2025-03-09", tables).starts_with("PLAN 8 ")
+  expect ask_on_saturday("CARD 8 TOWN 22M", tables)
+    == "REFER 8 see a clinician: DTP {asks_for_birth_date}\n"
+  expect ask_for_part("CARD 8 TOWN 22M", tables).lines()[1]
+    == "REFER DTP HEPB HIB see a clinician: DTP {asks_for_birth_date}"
+}
+
+test "but not if none would" {
+  tables = tables_with_hib_until(730)
+  expect ask_on_saturday("CARD 8 TOWN 23M", tables)
+    == "REFER 8 see a clinician: no way was found to finish DTP\n"
+  expect ask_for_part("CARD 8 TOWN 23M", tables).lines()[1]
+    == "REFER DTP HEPB HIB see a clinician: no way was found to finish DTP"
 }
 
 test "a date that's referred doesn't make a baby old enough for a dose" {
