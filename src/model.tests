@@ -843,9 +843,21 @@ fn check_random_case(seed: u64, tightness: Tightness) -> Text {
   check_case(program, random_child(edit rng, program, tightness))
 }
 
+fn would_a_birthday_get_a_plan(program: Program, child: Child) -> Bool {
+  child.birthdays.any(
+    born => reply_for(program, Child { ..child, age: "{date_of(born)}" }).starts_with("PLAN ")
+  )
+}
+
 // Returns the kind of reply that it checked.
 fn check_case(program: Program, child: Child) -> Text {
   reply = reply_for(program, child)
+
+  // Whatever a referral is for, it asks for the birth date if that could lift it.
+  if reply.starts_with("REFER ") and would_a_birthday_get_a_plan(program, child) {
+    expect reply.ends_with("; send the birth date if it's known\n")
+  }
+
   if not program.suits(child.card, child) {
     check_bad_card(program, child, reply)
     return if reply.contains("rough") { "card in doubt" } else { "bad card" }
