@@ -45,6 +45,7 @@
 - A vaccine with no date or with `?`, an unknown vaccine, a dose before birth and a dose that's listed twice are each referred. A date after today is an error.
 - A dated dose on the card rules out any birthday after it, so a dose at birth makes a rough age nearly exact. Every date counts toward deciding which groups are set aside, and why. Only the planned series' dates count toward a PART's calendar and its first line.
 - If a rough age can't settle whether a past dose was valid, or whether the child will be past a maximum age at a dose's first possible clinic, the child is referred, and the reply asks for the birth date. So is a child for whom what's due, or the calendar, would spoil a series for only some of the birthdays.
+- A referral for a series that can't be finished asks for the birth date instead, and names the same series, if some birthday would get a PLAN. For a PART's REFER line, that's a birthday which all the card's dates allow, and a calendar for that group alone. If the steps run out before such a birthday is found, the reason stays as it is.
 - A rough age can get a calendar with a series TOO-OLD where the birth date gets a referral. An earlier dose can bring the next within its maximum age, where another series holds it up.
 - On a month's last day, an age in months or years also covers the later days of the month of birth. So a child born on 31 January may be called 0 or 1 month old on 28 February.
 - A dose isn't proposed, under DUE or at a visit, if it would leave some series with no way to be finished, when leaving it out or giving it later finishes them all.

@@ -182,6 +182,20 @@ pub fn check(history: Record, village: Village, today: DayNumber, edit budget: B
   _ = outline(history, village, today, edit budget)
 }
 
+// Whether `make` would succeed. It's quicker than `check` if not, since it needn't say why.
+pub fn can_be_made(
+  history: Record,
+  village: Village,
+  today: DayNumber,
+  edit budget: Budget,
+) -> Bool {
+  (_, soonest, steps) = way.soonest(history, village, today)
+  budget.add_spent(steps)
+  if not soonest.spoiled.is_empty() { return false }
+  check(history, village, today, edit budget) catch _ { return false }
+  true
+}
+
 // A calendar before any waits, and before the check for a clash. Neither ever refers a child.
 data Outline { plan: Draft, soonest: Way, goal: Goal, usual_due: List<Dose> }
 

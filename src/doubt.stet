@@ -6,6 +6,7 @@ import ./card { Entry }
 import ./clinic { Village }
 import ./group { Share }
 import ./referral { Referral }
+import ./rough
 import ./tables { Name, Tables }
 import ./way { Budget }
 
@@ -47,18 +48,27 @@ pub fn split(
   groups = group.all_in(tables, entries)
   if groups.size == 1 { return none }
 
-  var doubts = List<Doubt>(), steps = List<Size>()
+  var referred = List<(Share, Referral)>(), steps = List<Size>()
   for series in groups {
     // With a budget of its own, a group is never blamed for the steps that another used up.
     var budget = Budget()
     share = Share(tables, entries, series)
     if referral_for(share, birth, village, today, edit budget) is some(reason) {
-      doubts.push(Doubt { series: series.keys(), reason: reason.explanation() })
+      referred.push((share, reason))
     }
 
     steps.push(budget.spent_in_all())
     if are_too_many(steps) { return none }
   }
+
+  // The groups share the steps for trying birthdays, evenly, so that none can use up another's.
+  steps_each = way.max_steps / max(referred.count(each => rough.may_be_lifted(each.1)), 1)
+  doubts = referred.map(((share, reason)) => Doubt {
+    series: share.tables.series.keys(),
+    reason: rough.reason_to_give(
+      reason, share.tables, birth, share.entries, village, today, steps_each,
+    ).explanation(),
+  })
 
   others = tables.series.keys().filter(name => not doubts.any(doubt => doubt.series.has(name)))
   if doubts.is_empty() or others.is_empty() { return none }

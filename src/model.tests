@@ -818,23 +818,26 @@ fn check_bad_card(program: Program, child: Child, reply: Str) {
   })
 }
 
-// A rough age is blamed only if the series could come to a dose that's in time for some birthdays
-// and too late for others.
-fn check_is_in_doubt(program: Program, judge: Judge, child: Child, series: Str) {
+// Whether the series could come to a dose that's in time for some birthdays and too late for
+// others.
+fn is_in_doubt(program: Program, judge: Judge, child: Child, series: Str) -> Bool {
   at = positions(series)[0]
 
   // What's due may be given today, with or without a clinic.
   starts = [child.card] + program.additions(judge, child.card, today, child)
-  expect starts.any(
+  could_be = starts.any(
     shots => judge.can_come_to(shots, today, progress => judge.is_in_doubt(at, progress))
   )
+  if not could_be { return false }
 
   // With a clinic today, only the soonest calendar can raise that doubt.
   goal = judge.goal(child.card)
   if judge.clinic_days.first() == today and judge.can_reach(goal, child.card, today) {
     end = progress_of(child.card + program.soonest_shots(judge, child, goal))
-    expect judge.is_in_doubt(at, end) or end[at].count < goal[at]
+    return judge.is_in_doubt(at, end) or end[at].count < goal[at]
   }
+
+  true
 }
 
 fn check_random_case(seed: u64, tightness: Tightness) -> Text {
@@ -878,8 +881,12 @@ fn check_case(program: Program, child: Child) -> Text {
     }
 
     if not reply.contains("rough") { return "no calendar" }
-    check_is_in_doubt(program, judge, child, reply.words().list()[5])
-    return "series in doubt"
+    if is_in_doubt(program, judge, child, reply.words().list()[5]) { return "series in doubt" }
+
+    // Otherwise a rough age is blamed only if it has no calendar, and one of its birthdays has.
+    expect not judge.can_reach(judge.goal(child.card), child.card, today)
+    expect would_a_birthday_get_a_plan(program, child)
+    return "birth date would help"
   }
 
   check_is_safe_and_whole(program, child, plan)

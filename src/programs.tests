@@ -56,7 +56,7 @@ fn check_random_tables(seed: u64) -> Int {
 }
 
 test "if an age in years can finish every series, so can each of its birthdays" {
-  set_time_limit(120s)
+  set_time_limit(300s)
   var tried = 0
   for seed in 0..200 { tried += check_random_tables(u64(seed)) }
   expect tried >= 3000

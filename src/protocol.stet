@@ -10,6 +10,7 @@ import ./lines { calendar_text, doubts_text }
 import ./promise { is_right_part, is_right_plan }
 import ./referral { Referral }
 import ./request { Request, Typo }
+import ./rough
 import ./tables { Tables }
 
 const max_request_size = 4096  // room for over 350 dates
@@ -104,8 +105,18 @@ fn calendar_for(tables: Tables, today: Date, tag: Str, words: [Str]) -> Text fai
   asked = request.parse(words, today)
   village = tables.villages.get(asked.village) else fail Typo.unknown_village
   plan_for(tables, today, tag, words, asked, village) catch reason {
-    if not tables.partial_plans { fail reason }
-    part_for(tables, today, tag, words, asked, village) else fail reason
+    if tables.partial_plans and part_for(tables, today, tag, words, asked, village) is some(reply) {
+      return reply
+    }
+
+    fail rough.reason_to_give(
+      reason,
+      tables,
+      asked.birth,
+      asked.entries,
+      village,
+      today.day_number(),
+    )
   }
 }
 

@@ -422,6 +422,23 @@ test "a referral asks for the birth date if some birthday would get a calendar" 
     == "REFER DTP HEPB HIB see a clinician: DTP {asks_for_birth_date}"
 }
 
+test "it asks even if every birthday would" {
+  series: Map<Name, Series> = Map.of_pairs([
+    ("A", Series { doses: [DoseRule { min_age_days: 100 }] }),
+    ("B", Series { doses: [DoseRule { min_age_days: 0, max_age_days: 103 }] }),
+  ])
+  vaccines: List<Vaccine> = [Vaccine { name: "AB", components: Set.of(["A", "B"]) }]
+  tables = Tables {
+    ..example_with(`"thu", "fri"]`, `"thu", "fri", "sat", "sun"]`),
+    series,
+    vaccines,
+  }
+
+  expect ask_on_saturday("CARD 8 TOWN {each(91..=97)}D", tables).starts_with("PLAN 8 ")
+  expect ask_on_saturday("CARD 8 TOWN 13W", tables)
+    == "REFER 8 see a clinician: A {asks_for_birth_date}\n"
+}
+
 test "but not if none would" {
   tables = tables_with_hib_until(730)
   expect ask_on_saturday("CARD 8 TOWN 23M", tables)

@@ -34,6 +34,26 @@ def hard_groups_share_a_limit_on_their_steps():
     assert [line.split()[-1] for line in lines[1:10]] == [f"G{n}-0" for n in range(8)] + ["EASY"], lines
 
 
+def hard_groups_share_the_steps_for_trying_birthdays(count, size):
+    """No birthday would finish a hard group. Most would finish A and B, though the age in years can't."""
+    series, vaccines = {}, []
+    for group in range(count):
+        first, *others = [f"G{group}-{n}" for n in range(size)]
+        series[first] = {"doses": [rule(2000)]}
+        series |= {name: {"doses": [rule(1100) | {"max_age_days": 1600}]} for name in others}
+        vaccines += [(name, [first, name]) for name in others]
+    series |= {"A": {"doses": [rule(1100)]}, "B": {"doses": [rule(0) | {"max_age_days": 1200}]}}
+    series["EASY"] = {"doses": [rule(0)]}
+    with serving(series, vaccines + [("AB", ["A", "B"]), ("EASY", ["EASY"])], partial_plans=True):
+        _, seconds_for_one = reply_and_seconds("CARD 1 V1 999D")
+        reply, seconds = reply_and_seconds("CARD 1 V1 2Y")
+    print(f"a year of birthdays for {count} hard groups of {size}: {seconds:.3f} s")
+    lines = reply.splitlines()
+    assert all(line.endswith(f"to finish G{n}-0") for n, line in enumerate(lines[1 : count + 1])), lines
+    assert lines[count + 1].startswith("REFER A B see a clinician: A can't be judged"), lines
+    assert seconds < 10 * seconds_for_one + 5, (seconds, seconds_for_one)
+
+
 def the_most_groups_and_the_most_doubts():
     names = [longest_name(n) for n in range(99)] + ["A"]
     series = {name: {"doses": [rule(0)]} for name in names}
@@ -71,6 +91,8 @@ def one_doubt_beside_the_largest_group(series_count):
 
 
 hard_groups_share_a_limit_on_their_steps()
+for count, size in [(1, 19), (8, 12)]:
+    hard_groups_share_the_steps_for_trying_birthdays(count, size)
 the_most_groups_and_the_most_doubts()
 for series_count in [33, 99]:
     one_doubt_beside_the_largest_group(series_count)
