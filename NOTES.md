@@ -1,10 +1,16 @@
 # Notes
 
 ## Open questions about the spec
-- **Does `grace_days` also let a dose be proposed early?** We say no, since the spec says that no proposed dose falls before its minimum age or interval. The grace is only for doses on the card. So a baby who is 39 days old on a clinic day has no PENTA due, though one that's given anyway will count.
+- **What should a referral say if the steps run out before each birthday has been tried?** We keep "no way was found", since no birthday is known to help. Trying them all could take minutes on tables where the search gives up.
+- **Does a vaccine "put off" a combined one that it would rule out for good?** We say yes, so it waits if that saves a visit. The example's tables can't do that.
 
 ### Settled by the owner
-- **What if the groups that aren't set aside would be referred together, though none is by itself?** They have no calendar to give, so we refer the whole child, as without `partial_plans`. That was 1 in 600,000 random cases.
+- **Does `grace_days` also let a dose be proposed early?** No. The grace is only for doses on the card. So a baby who is 39 days old on a clinic day has no PENTA due, though one that's given anyway will count.
+- **Should a likely slip put the age in doubt?** No. A slip in the birth date, or in the date of a planned series' dose, is taken as sent.
+- **Should a reply say that a clash cost a dose its last chance?** No.
+- **May a dose be held until the last day of its maximum age?** Yes, and the reply doesn't say so.
+- **Should a request have a limit on its time?** It has none beyond the search's own.
+- **What if the groups that aren't set aside would be referred together, though none is by itself?** They have no calendar to give, so we refer the whole child, as without `partial_plans`. The same goes if they have none for the birthdays that the age and their own doses allow.
 - **Is a group's REASON the one that it gets by itself, or among the other groups?** We say by itself. With one group in doubt, the two differed in about 1 of 10,000 random cases, where a series couldn't be finished or judged. The whole child's referral then mostly names a series in a sound group, which the PART goes on to plan.
 - **Is a TOO-OLD series spoiled if what's due brings its next dose back in time, but no visit has that dose?** We say no, so the vaccine stays due, and the child gets as many doses as the visits would give. But if a visit's other vaccine would then hold that dose up until it's too late, a worker who asked again there would get a referral. We count that as spoiled, by rule 8, and so as a clash. The example's tables can't do that.
 - **What if the check for a clash runs out of steps?** We treat that as a clash, so rule 9 wins over rule 10. We've seen it only with 20 or more linked series and an age in years.
@@ -45,12 +51,12 @@
 - A vaccine with no date or with `?`, an unknown vaccine, a dose before birth and a dose that's listed twice are each referred. A date after today is an error.
 - A dated dose on the card rules out any birthday after it, so a dose at birth makes a rough age nearly exact. Every date counts toward deciding which groups are set aside, and why. Only the planned series' dates count toward a PART's calendar and its first line.
 - If a rough age can't settle whether a past dose was valid, or whether the child will be past a maximum age at a dose's first possible clinic, the child is referred, and the reply asks for the birth date. So is a child for whom what's due, or the calendar, would spoil a series for only some of the birthdays.
-- A referral for a series that can't be finished asks for the birth date instead, and names the same series, if some birthday would get a PLAN. For a PART's REFER line, that's a birthday which all the card's dates allow, and a calendar for that group alone. If the steps run out before such a birthday is found, the reason stays as it is.
+- A referral for a series that can't be finished asks for the birth date instead, and names the same series, if some birthday would get a PLAN. For a PART's REFER line, that's a birthday which all the card's dates allow, and a calendar for that group alone.
 - A rough age can get a calendar with a series TOO-OLD where the birth date gets a referral. An earlier dose can bring the next within its maximum age, where another series holds it up.
 - On a month's last day, an age in months or years also covers the later days of the month of birth. So a child born on 31 January may be called 0 or 1 month old on 28 February.
 - A dose isn't proposed, under DUE or at a visit, if it would leave some series with no way to be finished, when leaving it out or giving it later finishes them all.
 - Whatever else can be given at the next clinic is planned for it, unless it waits for a combined vaccine. Later doses are held only if the calendar then has fewer visits than the soonest one that spoils no series, and each is at most `max_hold_days` later than in that one. A hold never puts off all the remaining visits until after the last clinic day.
-- A vaccine waits only if giving it at the next clinic would rule out the combined one on the day that the calendar has that, even if it would rule it out for good. Several may wait, if they save a visit only together, and a lesser vaccine that puts nothing off is given in place of one that waits. A wait costs no dose that the calendar without it has, and never causes or lifts a referral.
+- A vaccine waits only if giving it at the next clinic would rule out the combined one on the day that the calendar has that. Several may wait, if they save a visit only together, and a lesser vaccine that puts nothing off is given in place of one that waits. A wait costs no dose that the calendar without it has, and never causes or lifts a referral.
 - A clash changes only DUE, where a less preferred vaccine may take the place of one that clashes. It never changes the visits, TOO-OLD or UNDATED, and never causes or lifts a referral.
 - Among the vaccines that are allowed on a day and spoil nothing, the one that fills the most needs is chosen, then the one with the fewest components, and then the first in the tables. Under DUE, it also mustn't clash, though it may need another with it to avoid that.
 - A series that only its own maximum age ends is listed as TOO-OLD and doesn't count as spoiled, so the rest of the calendar stands. It can be both DUE and TOO-OLD, if today is in time and the next clinic isn't.
