@@ -3,8 +3,8 @@ import time { Date }
 import ./age { Birth }
 import ./card
 import ./clinic { Timetable }
-import ./helpers { example_tables, example_with }
-import ./tables { Days, DoseRule, Series, Tables, Vaccine }
+import ./helpers { example_tables, example_with, rule, tables_of }
+import ./tables { Days, DoseRule, Tables, Vaccine }
 
 const every_day: Village =
   Village(Timetable { weekdays: [:mon, :tue, :wed, :thu, :fri, :sat, :sun] })
@@ -180,22 +180,6 @@ test "with the example's vaccines in any order, a calendar is found and kept if 
         for given in 0..=proposed.size { expect can_finish_dtp(history.doses + proposed[..given]) }
       }
     }
-  }
-}
-
-fn rule(min_age_days: Days, min_interval_days: Days = 0, max_age_days: Days? = none) -> DoseRule {
-  DoseRule { min_age_days, min_interval_days, max_age_days }
-}
-
-// A vaccine's name lists its components, so AB counts toward A and B.
-fn tables_of(series: [(Name, List<DoseRule>)], vaccines: [Name]) -> Tables {
-  Tables {
-    ..example_tables(),
-    series: Map.of(series, ((name, doses)) => (name, Series { doses })),
-    vaccines: vaccines.map(name => Vaccine {
-      name,
-      components: Set.of(series.map(each => each.0).filter(part => name.contains(part))),
-    }),
   }
 }
 

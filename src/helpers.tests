@@ -1,6 +1,6 @@
 // What several modules' tests share.
 import time { Date, DayNumber }
-import ./tables { Tables }
+import ./tables { Days, DoseRule, Name, Series, Tables, Vaccine }
 
 pub const example_json: [u8] = embed "../example/tables.json"
 
@@ -27,4 +27,24 @@ pub fn example_with(before: Str, after: Str) -> Tables {
 pub fn tables_with_hexa() -> Tables {
   hexa = `{ "name": "HEXA", "components": ["DTP", "HEPB", "HIB", "POLIO"], "card_only": true }`
   example_with(`"vaccines": [`, `"vaccines": [` + hexa + ",")
+}
+
+pub fn rule(
+  min_age_days: Days,
+  min_interval_days: Days = 0,
+  max_age_days: Days? = none,
+) -> DoseRule {
+  DoseRule { min_age_days, min_interval_days, max_age_days }
+}
+
+// A vaccine's name lists its components, so AB counts toward A and B.
+pub fn tables_of(series: [(Name, List<DoseRule>)], vaccines: [Name]) -> Tables {
+  Tables {
+    ..example_tables(),
+    series: Map.of(series, ((name, doses)) => (name, Series { doses })),
+    vaccines: vaccines.map(name => Vaccine {
+      name,
+      components: Set.of(series.map(each => each.0).filter(part => name.contains(part))),
+    }),
+  }
 }

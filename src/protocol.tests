@@ -1,5 +1,6 @@
 import ./helpers {
-  date, example_tables, example_with, seven_series_json, tables_in, tables_with_hexa,
+  date, example_tables, example_with, rule, seven_series_json, tables_in, tables_of,
+  tables_with_hexa,
 }
 import ./tables { Days, DoseRule, GraceDays, Name, Series, Vaccine }
 
@@ -643,4 +644,116 @@ test "no dose is due or planned early, however much grace there is" {
   )
   reply = ask_on_saturday(request)
   expect reply.starts_with("PLAN 7 ") and ask_with_grace(request, 7) == reply
+}
+
+test "a vaccine waits for a combined one inside a PART too" {
+  expect ask_for_part("CARD 1 KALO 35D BCG ?") == """
+    PART 1 2027-01-09 KALO age 35 days
+    REFER BCG see a clinician: BCG has no date
+    DUE nothing
+    2027-01-22 PENTA OPV ROTA
+    2027-02-19 PENTA OPV ROTA
+    2027-03-19 PENTA OPV
+    2027-09-03 MR YF
+    2028-03-03 MR
+    TOO-OLD POLIO-BIRTH
+
+    """
+}
+
+test "with a rough age, HEPB waits for the PENTA that suits the latest birthday" {
+  expect ask_on_saturday("CARD 2 TOWN 1M") == """
+    PLAN 2 2027-01-09 TOWN age 31-60 days
+    DUE BCG
+    2027-01-11 BCG
+    2027-01-20 PENTA OPV ROTA
+    2027-02-17 PENTA OPV ROTA
+    2027-03-17 PENTA OPV
+    2027-09-06 MR YF
+    2028-03-03 MR
+    TOO-OLD POLIO-BIRTH
+
+    """
+}
+
+test "a dose at birth that's listed twice doesn't narrow the age" {
+  expect ask_for_part("CARD 3 KALO 14M BCG 2025-10-20")
+    .starts_with("PLAN 3 2027-01-09 KALO age 446-456 days\n")
+  expect ask_for_part("CARD 3 KALO 14M BCG 2025-10-20 2025-10-20") == """
+    PART 3 2027-01-09 KALO age 426-456 days
+    REFER BCG see a clinician: BCG on 2025-10-20 was one dose too many of BCG
+    DUE PENTA MR OPV ROTA YF
+    2027-01-15 PENTA MR OPV ROTA YF
+    2027-02-12 PENTA OPV ROTA MR
+    2027-03-12 PENTA OPV
+    TOO-OLD POLIO-BIRTH
+
+    """
+}
+
+test "a closed clinic moves a visit" {
+  // The child is 270 days old on 24 March, and KALO is closed on the 26th.
+  three = "2026-08-08 2026-09-05 2026-10-03"
+  doses = "BCG 2026-06-27 OPV0 2026-06-27 PENTA {three} OPV {three} ROTA 2026-08-08 2026-09-05"
+  expect ask_on_saturday("CARD 4 KALO 2026-06-27 {doses}") == """
+    PLAN 4 2027-01-09 KALO age 196 days
+    DUE nothing
+    2027-04-02 MR YF
+    2027-09-24 MR
+
+    """
+}
+
+test "visits run past the tables' own maximum age" {
+  expect ask_on_saturday("CARD 5 KALO 1825D") == """
+    PLAN 5 2027-01-09 KALO age 1825 days
+    DUE PENTA MR BCG OPV YF
+    2027-01-15 PENTA MR BCG OPV YF
+    2027-02-12 PENTA OPV MR
+    2027-03-12 PENTA OPV
+    TOO-OLD POLIO-BIRTH ROTA
+
+    """
+}
+
+test "a dose that was given early today counts, and the next keeps its full minimum age" {
+  expect ask_with_grace("CARD 6 KALO 39D PENTA 2027-01-09") == """
+    PLAN 6 2027-01-09 KALO age 39 days
+    DUE BCG
+    2027-01-15 BCG OPV ROTA
+    2027-02-12 PENTA OPV ROTA
+    2027-03-12 PENTA OPV
+    2027-09-03 MR YF
+    2028-02-25 MR
+    TOO-OLD POLIO-BIRTH
+
+    """
+}
+
+test "a wait doesn't override the order of preference on the combined vaccine's day" {
+  (early, late) = ([rule(0)], [rule(5)])
+  series: List<(Name, List<DoseRule>)> = [("A", early), ("B", late), ("C", late), ("D", late)]
+  heading = "PLAN 7 2027-01-09 TOWN age 0 days"
+  expect ask_on_saturday("CARD 7 TOWN 0D", tables_of(series, ["AB", "A", "C", "D"]))
+    == "{heading}\nDUE nothing\n2027-01-14 AB C D\n"
+
+  // BCD fills more needs than AB.
+  expect ask_on_saturday("CARD 7 TOWN 0D", tables_of(series, ["AB", "A", "C", "D", "BCD"]))
+    == "{heading}\nDUE A\n2027-01-11 A\n2027-01-14 BCD\n"
+}
+
+test "seven linked series get a calendar until the last day that there is one" {
+  tables = tables_in(seven_series_json)
+  reply = ask_on_saturday("CARD 8 KALO 1581D", tables)
+  expect reply.starts_with("PLAN 8 ")
+  expect not reply.contains("TOO-OLD") and not reply.contains("UNDATED")
+
+  // That's the last day of HIB's maximum age.
+  visits = reply.lines().filter(line => line.starts_with("20") and line.contains(" PENTA"))
+  expect visits[3].starts_with("2027-09-10 ")
+
+  expect ask_on_saturday("CARD 8 KALO 1582D", tables)
+    == "REFER 8 see a clinician: no way was found to finish DTP\n"
+  expect ask_on_saturday("CARD 8 KALO 4Y", tables)
+    == "REFER 8 see a clinician: DTP {asks_for_birth_date}\n"
 }
