@@ -2,6 +2,7 @@
 part wait
 
 import time { DayNumber }
+import ./budget { Budget, Stages }
 import ./clash
 import ./clinic { Village }
 import ./draft { Draft, Proposal }
@@ -12,7 +13,7 @@ import ./rules {
   are_in_order, are_wanted, days_toward, follow_tables, is_too_old, lacks, need_no_grace, visits_in,
 }
 import ./tables { Name, Vaccine }
-import ./way { Budget, Goal, Way }
+import ./way { Goal, Soonest, Way }
 
 // The most plans that are tried for one child, so that the largest tables still answer in seconds.
 const max_attempts = 50
@@ -83,6 +84,12 @@ spec fn is_within_hold(history: Record, planned: [Dose], soonest: [Dose]) -> Boo
   }
 }
 
+spec fn soonest_doses(history: Record, village: Village, today: DayNumber) -> List<Proposal> {
+  var budget = Budget()
+  soonest = way.soonest(history, village, today, edit budget)
+  soonest.way.doses
+}
+
 pub fn make(history: Record, village: Village, today: DayNumber) -> Calendar fails Referral {
   claim if succeeds {
     is_safe_and_wanted(history, result.due_today) and is_safe_and_wanted(history, result.doses)
@@ -112,12 +119,8 @@ pub fn make(history: Record, village: Village, today: DayNumber) -> Calendar fai
   }
 
   claim if succeeds {
-    soonest_doses = way.soonest(history, village, today).1.doses
-    holds_are_fair(
-      history,
-      result.doses,
-      Draft(history, village, today).after(soonest_doses).planned(),
-    )
+    soonest = Draft(history, village, today).after(soonest_doses(history, village, today))
+    holds_are_fair(history, result.doses, soonest.planned())
   }
 
   claim if succeeds {
@@ -140,17 +143,17 @@ pub fn make(history: Record, village: Village, today: DayNumber) -> Calendar fai
     }
   }
 
-  var budget = Budget()
-  Outline { plan: unwaited, soonest, goal, usual_due } =
-    outline(history, village, today, edit budget)
+  var stages = Stages {}
+  soonest = way.soonest(history, village, today, edit stages.soonest)
+  Outline { plan: unwaited, usual_due } = outline(history, village, today, soonest, edit stages)
   start = Draft(history, village, today)
-  plan = with_waits(start, unwaited, start.after(soonest.doses), goal) else unwaited
+  plan = with_waits(start, unwaited, start.after(soonest.way.doses), soonest.goal) else unwaited
 
   prove identical(plan.card, history)
     and identical(plan.record.doses, history.doses + plan.planned())
   (too_old, undated) = unfinished_series(plan)
   doses = copy plan.planned()
-  Calendar { due_today: clash.avoid(plan, goal, usual_due), doses, too_old, undated }
+  Calendar { due_today: clash.avoid(plan, soonest.goal, usual_due), doses, too_old, undated }
 }
 
 // Returns the series that the child is too old for, and the others that the plan leaves unfinished.
@@ -176,68 +179,43 @@ fn unfinished_series(plan: Draft) -> (List<Name>, List<Name>) {
   (too_old, undated)
 }
 
-// Fails just as `make` would, and counts its steps in the budget.
-pub fn check(history: Record, village: Village, today: DayNumber, edit budget: Budget)
-    fails Referral {
-  _ = outline(history, village, today, edit budget)
-}
+// A calendar before any waits, and before the check for a clash. Neither ever refers a child.
+pub data Outline { plan: Draft, usual_due: List<Dose> }
 
-// Whether `make` would succeed. It's quicker than `check` if not, since it needn't say why.
-pub fn can_be_made(
+// Returns the outline that follows from the child's `soonest` way, or else refers the child.
+pub fn outline(
   history: Record,
   village: Village,
   today: DayNumber,
-  edit budget: Budget,
-) -> Bool {
-  (_, soonest, steps) = way.soonest(history, village, today)
-  budget.add_spent(steps)
-  if not soonest.spoiled.is_empty() { return false }
-  check(history, village, today, edit budget) catch _ { return false }
-  true
-}
-
-// A calendar before any waits, and before the check for a clash. Neither ever refers a child.
-data Outline { plan: Draft, soonest: Way, goal: Goal, usual_due: List<Dose> }
-
-fn outline(history: Record, village: Village, today: DayNumber, edit budget: Budget) -> Outline
-    fails Referral {
+  soonest: Soonest,
+  edit stages: Stages,
+) -> Outline fails Referral {
   from history, village
 
-  (goal, soonest, steps) = way.soonest(history, village, today)
-  budget.add_spent(steps)
-  plan = plan_visits(Draft(history, village, today), goal, soonest, edit budget)
-
+  plan = plan_visits(Draft(history, village, today), soonest.goal, soonest.way, edit stages.holds)
   for series, _ in history.tables.series {
     match outcome(plan, series) {
       :age_unclear => fail Referral.series_unclear(series)
-      :blocked if soonest.spoiled.has(series) => fail Referral.series_unfinished(series)
+      :blocked if soonest.way.spoiled.has(series) => fail Referral.series_unfinished(series)
       :finished | :too_old | :blocked | :waiting => {}
     }
   }
 
   // A dead end that lies after the last clinic day is named only if nothing comes up before it.
-  refer_if_spoiled(soonest)
+  refer_if_spoiled(soonest.way)
 
-  budget.renew()
   due = if village.next_chance(today) == today {
-    copy soonest
+    copy soonest.way
   } else {
-    goal.way_from_today(edit budget)
+    soonest.goal.way_from_today(edit stages.due)
   }
 
   refer_if_spoiled(due)
 
-  budget.renew()
-  finish.check(
-    plan.record,
-    village,
-    today,
-    plan.planned().last()?.day else today,
-    soonest.doses,
-    edit budget,
-  )
-  usual_due = due_on(history, village, today, due, edit budget)
-  Outline { plan, soonest, goal, usual_due }
+  last = plan.planned().last()?.day else today
+  finish.check(plan.record, village, today, last, soonest.way.doses, edit stages.after_visits)
+  usual_due = due_on(history, village, today, due, edit stages.after_due)
+  Outline { plan, usual_due }
 }
 
 fn refer_if_spoiled(found: Way) fails Referral {
@@ -261,7 +239,6 @@ fn due_on(
 
   var after = copy history
   draft.give_proposed(edit after, day, found.doses)
-  budget.renew()
   finish.check(after, village, day, day, found.doses, edit budget)
   after.doses[history.doses.size..]
 }
@@ -288,7 +265,6 @@ fn plan_visits(take start: Draft, goal: Goal, soonest_way: Way, edit budget: Bud
   soonest = start.after(soonest_way.doses)
   is_fair = plain.visit_count() < soonest.visit_count()
     or draft.proposals(plain.planned()) == draft.proposals(soonest.planned())
-  budget.renew()
   if is_fair and keeps_up(plain, soonest) and goal.can_be_reached_after(plain, edit budget) {
     return plain
   }

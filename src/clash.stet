@@ -1,12 +1,13 @@
 // Keeps what's due today from clashing with the visits. A worker gives all that's due, crosses each
 // of those vaccines off the first visit that lists it, and keeps the rest.
 import time { DayNumber }
+import ./budget { Budget, OutOfSteps }
 import ./calendar { crossed_off, is_one_plan, is_safe_and_wanted, spoils_nothing }
 import ./draft { Draft, Proposal }
 import ./finish
 import ./record { Dose, Record }
 import ./tables { Name }
-import ./way { Budget, Goal, OutOfSteps }
+import ./way { Goal }
 
 spec fn can_be_due(plan: Draft, due: [Dose]) -> Bool {
   (every dose in due { dose.day == plan.today })
@@ -32,12 +33,11 @@ pub fn avoid(take plan: Draft, goal: Goal, take usual: List<Dose>) -> List<Dose>
   if plan.planned().is_empty() { return usual }
 
   if not plan.village.has_clinic_on(plan.today) {
-    var budget = Budget()
-    if is_sound(plan, goal, usual, edit budget) { return usual }
+    var usual_budget = Budget(), best_budget = Budget()
+    if is_sound(plan, goal, usual, edit usual_budget) { return usual }
 
     best = doses_named(plan.card, plan.today, best_choice(plan, goal))
-    budget = Budget()
-    if is_sound(plan, goal, best, edit budget) { return best }
+    if is_sound(plan, goal, best, edit best_budget) { return best }
   }
 
   // Today's own visit, which is empty if there's no clinic, clashes with nothing.
@@ -116,7 +116,7 @@ fn best_with_more(
   edit budget: Budget,
 ) -> List<Name>? {
   for at, vaccine in later {
-    budget.spend(plan.record.doses.size * plan.card.tables.series.size)
+    budget.search.spend(plan.record.doses.size * plan.card.tables.series.size)
     more = with_vaccine(plan, taken, vaccine, later[at + 1..]) else continue
     if best_with_more(plan, goal, more, later[at + 1..], edit budget) is some(found) {
       return found
@@ -192,7 +192,7 @@ fn can_stop_after(
   }
 
   var after = copy plan.card
-  if budget.is_spent_twice() or give(edit after, doses) is not none { return false }
+  if budget.search.is_spent_twice() or give(edit after, doses) is not none { return false }
   day = doses.last()?.day else plan.today
   finish.check(after, plan.village, day, day, hint, edit budget) catch _ { return false }
   goal.spoiled_when_asked_again(after, day, edit budget).is_empty()

@@ -1,6 +1,7 @@
 // Sets aside each group of series that would get the child referred by itself.
 import time { DayNumber }
 import ./age { Birth }
+import ./budget { Stages }
 import ./calendar
 import ./card { Entry }
 import ./clinic { Village }
@@ -8,7 +9,7 @@ import ./group { Share }
 import ./referral { Referral }
 import ./rough
 import ./tables { Name, Tables }
-import ./way { Budget }
+import ./way
 
 // A group that's set aside.
 pub data Doubt { series: List<Name>, reason: Text }
@@ -50,23 +51,22 @@ pub fn split(
 
   var referred = List<(Share, Referral)>(), steps = List<Size>()
   for series in groups {
-    // With a budget of its own, a group is never blamed for the steps that another used up.
-    var budget = Budget()
+    // With budgets of its own, a group is never blamed for the steps that another used up.
+    var stages = Stages {}
     share = Share(tables, entries, series)
-    if referral_for(share, birth, village, today, edit budget) is some(reason) {
+    if referral_for(share, birth, village, today, edit stages) is some(reason) {
       referred.push((share, reason))
     }
 
-    steps.push(budget.spent_in_all())
-    if are_too_many(steps) { return none }
+    steps.push(stages.steps())
+    if budget.are_too_many(steps) { return none }
   }
 
-  // The groups share the steps for trying birthdays, evenly, so that none can use up another's.
-  steps_each = way.max_steps / max(referred.count(each => rough.may_be_lifted(each.1)), 1)
+  sharing = referred.count(each => rough.may_be_lifted(each.1))
   doubts = referred.map(((share, reason)) => Doubt {
     series: share.tables.series.keys(),
     reason: rough.reason_to_give(
-      reason, share.tables, birth, share.entries, village, today, steps_each,
+      reason, share.tables, birth, share.entries, village, today, sharing,
     ).explanation(),
   })
 
@@ -77,20 +77,15 @@ pub fn split(
   Split { doubts, rest }
 }
 
-// One group may be as hard as it likes, and the others share one search's steps between them. So
-// more groups can't multiply the time.
-fn are_too_many(steps_by_group: [Size]) -> Bool {
-  steps_by_group.sum(steps => i128(steps)) - (steps_by_group.max() else 0) > way.max_steps
-}
-
 fn referral_for(
   share: Share,
   birth: Birth,
   village: Village,
   today: DayNumber,
-  edit budget: Budget,
+  edit stages: Stages,
 ) -> Referral? {
   history = card.read(share.tables, birth, share.entries, today) catch e { return e }
-  calendar.check(history, village, today, edit budget) catch e { return e }
+  soonest = way.soonest(history, village, today, edit stages.soonest)
+  _ = calendar.outline(history, village, today, soonest, edit stages) catch e { return e }
   none
 }

@@ -2,13 +2,14 @@
 // The search isn't proved, so each way that it offers is followed to its end on a record.
 import time { DayNumber }
 import ./age { Birth }
+import ./budget { Budget }
 import ./clinic { Village }
 import ./draft { Proposal }
 import ./record { Dose, Record }
 import ./referral { Referral }
 import ./rules { are_wanted, follow_tables, is_too_old, lacks, need_no_grace }
 import ./tables { Name, Tables }
-import ./way { Budget, Goal }
+import ./way { Goal }
 
 // Unlike a List, it has no limit on its size, so two can always be joined.
 spec data More { doses: List<Dose> }
@@ -83,7 +84,7 @@ pub fn check(
   // A rough age can hide that a dose is in time for some birthdays, but held up by another series.
   for born in after.birth.earliest..(after.birth.latest + 1) {
     exact = after.knowing(born)
-    if budget.is_spent()
+    if budget.search.is_spent()
         or left_when_asked_again(exact, village, today, start, edit budget) is not none {
       fail Referral.series_unclear(series)
     }

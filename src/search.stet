@@ -2,50 +2,6 @@
 // tries the soonest day and the best vaccine first, so the first way that it finds is the soonest.
 part of way
 
-// A step is a look at one series, vaccine, dose or spacing rule.
-pub const max_steps = 20_000_000
-
-// The work that some searches may still do between them.
-pub type Budget {
-  spent: Size = 0,
-  spent_earlier: Size = 0,  // before it was last renewed
-
-  // These are for a check that can only shorten a search, and so mustn't make one give up.
-  spare_spent: Size = 0,
-}
-
-pub fn Budget.new() -> Budget { Budget {} }
-
-fn as_steps(count: i128) -> Size {
-  Size.of(count) else panic("no request lasts long enough to take 2^56 steps")
-}
-
-// Returns all the steps that it has paid for, however often it was renewed.
-pub fn Budget.spent_in_all(self) -> Size { as_steps(@spent_earlier + @spent) }
-
-// Gives the next searches as many steps as a new one would.
-pub fn Budget.renew(edit self) { self = Budget { spent_earlier: @spent_in_all() } }
-
-// Counts the steps of searches that had a budget of their own.
-pub fn Budget.add_spent(edit self, steps: Size) {
-  @spent_earlier = as_steps(@spent_earlier + steps)
-}
-
-pub fn Budget.is_spent(self) -> Bool { @spent > max_steps }
-
-// Once it's spent no search can go on, but doses can still be tried as soon as they're allowed.
-pub fn Budget.is_spent_twice(self) -> Bool { @spent > 2 * max_steps }
-
-pub data OutOfSteps {}
-
-// Pays for work that goes on even if the budget is spent.
-fn Budget.charge(edit self, steps: i128) { @spent = as_steps(as_steps(steps) + @spent) }
-
-pub fn Budget.spend(edit self, steps: i128) {
-  @charge(steps)
-  if @is_spent() { fail OutOfSteps {} }
-}
-
 // What it takes to see which vaccines are allowed on a day.
 fn steps_per_day(tables: Tables) -> Size {
   var steps: Size = 0
@@ -112,7 +68,7 @@ fn Search.give_some(
   claim if succeeds and result is some(found) { found.size >= history.doses.size }
 
   for at, dose in choices {
-    budget.spend(history.doses.size + history.tables.series.size)
+    budget.search.spend(history.doses.size + history.tables.series.size)
     var next = copy history
     if next.add(dose) is not none or not @has_room(next, dose.day, edit budget) { continue }
     found =
@@ -141,7 +97,7 @@ fn Search.go_on(edit self, history: Record, start: Int, edit budget: Budget) -> 
 
   if not @note_if_new(history, start, edit budget) { return none }
   for day in Set.of(days.sorted()) {
-    budget.spend(steps_per_day(history.tables))
+    budget.search.spend(steps_per_day(history.tables))
     if @give_some(history, @choices_on(history, day), edit budget) is some(found) { return found }
   }
 
@@ -153,7 +109,7 @@ fn Search.note_if_new(edit self, history: Record, start: Int, edit budget: Budge
   counts = @linked.map(series => history.days_of(series).size)
   days = @linked.map(series => max(start, history.free_day(series) else start))
   edit failed = @tried.get_or_insert(counts, [])
-  budget.spend(failed.size)
+  budget.search.spend(failed.size)
   if failed.any(other => every at in 0..days.size { other[at] <= days[at] }) { return false }
   failed.push(days)
   true
@@ -199,33 +155,32 @@ fn Search.has_room(self, history: Record, day: DayNumber, edit budget: Budget) -
     last_day: last_day_for(history, series),
   })
 
-  budget.spend(outlooks.sum(outlook => i128(outlook.days.size)) + history.tables.vaccines.size)
+  budget.search.spend(
+    outlooks.sum(outlook => i128(outlook.days.size)) + history.tables.vaccines.size
+  )
   offered = history.tables.vaccines.filter_map(vaccine => {
     positions = vaccine.components.filter_map(series => @linked.position(series))
     if vaccine.card_only or positions.is_empty() { none } else { positions }
   })
 
-  if not can_fill(outlooks.map(outlook => outlook.tally()), offered, edit budget) { return false }
-
-  var spare = Budget { spent: budget.spare_spent }
-  has_room = can_fill_late_doses(outlooks, offered, edit spare) catch OutOfSteps(_) { true }
-  budget.spare_spent = spare.spent
-  has_room
+  tallies = outlooks.map(outlook => outlook.tally())
+  if not can_fill(tallies, offered, edit budget.search) { return false }
+  can_fill_late_doses(outlooks, offered, edit budget.late_doses) catch OutOfSteps(_) { true }
 }
 
 // Whether the doses that can't come by some vaccine's last day can do without that vaccine.
-fn can_fill_late_doses(outlooks: [Outlook], vaccines: [List<Int>], edit budget: Budget) -> Bool {
+fn can_fill_late_doses(outlooks: [Outlook], vaccines: [List<Int>], edit meter: Meter) -> Bool {
   proved require are_positions(vaccines, outlooks.size)
 
   var last_days = Set<Int>()
   for vaccine in vaccines {
-    budget.spend(vaccine.size)
+    meter.spend(vaccine.size)
     last = vaccine.filter_map(at => outlooks[at].last_day).min() else continue
     if vaccine.any(at => outlooks[at].tally_after(last).short > 0) { last_days.add(last) }
   }
 
   last_days.all(
-    last => can_fill(outlooks.map(outlook => outlook.tally_after(last)), vaccines, edit budget)
+    last => can_fill(outlooks.map(outlook => outlook.tally_after(last)), vaccines, edit meter)
   )
 }
 
@@ -237,10 +192,10 @@ spec fn are_positions(vaccines: [List<Int>], size: Int) -> Bool {
 }
 
 // allow(may-not-terminate): Each level fills one of at most 100 doses, or drops a vaccine.
-fn can_fill(tallies: [Tally], vaccines: [List<Int>], edit budget: Budget) -> Bool {
+fn can_fill(tallies: [Tally], vaccines: [List<Int>], edit meter: Meter) -> Bool {
   proved require are_positions(vaccines, tallies.size)
 
-  budget.spend(tallies.size + vaccines.size)
+  meter.spend(tallies.size + vaccines.size)
   var usable = vaccines.filter(vaccine => vaccine.all(at => tallies[at].room > 0))
   var options = List.filled(tallies.size, 0)
   for vaccine in usable {
@@ -258,7 +213,7 @@ fn can_fill(tallies: [Tally], vaccines: [List<Int>], edit budget: Budget) -> Boo
     after[at] = Tally { short: max(tallies[at].short - 1, 0), room: tallies[at].room - 1 }
   }
 
-  if can_fill(after, usable, edit budget) { return true }
+  if can_fill(after, usable, edit meter) { return true }
   _ = usable.remove(chosen)
-  can_fill(tallies, usable, edit budget)
+  can_fill(tallies, usable, edit meter)
 }

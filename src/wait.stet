@@ -22,7 +22,7 @@ fn with_waits(take start: Draft, unwaited: Draft, soonest: Draft, goal: Goal) ->
   sets.push_back(([], doses_put_off(unwaited)))
   while sets.pop_front() is some((chosen, others)) {
     for at, dose in others {
-      if budget.is_spent() { return best }
+      if budget.search.is_spent() { return best }
       awaited = chosen + [dose]
       sets.push_back((awaited, copy others[at + 1..]))
       plan =

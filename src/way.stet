@@ -6,6 +6,7 @@
 part search
 
 import time { DayNumber }
+import ./budget { Budget, Meter, OutOfSteps, as_steps }
 import ./clinic { Village }
 import ./draft { Draft, Proposal }
 import ./record { Dose, Record }
@@ -27,11 +28,15 @@ pub type Goal {
   awaited: List<Dose> = [],  // combined vaccines that no earlier dose may put off
 }
 
-// Returns the goal for this child, the soonest way to it, and the steps that it took to find.
-pub fn soonest(card: Record, village: Village, today: DayNumber) -> (Goal, Way, Size) {
-  var goal = Goal(card, village, today), budget = Budget()
+// The goal for a child, and the soonest way to it.
+pub data Soonest { goal: Goal, way: Way }
+
+pub fn soonest(card: Record, village: Village, today: DayNumber, edit budget: Budget) -> Soonest {
+  from card, village
+
+  var goal = Goal(card, village, today)
   way = goal.soonest_way(edit budget)
-  (goal, way, budget.spent_in_all())
+  Soonest { goal, way }
 }
 
 // Each series is to get as many of its doses as its own rules allow. So a series can't be made too
@@ -84,7 +89,7 @@ pub fn Goal.soonest_way(edit self, edit budget: Budget) -> Way {
   first = @village.next_chance(@today)
   loop {
     way = @way_to_counts(@card, first, edit budget)
-    is_last_try = way.spoiled.is_empty() or @is_lowered and budget.is_spent()
+    is_last_try = way.spoiled.is_empty() or @is_lowered and budget.search.is_spent()
     if is_last_try or not @lower(way.spoiled, rush(@card, @village, first)) {
       return @traded(@with_stuck_series(way, @card), edit budget)
     }
@@ -119,10 +124,10 @@ fn Goal.traded(edit self, take way: Way, edit budget: Budget) -> Way {
 // Lowers these series, the last first, until there's a way. None goes below its count in `kept`.
 // allow(may-not-terminate): Each level takes one of at most 100 series.
 fn Goal.highest_way(edit self, linked: [Name], kept: Record, edit budget: Budget) -> Way? {
-  if budget.is_spent() { return none }
+  if budget.search.is_spent() { return none }
   series = linked.first() else {
     // A try that finds no dose to give would otherwise cost nothing.
-    budget.charge(@card.tables.series.size * steps_per_day(@card.tables))
+    budget.search.charge(@card.tables.series.size * steps_per_day(@card.tables))
     way = @way_from(@card, @village.next_chance(@today), edit budget)
     return if way.spoiled.is_empty() { way } else { none }
   }
@@ -227,7 +232,7 @@ pub fn Goal.way_to_counts(self, history: Record, first: DayNumber, edit budget: 
 
   // Each awaited dose takes another look at each day's vaccines.
   steps = as_steps(doses.size * steps_per_day(history.tables))
-  budget.charge(steps * (1 + @awaited.size))
+  budget.search.charge(steps * (1 + @awaited.size))
   spoiled = history.tables.series.keys().filter(series => @doses_short(rushed, series) > 0)
   @mended(Way { doses, spoiled }, history, first, edit budget)
 }
