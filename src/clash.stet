@@ -2,10 +2,11 @@
 // of those vaccines off the first visit that lists it, and keeps the rest.
 import time { DayNumber }
 import ./budget { Budget, OutOfSteps }
-import ./calendar { crossed_off, is_one_plan, is_safe_and_wanted, spoils_nothing }
 import ./draft { Draft, Proposal }
 import ./finish
 import ./record { Dose, Record }
+import ./rules { is_safe_and_wanted }
+import ./safety { crossed_off, is_one_plan, spoils_nothing }
 import ./tables { Name }
 import ./way { Goal }
 

@@ -2,10 +2,10 @@
 import time { DayNumber }
 import ./age { Birth }
 import ./budget { Stages }
-import ./calendar
 import ./card { Entry }
 import ./clinic { Village }
 import ./group { Share }
+import ./outline
 import ./referral { Referral }
 import ./rough
 import ./tables { Name, Tables }
@@ -86,6 +86,6 @@ fn referral_for(
 ) -> Referral? {
   history = card.read(share.tables, birth, share.entries, today) catch e { return e }
   soonest = way.soonest(history, village, today, edit stages.soonest)
-  _ = calendar.outline(history, village, today, soonest, edit stages) catch e { return e }
+  _ = outline.decide(history, village, today, soonest, edit stages) catch e { return e }
   none
 }

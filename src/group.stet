@@ -1,8 +1,7 @@
 // Divides the tables' series into groups, none of which has any bearing on another for this child.
-import ./calendar { is_safe_and_wanted }
 import ./card { Entry }
 import ./record { Dose, Record }
-import ./rules { days_toward, is_wanted, may_follow }
+import ./rules { days_toward, is_safe_and_wanted, is_wanted, may_follow }
 import ./tables { Name, Tables, Vaccine }
 
 // Both the groups and the series in each are in the tables' order.

@@ -1,14 +1,15 @@
 // What a PLAN or a PART promises, from the request's words to the reply's, for claims to use.
 import time { Date }
 import ./age { Birth }
-import ./calendar { Calendar, is_one_plan, is_safe_and_wanted, spoils_nothing }
+import ./calendar { Calendar }
 import ./clinic { Village }
 import ./doubt { Doubt, is_split }
 import ./group { has_vaccine }
 import ./lines { contents, listed_in, refer_line }
 import ./record { Dose, Record }
 import ./request { Written, doses_written }
-import ./rules { are_in_order, is_too_old, lacks }
+import ./rules { are_in_order, is_safe_and_wanted, is_too_old, lacks }
+import ./safety { is_one_plan, spoils_nothing }
 import ./tables { Name, Tables }
 
 // `words` are those that follow the request's tag.

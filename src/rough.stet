@@ -2,9 +2,9 @@
 import time { DayNumber }
 import ./age { Birth }
 import ./budget { Meter, Stages }
-import ./calendar
 import ./card { Entry }
 import ./clinic { Village }
+import ./outline
 import ./record { Record }
 import ./referral { Referral }
 import ./tables { Tables }
@@ -60,7 +60,7 @@ fn has_a_calendar(history: Record, village: Village, today: DayNumber, edit mete
 
   // With no way there's no calendar, and working out why would only take time.
   if not soonest.way.spoiled.is_empty() { return false }
-  _ = calendar.outline(history, village, today, soonest, edit stages) catch _ {
+  _ = outline.decide(history, village, today, soonest, edit stages) catch _ {
     // This counts the soonest way's steps a second time. Without that, more birthdays would be
     // tried, and some referrals would change.
     meter.charge(stages.steps())

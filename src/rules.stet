@@ -2,7 +2,6 @@
 // code that decides, and none of it is built.
 import time { DayNumber }
 import ./age { Birth }
-import ./calendar { is_safe_and_wanted }
 import ./clinic { Village }
 import ./record { Dose, Record }
 import ./tables { DoseRule, Name, Series, Tables, Vaccine }
@@ -93,6 +92,12 @@ pub spec fn are_wanted(tables: Tables, doses: [Dose], start: Int) -> Bool {
   every at in 0..doses.size {
     at < start or is_wanted(tables, doses[..at], doses[at].vaccine)
   }
+}
+
+pub spec fn is_safe_and_wanted(history: Record, proposed: [Dose]) -> Bool {
+  follow_tables(history.tables, history.birth, history.doses + proposed)
+    and need_no_grace(history.tables, history.birth, history.doses + proposed, history.doses.size)
+    and are_wanted(history.tables, history.doses + proposed, history.doses.size)
 }
 
 // Whether the series' next dose has a maximum age, and its own ages and interval allow it at no

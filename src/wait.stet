@@ -1,9 +1,17 @@
 // The one exception to giving all that can be given at the next clinic. A vaccine that would put
 // off a combined one, which has all its components and more, waits for it if that saves a visit.
-part of calendar
+import ./budget { Budget }
+import ./draft { Draft }
+import ./finish
+import ./hold { keeps_up, with_few_visits }
+import ./outcome { loses_nothing }
+import ./record { Dose, Record }
+import ./safety { is_within_hold, spoils_nothing }
+import ./tables { Vaccine }
+import ./way { Goal }
 
 // Returns the plan with the waits that save the most visits, or none if no wait saves any.
-fn with_waits(take start: Draft, unwaited: Draft, soonest: Draft, goal: Goal) -> Draft? {
+pub fn with_waits(take start: Draft, unwaited: Draft, soonest: Draft, goal: Goal) -> Draft? {
   from start
   proved require start.has_same_task(soonest)
   claim if result is some(plan) {
