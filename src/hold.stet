@@ -20,13 +20,8 @@ pub fn plan_visits(take start: Draft, goal: Goal, soonest_way: Way, edit budget:
   }
 
   village = start.village
-  rushed = way.rushed_doses(start.card, village, village.next_chance(start.today))
-  plain = with_few_visits(
-    start,
-    rushed,
-    start.after(rushed),
-    (history, day) => way.rushed_doses(history, village, day),
-  )
+  rushed = start.after(way.rushed_doses(start.card, village, village.next_chance(start.today)))
+  plain = with_fair_holds(rushed, (history, day) => way.rushed_doses(history, village, day))
   if not soonest_way.spoiled.is_empty() { return plain }
 
   soonest = start.after(soonest_way.doses)
@@ -36,49 +31,47 @@ pub fn plan_visits(take start: Draft, goal: Goal, soonest_way: Way, edit budget:
     return plain
   }
 
-  with_few_visits(
-    start,
-    soonest_way.doses,
-    soonest,
-    (history, day) => goal.doses_from(history, day, edit budget),
-  )
+  with_fair_holds(soonest, (history, day) => goal.doses_from(history, day, edit budget))
 }
 
-// Starts from the `unheld` doses. Then it takes each visit in turn, and tries putting it off until
-// another vaccine is ready, with the doses that `plan_from` proposes from that day on. That finds
-// few visits, though not always the fewest. Each hold has to keep up with `soonest`.
-pub fn with_few_visits(
-  take start: Draft,
-  unheld: [Proposal],
-  soonest: Draft,
+fn with_fair_holds(
+  take soonest: Draft,
   plan_from: fn(Record, DayNumber) -> List<Proposal>?,
 ) -> Draft {
-  from start
-  proved require start.has_same_task(soonest)
-  claim result.has_same_task(old start)
-  claim if identical((old start).after(unheld), soonest) {
-    holds_are_fair(result.card, result.planned(), soonest.planned())
-  }
+  from soonest
+  claim result.has_same_task(old soonest)
+  claim holds_are_fair(result.card, result.planned(), (old soonest).planned())
 
-  var best = start.after(unheld), attempts = 0
-  spec is_from_soonest = identical(best, soonest)
+  with_few_visits(soonest, plan_from, held => keeps_up(held, soonest))
+}
+
+// Takes each visit of the `unheld` plan in turn, and tries putting it off until another vaccine is
+// ready, with the doses that `plan_from` proposes from that day on. It keeps a hold that saves a
+// visit and `is_allowed`. That finds few visits, though not always the fewest.
+pub fn with_few_visits(
+  take unheld: Draft,
+  plan_from: fn(Record, DayNumber) -> List<Proposal>?,
+  is_allowed: fn(Draft) -> Bool,
+) -> Draft {
+  from unheld
+  claim result.has_same_task(old unheld)
+  claim identical(result, old unheld)
+    or result.visit_count() < (old unheld).visit_count() and is_allowed(result)
+
+  var best = copy unheld, attempts = 0
 
   // No more is held back at the next clinic, since the child may not come to another.
-  var settled = start
-  settled.visit(settled.village.next_chance(settled.today), unheld)
+  var settled = Draft(unheld.card, unheld.village, unheld.today)
+  settled.visit(settled.village.next_chance(settled.today), draft.proposals(unheld.planned()))
 
   while best.planned().get(settled.planned().size)?.day is some(first) {
-    invariant if is_from_soonest {
-      holds_are_fair(best.card, best.planned(), soonest.planned())
-        and best.visit_count() <= soonest.visit_count()
-    }
+    invariant identical(best, unheld)
+      or best.visit_count() < unheld.visit_count() and is_allowed(best)
 
     var next_visit = first
     for day in Set.of(settled.ready_days().sorted()) {
-      invariant if is_from_soonest {
-        holds_are_fair(best.card, best.planned(), soonest.planned())
-          and best.visit_count() <= soonest.visit_count()
-      }
+      invariant identical(best, unheld)
+        or best.visit_count() < unheld.visit_count() and is_allowed(best)
 
       if not (first < day <= first + settled.record.tables.max_hold_days) { continue }
       if attempts == max_attempts { return best }
@@ -87,7 +80,7 @@ pub fn with_few_visits(
 
       // It's no saving to leave all the rest until after the last clinic day.
       held_until = attempt.planned().get(settled.planned().size)?.day else continue
-      if attempt.visit_count() < best.visit_count() and keeps_up(attempt, soonest) {
+      if attempt.visit_count() < best.visit_count() and is_allowed(attempt) {
         best = attempt
         next_visit = held_until
       }
@@ -102,11 +95,12 @@ pub fn with_few_visits(
 // Whether saving visits has cost the child no dose, and has delayed none by more than the tables
 // allow. Each dose is compared with the soonest plan's, so short holds can't add up to a long one.
 pub fn keeps_up(plan: Draft, soonest: Draft) -> Bool {
-  proved require plan.has_same_task(soonest)
-  claim if result { is_within_hold(plan.card, plan.planned(), soonest.planned()) }
+  claim if result and plan.has_same_task(soonest) {
+    is_within_hold(plan.card, plan.planned(), soonest.planned())
+  }
 
   prove identical(plan.record.doses, plan.card.doses + plan.planned())
-  prove identical(soonest.record.doses, plan.card.doses + soonest.planned())
+  prove identical(soonest.record.doses, soonest.card.doses + soonest.planned())
   tables = soonest.record.tables
   is_in_time = tables.series.all((series, rules) => {
     days = plan.record.days_of(series).first_items(rules.doses.size)

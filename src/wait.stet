@@ -92,15 +92,16 @@ fn plan_awaiting(
   proved require start.has_same_task(soonest)
   claim if result is some(plan) { plan.has_same_task(soonest) }
 
-  unheld = try goal.doses_from(start.card, start.village.next_chance(start.today), edit budget)
-  with_few_visits(start, unheld, soonest, (history, day) => {
-    held = try goal.doses_from(history, day, edit budget)
-    if only_waits(Draft(history, soonest.village, day).after(held).record, unwaited) {
-      held
-    } else {
-      none
-    }
-  })
+  doses = try goal.doses_from(start.card, start.village.next_chance(start.today), edit budget)
+  with_few_visits(
+    start.after(doses),
+    (history, day) => {
+      held = try goal.doses_from(history, day, edit budget)
+      end = Draft(history, soonest.village, day).after(held).record
+      if only_waits(end, unwaited) { held } else { none }
+    },
+    held => keeps_up(held, soonest),
+  )
 }
 
 // A wait is held to the same rules as any hold, and mustn't get the child referred.
