@@ -24,8 +24,8 @@ pub fn read(tables: Tables, birth: Birth, entries: [Entry], today: DayNumber) ->
   // A card that the tables cover is accepted, even if its doses need the grace.
   claim if doses_in(tables, entries) returns listed {
     in_order = by_day(listed)
-    narrowed = born_by(birth, in_order.first()?.day else birth.latest)
-    if today - birth.earliest <= tables.max_age_days and follow_tables(tables, narrowed, in_order) {
+    possible = born_by(birth, in_order.first()?.day else birth.latest)
+    if today - birth.earliest <= tables.max_age_days and follow_tables(tables, possible, in_order) {
       succeeds
     }
   }
@@ -49,9 +49,7 @@ pub fn read(tables: Tables, birth: Birth, entries: [Entry], today: DayNumber) ->
 
   // Sorting the doses only reorders the entries that they came from.
   prove identical(doses_in(tables, entries).map(as_entry), entries)
-  var history = Record(tables, born_by(birth, doses.first()?.day else birth.latest))
-  check_age(tables, history.birth, today)
-
+  var history = Record(tables, narrowed(tables, birth, doses.first()?.day, today))
   for at, dose in doses {
     invariant identical(history.doses, doses[..at])
 
@@ -91,20 +89,30 @@ pub fn birthdays(tables: Tables, birth: Birth, entries: [Entry], today: DayNumbe
 
   dated = doses_in(tables, entries.filter(entry => entry.day is not none))
   first = dated.min_by(dose => dose.day)
-  narrowed = born_by(birth, first?.day else birth.latest)
-  check_age(tables, narrowed, today)
+  possible = narrowed(tables, birth, first?.day, today)
   if first is some(dose) and dose.day < birth.earliest {
     objection =
       Record(tables, birth).objection(dose) else panic("no rule allows a dose before birth")
     fail Referral.dose_outside_rules(dose.vaccine.name, dose.day, objection)
   }
 
-  narrowed
+  possible
 }
 
-fn check_age(tables: Tables, birth: Birth, today: DayNumber) fails Referral {
-  if today - birth.latest > tables.max_age_days { fail Referral.older_than_tables }
+// Returns the birthdays that the card's first dose leaves, if the tables cover them all. A child is
+// born before its first dose, so a dose at birth rules out the later birthdays. A dose before all
+// of them is left for the record to refuse.
+fn narrowed(tables: Tables, birth: Birth, first_dose: DayNumber?, today: DayNumber) -> Birth
+    fails Referral {
+  latest = if first_dose is some(day) and day >= birth.earliest {
+    min(day, birth.latest)
+  } else {
+    birth.latest
+  }
+
+  if today - latest > tables.max_age_days { fail Referral.older_than_tables }
   if today - birth.earliest > tables.max_age_days { fail Referral.age_unclear }
+  Birth { ..birth, latest }
 }
 
 fn doses_in(tables: Tables, entries: [Entry]) -> List<Dose> fails Referral {
@@ -135,9 +143,8 @@ fn by_day(take doses: List<Dose>) -> List<Dose> {
   doses
 }
 
-// A child is born before its first dose, so a dose at birth rules out the later birthdays. A dose
-// before all of them is left for the record to refuse.
-fn born_by(birth: Birth, first_dose: DayNumber) -> Birth {
+// What `narrowed` has to leave of the birthdays, for claims to use.
+spec fn born_by(birth: Birth, first_dose: DayNumber) -> Birth {
   if birth.earliest <= first_dose < birth.latest {
     Birth { ..birth, latest: first_dose }
   } else {
