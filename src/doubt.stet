@@ -35,6 +35,7 @@ pub fn split(
   village: Village,
   today: DayNumber,
 ) -> Split? {
+  claim if result is some(found) { found.doubts.size > 0 }
   claim if result is some(found) {
     is_split(tables, entries.map(entry => entry.vaccine.bytes), found.doubts, found.rest.tables)
   }

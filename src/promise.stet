@@ -12,88 +12,28 @@ import ./rules { are_in_order, is_safe_and_wanted, is_too_old, lacks }
 import ./safety { is_one_plan, spoils_nothing }
 import ./tables { Name, Tables }
 
-// `words` are those that follow the request's tag.
-pub spec fn is_right_plan(
-  tables: Tables,
-  today: Date,
-  tag: [u8],
-  words: [List<u8>],
-  reply: [u8],
-) -> Bool {
-  any history: Record {
-    any plan: Calendar {
-      is_plan_from(history, plan, tables, today, tag, words, reply)
-    }
-  }
-}
-
-pub spec fn is_plan_from(
-  history: Record,
-  plan: Calendar,
-  tables: Tables,
-  today: Date,
-  tag: [u8],
-  words: [List<u8>],
-  reply: [u8],
-) -> Bool {
-  if words.size < 2 { return false }
-  heading = first_line("PLAN", tag, today, words[0], history.birth)
-  is_record_of(history, tables, today, words[1], words[2..])
-    and (any name, village in tables.villages {
-      name == words[0] and is_calendar_for(plan, history, village, time.epoch_day(today))
-    })
-    and reply.starts_with(heading)
-    and listed_in(reply[heading.size..]) == contents(plan)
-}
-
-// The record has the card's doses and no others, and each birthday that the request leaves
-// possible.
-pub spec fn is_record_of(
-  history: Record,
-  tables: Tables,
-  today: Date,
-  age_word: [u8],
-  card: [List<u8>],
-) -> Bool {
-  identical(history.tables, tables)
-    and is_permutation(history.doses.map(as_written), doses_written(card))
-    and (every dose in history.doses {
-      tables.vaccines.has(dose.vaccine) and dose.day <= time.epoch_day(today)
-    })
-    and are_in_order(history.doses)
-    and time.epoch_day(today) - history.birth.earliest <= tables.max_age_days
-    and has_the_birthdays(history, today, age_word)
-}
-
-// Only the age, and the record's own doses, rule a birthday out.
-spec fn has_the_birthdays(history: Record, today: Date, age_word: [u8]) -> Bool {
-  every born: Date {
-    is_before_doses = every dose in history.doses { time.epoch_day(born) <= dose.day }
-    is_described = age.describes(age_word, born, today)
-    if history.birth.has(born) { is_described } else { not (is_described and is_before_doses) }
-  }
-}
-
+// The groups that a reply sets aside. A PLAN has none, and a PART has some.
 pub spec data Referred { doubts: List<Doubt> }
 
-pub spec fn is_right_part(
+// `words` are those that follow the request's tag.
+pub spec fn is_right_calendar(
   tables: Tables,
   today: Date,
   tag: [u8],
   words: [List<u8>],
   reply: [u8],
 ) -> Bool {
-  tables.partial_plans and any referred: Referred {
+  any referred: Referred {
     any history: Record {
       any plan: Calendar {
-        is_part_from(referred, history, plan, tables, today, tag, words, reply)
+        is_reply_from(referred, history, plan, tables, today, tag, words, reply)
       }
     }
   }
 }
 
 // The record's own tables have just the series that are planned.
-pub spec fn is_part_from(
+pub spec fn is_reply_from(
   referred: Referred,
   history: Record,
   plan: Calendar,
@@ -105,10 +45,10 @@ pub spec fn is_part_from(
 ) -> Bool {
   if words.size < 2 { return false }
   card = doses_written(words[2..])
-  top = first_line("PART", tag, today, words[0], history.birth)
+  top = first_line(referred.doubts, tag, today, words[0], history.birth)
     + referred.doubts.flat_map(refer_line)
-  is_split(tables, card.map(dose => dose.vaccine), referred.doubts, history.tables)
-    and is_record_of_rest(history, tables, today, words[1], card)
+  may_be_planned(history.tables, referred.doubts, tables, card)
+    and is_record_of(history, today, words[1], doses_planned(history.tables, referred.doubts, card))
     and (any name, village in tables.villages {
       name == words[0] and is_calendar_for(plan, history, village, time.epoch_day(today))
     })
@@ -116,24 +56,43 @@ pub spec fn is_part_from(
     and listed_in(reply[top.size..]) == contents(plan)
 }
 
-// The record has the card's doses of the planned vaccines and no others. Its birthdays are those
-// that the age and those doses leave possible, so a date that's referred has no say in them.
-pub spec fn is_record_of_rest(
-  history: Record,
-  tables: Tables,
-  today: Date,
-  age_word: [u8],
+// A PLAN is for the whole tables, and a PART for all but the groups in doubt.
+pub spec fn may_be_planned(
+  planned: Tables,
+  doubts: [Doubt],
+  whole: Tables,
   card: [Written],
 ) -> Bool {
-  planned = card.filter(dose => has_vaccine(history.tables, dose.vaccine))
-  (every dose in card { has_vaccine(tables, dose.vaccine) })
-    and is_permutation(history.doses.map(as_written), planned)
+  if doubts.size == 0 { return identical(planned, whole) }
+  whole.partial_plans
+    and (every dose in card { has_vaccine(whole, dose.vaccine) })
+    and is_split(whole, card.map(dose => dose.vaccine), doubts, planned)
+}
+
+// A PLAN counts the whole card, and a PART its doses of the planned vaccines.
+pub spec fn doses_planned(planned: Tables, doubts: [Doubt], card: [Written]) -> [Written] {
+  if doubts.size == 0 { card } else { card.filter(dose => has_vaccine(planned, dose.vaccine)) }
+}
+
+// The record has these doses and no others. Its birthdays are those that the age and these doses
+// leave possible, so a date that's referred has no say in them.
+pub spec fn is_record_of(history: Record, today: Date, age_word: [u8], doses: [Written]) -> Bool {
+  is_permutation(history.doses.map(as_written), doses)
     and (every dose in history.doses {
       history.tables.vaccines.has(dose.vaccine) and dose.day <= time.epoch_day(today)
     })
     and are_in_order(history.doses)
-    and time.epoch_day(today) - history.birth.earliest <= tables.max_age_days
+    and time.epoch_day(today) - history.birth.earliest <= history.tables.max_age_days
     and has_the_birthdays(history, today, age_word)
+}
+
+// Only the age, and the record's own doses, rule a birthday out.
+spec fn has_the_birthdays(history: Record, today: Date, age_word: [u8]) -> Bool {
+  every born: Date {
+    is_before_doses = every dose in history.doses { time.epoch_day(born) <= dose.day }
+    is_described = age.describes(age_word, born, today)
+    if history.birth.has(born) { is_described } else { not (is_described and is_before_doses) }
+  }
 }
 
 pub spec fn as_written(dose: Dose) -> Written {
@@ -160,12 +119,13 @@ pub spec fn is_calendar_for(plan: Calendar, history: Record, village: Village, t
 }
 
 pub spec fn first_line(
-  kind: [u8],
+  doubts: [Doubt],
   tag: [u8],
   today: Date,
   village: [u8],
   birth: Birth,
 ) -> List<u8> {
+  kind = if doubts.size == 0 { "PLAN" } else { "PART" }
   youngest = signed_decimal(time.epoch_day(today) - birth.latest)
   oldest = signed_decimal(time.epoch_day(today) - birth.earliest)
   days = if birth.earliest == birth.latest { youngest } else { youngest + "-" + oldest }

@@ -2,12 +2,12 @@
 import time { Date }
 import ./age { Birth }
 import ./calendar
-import ./card
+import ./card { Entry }
 import ./clinic { Village }
-import ./doubt
+import ./doubt { Doubt }
 import ./group
 import ./lines { calendar_text, doubts_text }
-import ./promise { is_right_part, is_right_plan }
+import ./promise { is_right_calendar }
 import ./referral { Referral }
 import ./request { Request, Typo }
 import ./rough
@@ -27,16 +27,6 @@ pub spec fn is_right_reply(tables: Tables, today: Date, datagram: [u8], reply: [
   if words.first() != "CARD" { return false }
   proposes_nothing(reply)
     or words.size >= 2 and is_right_calendar(tables, today, words[1], words[2..], reply)
-}
-
-spec fn is_right_calendar(
-  tables: Tables,
-  today: Date,
-  tag: [u8],
-  words: [List<u8>],
-  reply: [u8],
-) -> Bool {
-  is_right_plan(tables, today, tag, words, reply) or is_right_part(tables, today, tag, words, reply)
 }
 
 spec fn words_in(datagram: [u8]) -> List<List<u8>> {
@@ -98,27 +88,16 @@ fn is_tag(word: Str) -> Bool {
   1 <= word.size <= max_tag_size and word.bytes.all(byte => byte.is_digit())
 }
 
-// Returns a PLAN, or else a PART.
-fn calendar_for(tables: Tables, today: Date, tag: Str, words: [Str]) -> Text fails Typo | Referral {
-  claim if succeeds { is_right_calendar(tables, today, tag, words, result) }
-
-  asked = request.parse(words, today)
-  village = tables.villages.get(asked.village) else fail Typo.unknown_village
-  plan_for(tables, today, tag, words, asked, village) catch reason {
-    if tables.partial_plans and part_for(tables, today, tag, words, asked, village) is some(reply) {
-      return reply
-    }
-
-    fail rough.reason_to_give(
-      reason,
-      tables,
-      asked.birth,
-      asked.entries,
-      village,
-      today.day_number(),
-    )
-  }
+// A request that has been read, with all that's needed to answer it.
+type Question {
+  tables: read Tables,
+  today: Date,
+  tag: Str,
+  words: [Str],
+  asked: Request,
+  village: read Village,
 }
+  claim were_asked(@tables, @today, @words, @asked, @village)
 
 // Whether the request and the village are those that the words give.
 spec fn were_asked(
@@ -140,94 +119,87 @@ spec fn were_asked(
     }
 }
 
-fn plan_for(
-  tables: Tables,
-  today: Date,
-  tag: Str,
-  words: [Str],
-  asked: Request,
-  village: Village,
-) -> Text fails Referral {
-  proved require were_asked(tables, today, words, asked, village)
-  claim if succeeds { is_right_plan(tables, today, tag, words, result) }
+// Returns a PLAN, or else a PART.
+fn calendar_for(tables: Tables, today: Date, tag: Str, words: [Str]) -> Text fails Typo | Referral {
+  claim if succeeds { is_right_calendar(tables, today, tag, words, result) }
 
-  history = card.read(tables, asked.birth, asked.entries, today.day_number())
-  plan = calendar.make(history, village, today.day_number())
-  heading = "PLAN {tag} {today} {asked.village} age {age_text(history.birth, today)} days\n"
-  reply = heading + calendar_text(plan)
-  prove heading == promise.first_line("PLAN", tag, today, words[0], history.birth)
+  asked = request.parse(words, today)
+  village = tables.villages.get(asked.village) else fail Typo.unknown_village
+  question = Question { tables, today, tag, words, asked, village }
+  question.plan(tables, asked.entries, doubts: []) catch reason {
+    if tables.partial_plans and question.part() is some(reply) { return reply }
 
-  // The record's doses are the request's entries, which are what its words say.
-  prove is_permutation(
-    history.doses.map(promise.as_written),
-    request.doses_written(words[2..]),
-  ) by {
-    entries = history.doses.map(card.as_entry)
-    prove identical(history.doses.map(promise.as_written), entries.map(request.written))
-    permutation_map(entries, asked.entries, request.written)
-    prove identical(asked.entries.map(request.written), request.doses_written(words[2..]))
+    day = today.day_number()
+    fail rough.reason_to_give(reason, tables, asked.birth, asked.entries, village, day)
   }
-
-  prove promise.is_record_of(history, tables, today, words[1], words[2..])
-  prove promise.is_calendar_for(plan, history, village, time.epoch_day(today))
-  prove promise.is_plan_from(history, plan, tables, today, tag, words, reply)
-  reply
 }
 
 // Fails if something puts every series in doubt. Returns none if there's no PART for any other
 // reason, and then the first referral stands.
-fn part_for(
-  tables: Tables,
-  today: Date,
-  tag: Str,
-  words: [Str],
-  asked: Request,
-  village: Village,
-) -> Text? fails Referral {
-  proved require were_asked(tables, today, words, asked, village) and tables.partial_plans
-  claim if succeeds and result is some(reply) { is_right_part(tables, today, tag, words, reply) }
-
-  day = today.day_number()
-  birth = card.birthdays(tables, asked.birth, asked.entries, day)
-  split = try doubt.split(tables, birth, asked.entries, village, day)
-
-  // A date that's referred may be a slip, so the rest start again from the age as it was sent.
-  history = card.read(split.rest.tables, asked.birth, split.rest.entries, day) catch _ {
-    return none
+fn Question.part(self) -> Text? fails Referral {
+  proved require @tables.partial_plans
+  claim if succeeds and result is some(reply) {
+    is_right_calendar(@tables, @today, @tag, @words, reply)
   }
 
-  plan = calendar.make(history, village, day) catch _ { return none }
-  heading = "PART {tag} {today} {asked.village} age {age_text(history.birth, today)} days\n"
-  reply = heading + doubts_text(split.doubts) + calendar_text(plan)
-  prove heading == promise.first_line("PART", tag, today, words[0], history.birth)
+  day = @today.day_number()
+  birth = card.birthdays(@tables, @asked.birth, @asked.entries, day)
+  split = try doubt.split(@tables, birth, @asked.entries, @village, day)
 
-  // The record's doses are the planned vaccines' entries, which are what the words say of those.
-  spec written = request.doses_written(words[2..])
-  prove identical(asked.entries.map(request.written), written)
-  prove is_permutation(
-    history.doses.map(promise.as_written),
-    written.filter(dose => group.has_vaccine(history.tables, dose.vaccine)),
-  ) by {
-    entries = history.doses.map(card.as_entry)
-    prove identical(history.doses.map(promise.as_written), entries.map(request.written))
-    permutation_map(entries, split.rest.entries, request.written)
-    planned_entries_are_written(asked.entries, history.tables)
-  }
-
-  prove promise.is_record_of_rest(history, tables, today, words[1], written)
+  // The planned vaccines' entries are what the words say of those vaccines.
+  spec written = request.doses_written(@words[2..])
+  prove identical(@asked.entries.map(request.written), written)
+  proof planned_entries_are_written(@asked.entries, split.rest.tables)
   prove identical(
     written.map(dose => dose.vaccine),
-    asked.entries.map(entry => entry.vaccine.bytes),
+    @asked.entries.map(entry => entry.vaccine.bytes),
   )
-  prove promise.is_calendar_for(plan, history, village, time.epoch_day(today))
-  spec referred = promise.Referred { doubts: split.doubts }
-  prove promise.is_part_from(referred, history, plan, tables, today, tag, words, reply)
+  reply = @plan(split.rest.tables, split.rest.entries, split.doubts) catch _ { return none }
 
   // No request could be padded enough for a longer one.
   if reply.size <= max_amplification * max_request_size { reply } else { none }
 }
 
-proof fn planned_entries_are_written(entries: [card.Entry], planned: Tables) {
+// Returns the reply with a calendar for the `planned` series, whose doses on the card are
+// `entries`. It's a PLAN if there are no doubts, and otherwise a PART.
+fn Question.plan(self, planned: Tables, entries: [Entry], doubts: [Doubt]) -> Text fails Referral {
+  spec written = request.doses_written(@words[2..])
+  proved require promise.may_be_planned(planned, doubts, @tables, written)
+  proved require identical(
+    entries.map(request.written),
+    promise.doses_planned(planned, doubts, written),
+  )
+  proved require every entry in entries {
+    if entry.day is some(day) { day <= time.epoch_day(@today) }
+  }
+
+  claim if succeeds { is_right_calendar(@tables, @today, @tag, @words, result) }
+
+  // A date that's referred may be a slip, so a PART too starts from the age as it was sent.
+  history = card.read(planned, @asked.birth, entries, @today.day_number())
+  plan = calendar.make(history, @village, @today.day_number())
+  kind = if doubts.is_empty() { "PLAN" } else { "PART" }
+  days = age_text(history.birth, @today)
+  heading = "{kind} {@tag} {@today} {@asked.village} age {days} days\n"
+  reply = heading + doubts_text(doubts) + calendar_text(plan)
+  prove heading == promise.first_line(doubts, @tag, @today, @words[0], history.birth)
+
+  // The record's doses are the entries, in another order.
+  spec doses = promise.doses_planned(planned, doubts, written)
+  prove is_permutation(history.doses.map(promise.as_written), doses) by {
+    in_order = history.doses.map(card.as_entry)
+    prove identical(history.doses.map(promise.as_written), in_order.map(request.written))
+    permutation_map(in_order, entries, request.written)
+  }
+
+  prove promise.is_record_of(history, @today, @words[1], doses)
+  prove promise.is_calendar_for(plan, history, @village, time.epoch_day(@today))
+  spec referred = promise.Referred { doubts }
+  prove promise.is_reply_from(referred, history, plan, @tables, @today, @tag, @words, reply)
+  reply
+}
+
+proof fn planned_entries_are_written(entries: [Entry], planned: Tables) {
   claim identical(
     entries.filter(entry => group.has_vaccine(planned, entry.vaccine)).map(request.written),
     entries.map(request.written).filter(dose => group.has_vaccine(planned, dose.vaccine)),
