@@ -3,7 +3,7 @@ import time { Date }
 import ./age { Birth }
 import ./card
 import ./clinic { Timetable }
-import ./helpers { example_tables, example_with, rule, tables_of }
+import ./helpers { example_tables, example_with, rough_age, rule, tables_of, with_max_age }
 import ./tables { Days, DoseRule, Tables, Vaccine }
 
 const every_day: Village =
@@ -100,7 +100,7 @@ test "a rough age waits for its latest birthday, and can't decide a maximum age"
   month = Birth { earliest: -30, latest: 0 }
   expect shown(260, early_doses[2..] + penta_doses, birth: month)
     == "BCG | 260: BCG | 270: MR YF | 450: MR | too old POLIO-BIRTH"
-  expect shown(10, birth: month).starts_with("POLIO-BIRTH can't be judged from a rough age")
+  expect shown(10, birth: month) == "POLIO-BIRTH {rough_age}"
 }
 
 test "a series that no vaccine can finish is referred" {
@@ -224,8 +224,7 @@ test "a rough age isn't too old if an earlier clinic suits some of its birthdays
   tables = tables_of([("A", [rule(27, 0, 37)])], ["A"])
   village = on_days([24, 40])
   expect shown(0, [], village, tables, Birth { earliest: -2, latest: 0 }) == " | too old A"
-  expect shown(0, [], village, tables, Birth { earliest: -3, latest: 0 })
-    .starts_with("A can't be judged from a rough age")
+  expect shown(0, [], village, tables, Birth { earliest: -3, latest: 0 }) == "A {rough_age}"
 }
 
 test "a rough age is referred if what's due would spoil a series for one of its birthdays" {
@@ -239,7 +238,7 @@ test "a rough age is referred if what's due would spoil a series for one of its 
   keep_apart(edit tables, "C", "D", 9, 0)
   expect shown(56, [], village, tables, Birth.on(0)) == "C | 59: C D | too old C"
   expect shown(56, [], village, tables, Birth { ..week, latest: -1 }) == "C D | 59: C D | too old C"
-  expect shown(56, [], village, tables, week).starts_with("C can't be judged from a rough age")
+  expect shown(56, [], village, tables, week) == "C {rough_age}"
 }
 
 test "a dose waits if its spacing would take another series past its maximum age" {
@@ -331,13 +330,6 @@ test "but not if a visit would then hold that one up, unless that's crossed off 
   keep_apart(edit tables, "A", "B", 10, 10)
   keep_apart(edit tables, "C", "D", 30, 30)
   expect shown(0, [], on_days([28, 35]), tables) == "{due} | 28: A B C D | too old A"
-}
-
-fn with_max_age(name: Name, max_age_days: Days) -> Tables {
-  var tables = example_tables()
-  edit series = tables.series.get(name) else panic("it's in the example")
-  for edit dose in series.doses { dose.max_age_days = max_age_days }
-  tables
 }
 
 fn keep_apart(

@@ -1,4 +1,4 @@
-import ./helpers { example_tables }
+import ./helpers { example_tables, rough_age }
 
 // Day 0 is 1970-01-01.
 fn verdict(doses: [(Str, DayNumber?)], birth: Birth = Birth.on(0), today: DayNumber = 400) -> Text {
@@ -28,15 +28,14 @@ test "a card that the tables don't cover is referred" {
 test "so is a child who may be older than the tables cover" {
   expect verdict([], today: 1825) == ""
   expect verdict([], today: 1826) == "the child is older than the tables cover"
-  expect verdict([], Birth { earliest: 0, latest: 1 }, 1826).contains("rough age")
+  expect verdict([], Birth { earliest: 0, latest: 1 }, 1826).ends_with(rough_age)
 }
 
 test "a dose at birth narrows a rough age" {
   month = Birth { earliest: 0, latest: 30 }
-  expect verdict([("OPV", 50)], month)
-    == "OPV on 1970-02-20 can't be judged from a rough age; send the birth date if it's known"
+  expect verdict([("OPV", 50)], month) == "OPV on 1970-02-20 {rough_age}"
   expect verdict([("OPV", 50), ("BCG", 8)], month) == "BCG 8, OPV 50"
-  expect verdict([("OPV", 50), ("BCG", 9)], month).contains("rough age")
+  expect verdict([("OPV", 50), ("BCG", 9)], month).ends_with(rough_age)
   expect verdict([("BCG", -1)], month).contains("before the minimum age")
 }
 
@@ -61,6 +60,6 @@ test "what puts every series in doubt is found behind any other doubt" {
   expect possible([("BCG", none), ("OPV", -1), ("YF", -2), ("BCG", -2)])
     == "YF on 1969-12-30 was before the minimum age for YF"
   expect possible([("BCG", none)], 1825) == "0 to 30"
-  expect possible([("BCG", none)], 1826).starts_with("the child can't be judged from a rough age")
+  expect possible([("BCG", none)], 1826) == "the child {rough_age}"
   expect possible([("BCG", none), ("MR", 0)], 1826) == "the child is older than the tables cover"
 }

@@ -48,3 +48,14 @@ pub fn tables_of(series: [(Name, List<DoseRule>)], vaccines: [Name]) -> Tables {
     }),
   }
 }
+
+// Returns the example, with a maximum age for each dose of one series.
+pub fn with_max_age(name: Name, max_age_days: Days) -> Tables {
+  var tables = example_tables()
+  edit series = tables.series.get(name) else panic("it's in the example")
+  for edit dose in series.doses { dose.max_age_days = max_age_days }
+  tables
+}
+
+// How a referral ends if it blames a rough age.
+pub const rough_age: Str = "can't be judged from a rough age; send the birth date if it's known"

@@ -1,8 +1,8 @@
 // Tries blank cards on tables like real programs'. They have too many doses for model.tests to try
 // every order, so it takes one reply as the proof that a calendar exists for another.
 import random { Rng }
-import ./helpers { date, example_tables, seven_series_json, tables_in }
-import ./protocol
+import ./helpers { example_tables, seven_series_json, tables_in }
+import ./replies/phone { ask }
 import ./tables { Days, DoseRule, Name, Tables, Vaccine }
 
 const other_vaccines: List<(Name, List<Name>)> = [
@@ -35,8 +35,8 @@ fn random_tables(edit rng: Rng) -> Tables {
 }
 
 fn finishes_all(tables: Tables, village: Str, age: Str) -> Bool {
-  reply = protocol.reply_to(tables, date("2027-01-09"), "CARD 1 {village} {age}".pad_end(400))
-    else panic("there's no reply")
+  reply = ask("CARD 1 {village} {age}", tables)
+  expect reply != "no reply"
   reply.starts_with("PLAN ") and not reply.contains("TOO-OLD") and not reply.contains("UNDATED")
 }
 
