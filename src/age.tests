@@ -16,7 +16,7 @@ expect birthdays("1M", today: "2027-02-28") == "2026-12-29 to 2027-01-31"
 expect birthdays("1M", today: "2027-03-30") == "2027-01-31 to 2027-02-28"
 expect birthdays("1Y", today: "2029-02-28") == "2027-03-01 to 2028-02-29"
 
-test "anything else isn't an age" {
+test "a word that isn't a birth date or a count with its unit isn't an age" {
   word = each(
     "",
     "14",

@@ -89,7 +89,7 @@ test "a series that the child is too old for is named" {
   expect shown(730, doses, on_days([731])) == "ROTA | too old POLIO-BIRTH | too old ROTA"
 }
 
-test "so is a series that goes on after the last clinic day" {
+test "a series that goes on after the last clinic day is named as undated" {
   expect shown(300, early_doses + penta_doses, on_days([310]))
     == "MR YF | 310: MR YF | undated MEASLES"
   expect shown(300, early_doses + penta_doses, on_days([]))
@@ -108,7 +108,7 @@ test "a series that no vaccine can finish is referred" {
   expect shown(500, [("DTP", 42)], tables: tables) == "no way was found to finish HIB"
 }
 
-test "so is one that another vaccine would hold up for too long" {
+test "a series that another vaccine would hold up for too long is referred" {
   tables = example_with(`270 }], "min_days_after"`, `270, "max_age_days": 310 }], "min_days_after"`)
   expect shown(301, [("MR", 300)], tables: tables) == "no way was found to finish YF"
 }
@@ -298,7 +298,7 @@ test "a vaccine that would make a visit's dose needless isn't due, even at its l
   expect shown(5, [], on_days([10]), tables) == "A | 10: A | too old B"
 }
 
-test "nor is one that, along with the visits, would spoil a series after the last clinic day" {
+test "a vaccine isn't due if, with the visits, it would spoil a series after the last clinic day" {
   // C comes only in AC, so one of A's two doses has to be left for that.
   tables = tables_of(
     [("A", [rule(0), rule(0, 5)]), ("B", [rule(0, 0, 5)]), ("C", [rule(100)])],
@@ -314,7 +314,7 @@ test "a dose is still due if it brings another within its maximum age, which no 
     == "OPV ROTA | 711: OPV ROTA | 740: OPV | too old ROTA"
 }
 
-test "but not if a visit would then hold that one up, unless that's crossed off too" {
+test "a dose that brings another in time isn't due if what's left of a visit would hold that up" {
   // With A today, its second dose is in time on day 35, but not after B on day 28. C always
   // clashes.
   (b_min_age, due) = each((20, ""), (0, "A B"))

@@ -25,7 +25,7 @@ test "a card that the tables don't cover is referred" {
     == "YF on 1970-11-07 was too soon after a vaccine that's kept apart from YF"
 }
 
-test "so is a child who may be older than the tables cover" {
+test "a child who may be older than the tables cover is referred" {
   expect verdict([], today: 1825) == ""
   expect verdict([], today: 1826) == "the child is older than the tables cover"
   expect verdict([], Birth { earliest: 0, latest: 1 }, 1826).ends_with(rough_age)

@@ -122,13 +122,13 @@ test "the server doesn't start if a village's weeks leave it no regular clinic" 
   expect refusal_with(`{ "weekdays": ["tue"], "weeks": [2] }`, ridge).contains("RIDGE")
 }
 
-test "nor if partial_plans is anything but true or false" {
+test "the server doesn't start if partial_plans is anything but true or false" {
   value = each(`"yes"`, `"true"`, "1", "null")
   expect refusal_with(`"title"`, `"partial_plans": ` + value + `, "title"`)
     .contains("partial_plans")
 }
 
-test "nor if grace_days is anything but a whole number from 0 to 7" {
+test "the server doesn't start if grace_days is anything but a whole number from 0 to 7" {
   value = each("8", "-1", `"4"`, "3.5", "true", "null")
   expect refusal_with(`"title"`, `"grace_days": ` + value + `, "title"`).contains("grace_days")
 }

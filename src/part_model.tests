@@ -261,7 +261,11 @@ test "a reply with partial plans agrees with the rules" (seed: u64, tightness: T
   _ = check_random_case(seed, tightness)
 }
 
-test "so does one with grace as well" (seed: u64, tightness: Tightness, days: GraceDays) {
+test "a reply with partial plans and grace agrees with the rules" (
+  seed: u64,
+  tightness: Tightness,
+  days: GraceDays,
+) {
   _ = check_random_case(seed, tightness, days)
 }
 

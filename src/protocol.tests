@@ -24,7 +24,7 @@ test "a typo gets an error, and no word is skipped" {
   expect ask("CARD 5 {words}", today: friday) == "ERROR 5 {reason}\n"
 }
 
-test "bytes that aren't text are a typo too" {
+test "bytes that aren't text are a typo" {
   expect ask(concat(["CARD 5 KALO 400D BCG 2026-06-01", [0xff]]))
     .starts_with("ERROR 5 a word after")
 }
@@ -48,7 +48,7 @@ test "a short request is told exactly how far to pad" {
   expect ask(request, today: friday, size: 61) == reply
 }
 
-test "even the shortest requests have room for that" {
+test "even the shortest requests have room for a PAD" {
   expect ask("CARD", size: 0) == "PAD - 16\n"
   expect ask("CARD 5", size: 0) == "PAD 5 8\n"
 }

@@ -80,7 +80,7 @@ test "the next interval runs from an early dose's real date" {
   expect first_objection([("OPV", 100), ("OPV", 124), ("OPV", 147)], grace: 4) == "POLIO too_soon"
 }
 
-test "an extra dose has the same grace" {
+test "an extra dose has the same grace as a needed one" {
   (third, fourth, objection) =
     each((70, 94, "none"), (69, 93, "HEPB too_young"), (71, 94, "HEPB too_soon"))
   expect first_objection([("HEPB", 0), ("HEPB", 42), ("HEPB", third), ("HEPB", fourth)], grace: 4)

@@ -25,7 +25,7 @@ test "a dose isn't due if a visit's combined vaccine would repeat it too soon" {
     """
 }
 
-test "nor if a visit has a vaccine that's kept apart from it" {
+test "a dose isn't due if a visit has a vaccine that's kept apart from it" {
   expect ask("CARD 2 RIDGE 448D MR 2026-08-01") == """
     PLAN 2 2027-01-09 RIDGE age 448 days
     DUE PENTA BCG OPV ROTA

@@ -17,7 +17,7 @@ test "doses at 38 days count if there are four days' grace" {
   expect ask(request, with_grace(each(3, 0))) == referral and ask(request) == referral
 }
 
-test "so do doses that are 24 days apart, but not 23" {
+test "with four days' grace, doses that are 24 days apart count, but not 23" {
   expect ask("CARD 2 KALO 2025-10-01 OPV 2026-11-24 2026-12-18", with_grace(4)) == """
     PLAN 2 2027-01-09 KALO age 465 days
     DUE PENTA MR BCG ROTA YF
@@ -94,7 +94,7 @@ test "there's no grace for spacing, for a maximum age or before birth" {
     == "REFER 4 see a clinician: {reason}\n"
 }
 
-test "nor for the tables' own maximum age" {
+test "there's no grace for the tables' own maximum age" {
   expect ask("CARD 4 KALO 1826D", with_grace(4))
     == "REFER 4 see a clinician: the child is older than the tables cover\n"
 }

@@ -69,7 +69,7 @@ test "a doubt spreads through a vaccine on the card, even one that isn't offered
     == ["REFER {referred} see a clinician: OPV has no date", "DUE {due}"]
 }
 
-test "it's a PART even if the other groups need nothing" {
+test "a PART is sent even if the groups that aren't set aside need nothing" {
   expect ask("CARD 7 KALO 400D BCG 2026-01-01 OPV0 ? OPV ? PENTA ? ROTA ? MR ?", with_parts())
     .ends_with("\nREFER MEASLES RUBELLA YF see a clinician: MR has no date\nDUE nothing\n")
 }

@@ -36,7 +36,7 @@ test "a referral asks for the birth date if some birthday would get a calendar" 
     == "REFER DTP HEPB HIB see a clinician: DTP {rough_age}"
 }
 
-test "it asks even if every birthday would" {
+test "a referral asks for the birth date even if every birthday would get a calendar" {
   tables = Tables {
     ..tables_of([("A", [rule(100)]), ("B", [rule(0, 0, 103)])], ["AB"]),
     villages: example_with(`"thu", "fri"]`, `"thu", "fri", "sat", "sun"]`).villages,
@@ -46,7 +46,7 @@ test "it asks even if every birthday would" {
   expect ask("CARD 8 TOWN 13W", tables) == "REFER 8 see a clinician: A {rough_age}\n"
 }
 
-test "but not if none would" {
+test "a referral doesn't ask for the birth date if no birthday would get a calendar" {
   tables = with_max_age("HIB", 730)
   expect ask("CARD 8 TOWN 23M", tables)
     == "REFER 8 see a clinician: no way was found to finish DTP\n"

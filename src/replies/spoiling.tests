@@ -43,7 +43,7 @@ test "a dose that would spoil a series isn't due" {
     """
 }
 
-test "nor is it planned, even if the harm would come after the last clinic day" {
+test "a dose that would spoil a series isn't planned, even if that's after the last clinic day" {
   expect ask("CARD 1 ISLAND 400D HEPB 2027-01-02", today: friday) == """
     PLAN 1 2027-01-08 ISLAND age 400 days
     DUE MR BCG OPV ROTA YF

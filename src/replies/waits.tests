@@ -20,7 +20,7 @@ test "a lone HEPB waits for PENTA, if that saves a visit" {
   expect not ask("CARD 3 {village} {each(ages[0]..=ages[1])}D").contains("HEPB")
 }
 
-test "even if that leaves nothing for the next clinic" {
+test "HEPB waits for PENTA even if that leaves nothing for the next clinic" {
   expect ask("CARD 4 TOWN 35D BCG 2026-12-05") == """
     PLAN 4 2027-01-09 TOWN age 35 days
     DUE nothing
@@ -49,7 +49,7 @@ test "with a rough age, HEPB waits for the PENTA that suits the latest birthday"
     """
 }
 
-test "a vaccine waits for a combined one inside a PART too" {
+test "a vaccine waits for a combined one inside a PART" {
   expect ask("CARD 1 KALO 35D BCG ?", with_parts()) == """
     PART 1 2027-01-09 KALO age 35 days
     REFER BCG see a clinician: BCG has no date
@@ -64,7 +64,7 @@ test "a vaccine waits for a combined one inside a PART too" {
     """
 }
 
-test "but not if there are as many visits either way, or the wait is too long" {
+test "HEPB doesn't wait if there are as many visits either way, or the wait is too long" {
   expect ask("CARD 5 TOWN 27D").contains("\nDUE BCG HEPB\n2027-01-11 BCG HEPB\n")
 
   (max_hold_days, first) = each((6, "BCG HEPB"), (7, "BCG"))
