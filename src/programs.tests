@@ -1,4 +1,4 @@
-// Tries blank cards on tables like real programs'. They have too many doses for model.tests to try
+// Tries blank cards on tables like real programs'. They have too many doses for the model to try
 // every order, so it takes one reply as the proof that a calendar exists for another.
 import random { Rng }
 import ./helpers { example_tables, seven_series_json, tables_in }

@@ -1,12 +1,14 @@
 // Tries partial plans on random tables and cards. It works out the groups by itself, and builds the
-// reply that it expects from the server's replies without the key, which model.tests checks.
+// reply that it expects from the server's replies without the key, which cases.tests checks.
 import random { Rng }
-import ./model { Plan, Program, Rule, Series, Shot, Tightness, Vaccine, today }
-import ./tables { GraceDays }
+import ../tables { GraceDays }
+import ./drawing { Tightness, random_rule, random_village }
+import ./program { Program, Rule, Series, Shot, Vaccine, date_of, today }
+import ./replies { Plan, card_words, plan_in, reply_to }
 
 const series_names: List<Text> = ["A", "B", "C", "D", "E", "F"]
 
-// As in model.tests, a vaccine's name lists its components. X is in no tables.
+// A vaccine's name lists its components. X is in no tables.
 fn vaccine_named(name: Str, card_only: Bool) -> Vaccine {
   Vaccine { name, components: name.bytes.map(letter => "{Char(letter)}"), card_only }
 }
@@ -22,8 +24,8 @@ fn random_program(edit rng: Rng, tightness: Tightness) -> Program {
   rng.shuffle(edit names)
   for name in names {
     var doses = List<Rule>()
-    for at in 0..=rng.below(3) { doses.push(model.random_rule(edit rng, at, tightness)) }
-    extra = if rng.below(2) == 0 { model.random_rule(edit rng, 3, tightness) } else { none }
+    for at in 0..=rng.below(3) { doses.push(random_rule(edit rng, at, tightness)) }
+    extra = if rng.below(2) == 0 { random_rule(edit rng, 3, tightness) } else { none }
     series[name] = Series { doses, extra }
   }
 
@@ -45,7 +47,7 @@ fn random_program(edit rng: Rng, tightness: Tightness) -> Program {
   }
 
   rng.shuffle(edit vaccines)
-  villages = Map.of_pairs([(Text("V"), model.random_village(edit rng))])
+  villages = Map.of_pairs([(Text("V"), random_village(edit rng))])
   Program { max_age_days: 58, max_hold_days: rng.below(15), series, vaccines, villages }
 }
 
@@ -93,7 +95,7 @@ fn random_child(edit rng: Rng, program: Program) -> Child {
 }
 
 fn Child.words(self) -> Text {
-  "{@age} {model.card_words(@dated)} {@undated.map(name => "{name} ?").join(" ")}"
+  "{@age} {card_words(@dated)} {@undated.map(name => "{name} ?").join(" ")}"
 }
 
 fn Child.vaccines(self) -> List<Text> { @dated.map(shot => shot.vaccine) + @undated }
@@ -143,7 +145,7 @@ fn reply_for_group(names: [Text], program: Program, child: Child) -> Text {
     own.dated.push(Shot { vaccine: "Z", day })
   }
 
-  alone.reply_to(own.words())
+  reply_to(alone, own.words())
 }
 
 const referral: Str = "REFER 1 see a clinician: "
@@ -158,7 +160,7 @@ fn doubts_of_all(program: Program, child: Child) -> List<Text> {
 
   if child.birthdays().is_empty() {
     first = child.dated.min_by(shot => shot.day) else panic("only a dose rules out a birthday")
-    reasons.push("{first.vaccine} on {model.date_of(first.day)} was before the minimum age")
+    reasons.push("{first.vaccine} on {date_of(first.day)} was before the minimum age")
     if child.age is "59D" | "8W" { reasons.push("the child ") }
   }
 
@@ -205,8 +207,8 @@ fn check_random_case(seed: u64, tightness: Tightness, grace_days: Int = 0) -> Te
 
 // Returns the kind of reply that it checked.
 fn check_case(edit rng: Rng, program: Program, child: Child) -> Text {
-  without_key = program.reply_to(child.words())
-  reply = Program { ..program, partial_plans: true }.reply_to(child.words())
+  without_key = reply_to(program, child.words())
+  reply = reply_to(Program { ..program, partial_plans: true }, child.words())
   if not without_key.starts_with(referral) {
     expect without_key.starts_with("PLAN ") and reply == without_key
     return "plan"
@@ -231,7 +233,7 @@ fn check_case(edit rng: Rng, program: Program, child: Child) -> Text {
   }
 
   rest = series_names.filter(name => not referred.has(name))
-  calendar = program.with_only(rest).reply_to(child.with_only(rest).words())
+  calendar = reply_to(program.with_only(rest), child.with_only(rest).words())
   if referred.is_empty() or rest.is_empty() or calendar.starts_with(referral) {
     expect reply == without_key
     if referred.is_empty() { return "none to blame" }
@@ -241,7 +243,7 @@ fn check_case(edit rng: Rng, program: Program, child: Child) -> Text {
   (heading, visits) = calendar.cut('\n')
   expect reply == "{heading.replace("PLAN", "PART")}\n{lines}{visits else ""}"
 
-  plan = model.plan_in(calendar) else panic("it isn't a referral")
+  plan = plan_in(calendar) else panic("it isn't a referral")
   for name in series_names.filter(name => program.lacks(child.dated + plan.shots, name)) {
     expect (referred + plan.too_old + plan.undated).has(name)
   }
