@@ -1,95 +1,15 @@
 // Tries random tables and cards against the model.
 import random
 import ../tables { GraceDays }
-import ./choice_checks {
-  check_best_is_due, check_gives_all_it_can, check_holds, check_is_soonest, check_no_wait_is_missed,
-  left_to_wait,
-}
+import ./check { check_case }
 import ./drawing { Tightness, random_child, random_program }
-import ./judge { Judge }
 import ./program { Child, Program, range_days, today }
-import ./referral_checks { check_bad_card, is_in_doubt, would_a_birthday_get_a_plan }
-import ./replies { plan_in, reply_for }
-import ./safety_checks {
-  check_can_be_followed, check_following_spoils_nothing, check_goes_on, check_is_safe_and_whole,
-  check_spoils_nothing, check_too_old,
-}
-import ./soonest { soonest_shots }
+import ./replies { reply_for }
 
 fn check_random_case(seed: u64, tightness: Tightness) -> Text {
   var rng = random.new(seed)
   program = random_program(edit rng, tightness)
   check_case(program, random_child(edit rng, program, tightness))
-}
-
-// Returns the kind of reply that it checked.
-fn check_case(program: Program, child: Child) -> Text {
-  reply = reply_for(program, child)
-
-  // Whatever a referral is for, it asks for the birth date if that could lift it.
-  if reply.starts_with("REFER ") and would_a_birthday_get_a_plan(program, child) {
-    expect reply.ends_with("; send the birth date if it's known\n")
-  }
-
-  if not program.suits(child.card, child) {
-    check_bad_card(program, child, reply)
-    return if reply.contains("rough") { "card in doubt" } else { "bad card" }
-  }
-
-  judge = Judge(program, child)
-  plan = plan_in(reply) else {
-    expect reply.contains("no way was found")
-      or child.birthdays.size > 1 and reply.contains("rough")
-    expect not reply.contains(" on 20")
-
-    // A series can't be stuck if it has a vaccine to itself, and nothing to keep apart from.
-    has_singles = program.vaccines.all(vaccine => vaccine.name.size > 1 or not vaccine.card_only)
-    has_spacing = program.series.any((_, series) => not series.min_days_after.is_empty())
-    if has_singles and not has_spacing { expect not reply.contains("no way") }
-    if reply.contains("no way") {
-      expect not judge.can_reach(judge.goal(child.card), child.card, today)
-    }
-
-    if not reply.contains("rough") { return "no calendar" }
-    if is_in_doubt(program, judge, child, reply.words().list()[5]) { return "series in doubt" }
-
-    // Otherwise a rough age is blamed only if it has no calendar, and one of its birthdays has.
-    expect not judge.can_reach(judge.goal(child.card), child.card, today)
-    expect would_a_birthday_get_a_plan(program, child)
-    return "birth date would help"
-  }
-
-  check_is_safe_and_whole(program, child, plan)
-  is_in_reach = check_spoils_nothing(program, judge, child, plan)
-  check_following_spoils_nothing(program, judge, child, plan, is_in_reach)
-  check_too_old(judge, child, plan)
-  if plan.undated.is_empty() { check_gives_all_it_can(program, judge, child, plan) }
-  has_clash = check_best_is_due(program, judge, child, plan)
-  check_can_be_followed(program, judge, child, plan)
-  if not plan.undated.is_empty() { check_goes_on(program, judge, child, plan) }
-
-  if is_in_reach or plan.undated.is_empty() {
-    goal = if is_in_reach { judge.goal(child.card) } else { judge.counts(child.card + plan.shots) }
-    check_holds(program, judge, child, plan, soonest_shots(program, judge, child, goal))
-  }
-
-  if is_in_reach { check_no_wait_is_missed(program, judge, child, plan) }
-
-  unheld = reply_for(Program { ..program, max_hold_days: 0 }, child)
-  soonest = plan_in(unheld) else {
-    // Now and then, a hold finishes a series that a rough age leaves unclear in the soonest plan.
-    expect unheld.contains("rough")
-    return "rescued"
-  }
-
-  leaves_out = check_is_soonest(program, judge, child, soonest)
-  check_holds(program, judge, child, plan, soonest.shots)
-  if plan.visits >= soonest.visits { expect plan == soonest }
-  if not is_in_reach { return "fewer doses" }
-  if not left_to_wait(plan, judge, soonest.shots).is_empty() { return "waited" }
-  if has_clash { return "clash avoided" }
-  if leaves_out { return "dose left out" }
-  if plan.visits < soonest.visits { "fewer visits" } else { "soonest" }
 }
 
 test "a reply agrees with the rules" (seed: u64, tightness: Tightness) {
