@@ -103,5 +103,5 @@ test "cards with early doses reach each kind of reply" {
 }
 
 test "this one can be finished only by a spaced dose on the same day as the card's last" {
-  expect check_with_grace(18_345, :tight, 6) == "fewer doses"
+  expect check_with_grace(18_345, :tight, 6) == "soonest"
 }

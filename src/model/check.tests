@@ -30,8 +30,8 @@ pub fn check_case(program: Program, child: Child) -> Text {
 // Returns whether each series could get all the doses that its own maximum age allows.
 fn check_safety(program: Program, judge: Judge, child: Child, plan: Plan) -> Bool {
   check_is_safe_and_whole(program, child, plan)
-  is_in_reach = check_spoils_nothing(program, judge, child, plan)
-  check_following_spoils_nothing(program, judge, child, plan, is_in_reach)
+  is_in_reach = check_spoils_nothing(judge, child, plan)
+  check_following_spoils_nothing(judge, child, plan, is_in_reach)
   check_too_old(judge, child, plan)
   check_can_be_followed(program, judge, child, plan)
   if not plan.undated.is_empty() { check_goes_on(program, judge, child, plan) }

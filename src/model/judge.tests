@@ -88,7 +88,24 @@ pub fn Judge.counts(self, shots: [Shot]) -> List<Int> {
 
 pub fn Judge.can_reach(self, goal: [Int], shots: [Shot], start: Int) -> Bool {
   var tried = Map<List<Int>, List<List<Int>>>()
-  @explore(goal, progress_of(shots), start, edit tried)
+  @openings(shots, start).any(((first, progress)) => @explore(goal, progress, first, edit tried))
+}
+
+// Returns the first free day, and the progress, from which a search can begin. If some of the shots
+// are on `start` itself, a visit can also join them there, since spacing doesn't part one day's
+// doses.
+fn Judge.openings(self, shots: [Shot], start: Int) -> List<(Int, List<Progress>)> {
+  progress = progress_of(shots)
+  var openings: List<(Int, List<Progress>)> = [(start, progress)]
+  if not shots.any(shot => shot.day == start) { return openings }
+
+  earlier = progress_of(shots.filter(shot => shot.day < start))
+  for visit in @visits {
+    (day, after) = @after_visit(visit, progress, start, spaced_from: earlier) else continue
+    if day == start { openings.push((start + 1, after)) }
+  }
+
+  openings
 }
 
 fn Judge.explore(
@@ -107,7 +124,7 @@ fn Judge.explore(
   earlier.push(days)
 
   for visit in @visits {
-    (day, after) = @after_visit(visit, progress, start) else continue
+    (day, after) = @after_visit(visit, progress, start, spaced_from: progress) else continue
     if @explore(goal, after, day + 1, edit tried) { return true }
   }
 
@@ -120,6 +137,7 @@ fn Judge.after_visit(
   visit: [Text],
   progress: [Progress],
   start: Int,
+  spaced_from: [Progress],
 ) -> (Int, List<Progress>)? {
   if not visit.all(
     vaccine => positions(vaccine).any(at => progress[at].count < @series[at].doses.size)
@@ -131,7 +149,7 @@ fn Judge.after_visit(
   var first = start
   for at in given {
     for other, min_days in @series[at].min_days_after {
-      first = max(first, progress[positions(other)[0]].last + min_days)
+      first = max(first, spaced_from[positions(other)[0]].last + min_days)
     }
   }
 
@@ -162,11 +180,11 @@ pub fn Judge.is_over(self, progress: [Progress]) -> Bool {
 // Unlike `can_reach`, this skips no order of visits, since later days can end a series by its age.
 pub fn Judge.can_come_to(self, shots: [Shot], start: Int, is_end: fn([Progress]) -> Bool) -> Bool {
   var seen = Set<(Int, List<Progress>)>()
-  var left: List<(Int, List<Progress>)> = [(start, progress_of(shots))]
+  var left = @openings(shots, start)
   while left.pop() is some((first, progress)) {
     if is_end(progress) { return true }
     for visit in @visits {
-      (day, after) = @after_visit(visit, progress, first) else continue
+      (day, after) = @after_visit(visit, progress, first, spaced_from: progress) else continue
       if seen.has((day, after)) { continue }
       seen.add((day, after))
       left.push((day + 1, after))

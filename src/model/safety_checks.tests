@@ -2,7 +2,6 @@
 import ./judge { Judge, progress_of }
 import ./program { Child, Program, Shot, Village, date_of, days_toward, series_names, today }
 import ./replies { Plan, plan_in, reply_for, stages }
-import ./soonest { additions }
 
 pub fn check_is_safe_and_whole(program: Program, child: Child, plan: Plan) {
   for proposed in [plan.due, plan.shots, plan.followed()] {
@@ -29,18 +28,12 @@ pub fn check_is_safe_and_whole(program: Program, child: Child, plan: Plan) {
 // Whichever birthday is the real one, every series can be finished after what's due, and after the
 // calendar. If each could get all that its own maximum age allows, it still can. Returns whether
 // they could.
-pub fn check_spoils_nothing(program: Program, judge: Judge, child: Child, plan: Plan) -> Bool {
+pub fn check_spoils_nothing(judge: Judge, child: Child, plan: Plan) -> Bool {
   goal = judge.goal(child.card)
   is_in_reach = judge.can_reach(goal, child.card, today)
   for (given, start) in [(plan.due, today + 1), (plan.shots, judge.last_known_day() + 1)] {
     for born in child.birthdays {
-      if judge.knowing(born).can_finish(child.card + given, start) { continue }
-
-      // With no clinic to come, `start` is today. A dose can then go with one on the card that
-      // it's kept apart from, which the judge doesn't try.
-      more =
-        additions(program, judge, child.card + given, start, Child { ..child, birthdays: [born] })
-      expect start == today and more.any(shots => judge.knowing(born).can_finish(shots, start + 1))
+      expect judge.knowing(born).can_finish(child.card + given, start)
     }
 
     if is_in_reach { expect judge.can_reach(goal, child.card + given, start) }
@@ -50,20 +43,12 @@ pub fn check_spoils_nothing(program: Program, judge: Judge, child: Child, plan: 
 }
 
 // The same holds after following the reply, which costs the child none of the visits' doses.
-pub fn check_following_spoils_nothing(
-  program: Program,
-  judge: Judge,
-  child: Child,
-  plan: Plan,
-  is_in_reach: Bool,
-) {
+pub fn check_following_spoils_nothing(judge: Judge, child: Child, plan: Plan, is_in_reach: Bool) {
   shots = child.card + plan.followed()
   day = plan.followed().last()?.day else today
-  for born in child.birthdays {
-    // A dose that was brought forward can make room for another at the last visit itself.
-    more = additions(program, judge, shots, day, Child { ..child, birthdays: [born] })
-    expect ([shots] + more).any(given => judge.as_of(day).knowing(born).can_finish(given, day + 1))
-  }
+
+  // A dose that was brought forward can make room for another at the last visit itself.
+  for born in child.birthdays { expect judge.as_of(day).knowing(born).can_finish(shots, day) }
 
   goal = if is_in_reach { judge.goal(child.card) } else { judge.counts(child.card + plan.shots) }
   expect judge.can_reach(goal, shots, judge.last_known_day() + 1)
