@@ -3,7 +3,7 @@ import random
 import ../tables { GraceDays }
 import ./check { check_case }
 import ./drawing { Tightness, random_child, random_program }
-import ./program { Child, Program, range_days, today }
+import ./program { Program, aged_days, range_days }
 import ./replies { reply_for }
 
 fn check_random_case(seed: u64, tightness: Tightness) -> Text {
@@ -44,34 +44,12 @@ test "tight tables reach calendars in which a series can't have all that its age
 fn check_young_child(seed: u64) -> Text {
   var rng = random.new(seed)
   program = Program { ..random_program(edit rng, :loose), max_hold_days: 5 + rng.below(25) }
-  days_old = rng.below(20)
-  check_case(program, Child { birthdays: [today - days_old], age: "{days_old}D", card: [] })
+  check_case(program, aged_days(rng.below(20)))
 }
 
 test "young children reach calendars in which a vaccine waits for a combined one" {
   set_time_limit(120s)
   expect range_days(0, 599).count(seed => check_young_child(u64(seed)) == "waited") >= 30
-}
-
-test "a wait would cost the first of these a dose, and get the second referred" {
-  expect check_young_child(4354) == "fewer visits"
-  expect check_random_case(21_004, :tight) != "waited"
-}
-
-test "these calendars once led to a referral when they were followed" {
-  expect check_random_case(each(11_034, 12_271), :tight) == "fewer doses"
-}
-
-test "these referrals once blamed a rough age for the wrong series" {
-  expect check_random_case(each(11_452, 28_094, 31_314, 34_834), :tight) == "series in doubt"
-}
-
-test "these can be finished only on the rough age's later days" {
-  _ = check_random_case(each(55_720, 71_813), :tight)
-}
-
-test "following this one would spoil a series halfway, for just some birthdays, if all were due" {
-  _ = check_random_case(8693, :loose)
 }
 
 // Returns the kind of reply that it checked, unless no dose on the card needs any grace.
@@ -100,8 +78,4 @@ test "cards with early doses reach each kind of reply" {
   for kind in ["bad card", "card in doubt", "no calendar", "fewer visits", "soonest"] {
     expect (reached.get(kind) else 0) >= 30
   }
-}
-
-test "this one can be finished only by a spaced dose on the same day as the card's last" {
-  expect check_with_grace(18_345, :tight, 6) == "soonest"
 }

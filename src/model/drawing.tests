@@ -2,8 +2,8 @@
 import random { Rng }
 import time { Date }
 import ./program {
-  Child, Program, Rule, Series, Shot, Vaccine, Village, date_of, range_days, series_names, today,
-  weekdays_from_today,
+  Child, Program, Rule, Series, Shot, Vaccine, Village, aged_days, aged_weeks, date_of, range_days,
+  series_names, today, weekdays_from_today,
 }
 
 // In tight tables, more doses have a maximum age, and more are held up by another series.
@@ -89,8 +89,5 @@ pub fn random_child(edit rng: Rng, program: Program, tightness: Tightness) -> Ch
     if program.allows(card + [shot], born) or rng.below(25) == 0 { card.push(shot) }
   }
 
-  if rng.below(3) > 0 { return Child { birthdays: [born], age: "{days_old}D", card } }
-  week = List.filled_by(7, extra => today - days_old / 7 * 7 - extra)
-  birthdays = week.filter(day => card.all(shot => day <= shot.day))
-  Child { birthdays, age: "{days_old / 7}W", card }
+  if rng.below(3) > 0 { aged_days(days_old, card) } else { aged_weeks(days_old / 7, card) }
 }

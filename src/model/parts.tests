@@ -3,7 +3,9 @@
 import random { Rng }
 import ../tables { GraceDays }
 import ./drawing { Tightness, random_rule, random_village }
-import ./program { Program, Rule, Series, Shot, Vaccine, date_of, today }
+import ./program {
+  Program, Rule, Series, Shot, Vaccine, birthdays_at, date_of, kept_program, on_card, today,
+}
 import ./replies { Plan, card_words, plan_in, reply_to }
 
 const series_names: List<Text> = ["A", "B", "C", "D", "E", "F"]
@@ -84,12 +86,7 @@ fn random_child(edit rng: Rng, program: Program) -> Child {
   }
 
   is_rough = rng.below(2) == 0
-  described: List<Int> = if is_rough {
-    List.filled_by(7, extra => today - days_old / 7 * 7 - extra)
-  } else {
-    [born]
-  }
-
+  described: List<Int> = if is_rough { birthdays_at(days_old / 7) } else { [born] }
   age = if is_rough { "{days_old / 7}W" } else { "{days_old}D" }
   Child { age, described, dated, undated }
 }
@@ -287,20 +284,13 @@ test "the random cases reach each kind of reply with partial plans" {
 }
 
 test "groups that are referred together, though none is by itself, refer the whole child" {
-  var rng = random.new(524_545)
-  program = random_program(edit rng, :tight)
-  child = random_child(edit rng, program)
+  var rng = random.new(0)
+  program = kept_program("referred_together")
+  dated = [on_card("A", 41), on_card("E", 41)]
+  child = Child { age: "6W", described: birthdays_at(6), dated, undated: [] }
   expect check_case(edit rng, program, child) == "rest referred"
 
   // Only A and B were set aside.
-  others = Program {
-    ..program,
-    series: program.series.filter((name, _) => name is not "A" | "B"),
-    vaccines: program.vaccines.filter(
-      vaccine => not vaccine.name.contains("A") and not vaccine.name.contains("B")
-    ),
-  }
-
-  dated = child.dated.filter(shot => others.vaccines.any(vaccine => vaccine.name == shot.vaccine))
-  expect check_case(edit rng, others, Child { ..child, dated }) == "none to blame"
+  others = series_names.filter(name => name is not "A" | "B")
+  expect check_case(edit rng, program.with_only(others), child.with_only(others)) == "none to blame"
 }

@@ -9,7 +9,7 @@ pub const series_names: List<Text> = ["A", "B", "C", "D"]
 
 pub data Rule { min_age_days: Int, min_interval_days: Int, max_age_days: Int? }
 pub data Series { doses: List<Rule>, extra: Rule?, min_days_after: Map<Text, Int> = Map() }
-pub data Vaccine { name: Text, components: List<Text>, card_only: Bool }
+pub data Vaccine { name: Text, components: List<Text>, card_only: Bool = false }
 
 pub data Village {
   dates: List<Date>,
@@ -127,4 +127,31 @@ pub fn Village.clinic_days(self) -> List<Int> {
   }
 
   days
+}
+
+// Tables that were once drawn at random, and are kept for what they showed.
+const kept_tables = embed "../../test/tables/model/"
+
+pub fn kept_program(name: Str) -> Program {
+  (_, source) = kept_tables.first_where(((file, _)) => file == "{name}.json")
+    else panic("there are no tables named {name}")
+  json.decode_strict<Program>(source) catch e { panic("{name} can't be read: {e}") }
+}
+
+pub fn on_card(vaccine: Str, days_ago: Int) -> Shot {
+  Shot { vaccine, day: today - days_ago, is_on_card: true }
+}
+
+// Returns the birthdays of a child who is so many completed weeks old.
+pub fn birthdays_at(weeks: Int) -> List<Int> {
+  List.filled_by(7, extra => today - 7 * weeks - extra)
+}
+
+pub fn aged_days(days: Int, card: [Shot] = []) -> Child {
+  Child { birthdays: [today - days], age: "{days}D", card }
+}
+
+pub fn aged_weeks(weeks: Int, card: [Shot] = []) -> Child {
+  birthdays = birthdays_at(weeks).filter(day => card.all(shot => day <= shot.day))
+  Child { birthdays, age: "{weeks}W", card }
 }
