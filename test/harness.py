@@ -92,5 +92,28 @@ def longest_name(n):
     return f"S{n:015}"
 
 
-def spaced_ring(names, n, min_days):
-    return {names[(n + step) % len(names)]: min_days for step in range(-5, 6) if step}
+def own_vaccines(names):
+    return [(name, [name]) for name in names]
+
+
+def spaced_ring(count, rules_for, min_days=2):
+    """Returns names and series, each kept apart from the five on either side, which is the most
+    that the tables allow. The nth has `rules_for(n)`. With `min_days` as None, none is kept apart."""
+    names = [longest_name(n) for n in range(count)]
+    steps = [] if min_days is None else [step for step in range(-5, 6) if step]
+    return names, {
+        name: rules_for(n) | {"min_days_after": {names[(n + step) % count]: min_days for step in steps}}
+        for n, name in enumerate(names)
+    }
+
+
+BLANK_CARD = "CARD 1 V1 999D"
+
+# As many days as fit in a request after one vaccine's name, which is 369. The latest comes first.
+MOST_DATES = (MAX_REQUEST - len(f"{BLANK_CARD} {longest_name(0)}")) // len(" YYYY-MM-DD")
+LONG_CARD_DATES = [datetime.date.today() - datetime.timedelta(days=5 + n) for n in range(MOST_DATES)]
+
+
+def long_card(vaccine):
+    """Returns the longest request, with a dose of this vaccine on each of those days."""
+    return " ".join([BLANK_CARD, vaccine, *map(str, LONG_CARD_DATES)])

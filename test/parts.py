@@ -1,21 +1,27 @@
 #!/usr/bin/env python3
 """Runs the built server with partial plans, on many hard groups and on the largest tables."""
-import datetime
+from harness import (
+    BLANK_CARD, long_card, longest_name, own_vaccines, reply_and_seconds, rule, serving, spaced_ring,
+    timed,
+)
 
-from harness import longest_name, reply_and_seconds, rule, serving, spaced_ring, timed
 
-
-def ask_with_hard_groups(count, size):
+def hard_groups(count, size, min_age, max_age):
     """In each group, any series could be cut short, but none can come in time with the first."""
     series, vaccines = {}, []
     for group in range(count):
         first, *others = [f"G{group}-{n}" for n in range(size)]
         series[first] = {"doses": [rule(2000)]}
-        series |= {name: {"doses": [rule(1000) | {"max_age_days": 1001}]} for name in others}
+        series |= {name: {"doses": [rule(min_age) | {"max_age_days": max_age}]} for name in others}
         vaccines += [(name, [first, name]) for name in others]
+    return series, vaccines
+
+
+def ask_with_hard_groups(count, size):
+    series, vaccines = hard_groups(count, size, 1000, 1001)
     series["EASY"] = {"doses": [rule(0)]}
     with serving(series, vaccines + [("EASY", ["EASY"])], partial_plans=True):
-        reply, seconds = reply_and_seconds("CARD 1 V1 999D")
+        reply, seconds = reply_and_seconds(BLANK_CARD)
         print(f"{count} hard groups of {size}: {seconds:.3f} s")
         return reply.splitlines(), seconds
 
@@ -36,16 +42,11 @@ def hard_groups_share_a_limit_on_their_steps():
 
 def hard_groups_share_the_steps_for_trying_birthdays(count, size):
     """No birthday would finish a hard group. Most would finish A and B, though the age in years can't."""
-    series, vaccines = {}, []
-    for group in range(count):
-        first, *others = [f"G{group}-{n}" for n in range(size)]
-        series[first] = {"doses": [rule(2000)]}
-        series |= {name: {"doses": [rule(1100) | {"max_age_days": 1600}]} for name in others}
-        vaccines += [(name, [first, name]) for name in others]
+    series, vaccines = hard_groups(count, size, 1100, 1600)
     series |= {"A": {"doses": [rule(1100)]}, "B": {"doses": [rule(0) | {"max_age_days": 1200}]}}
     series["EASY"] = {"doses": [rule(0)]}
     with serving(series, vaccines + [("AB", ["A", "B"]), ("EASY", ["EASY"])], partial_plans=True):
-        _, seconds_for_one = reply_and_seconds("CARD 1 V1 999D")
+        _, seconds_for_one = reply_and_seconds(BLANK_CARD)
         reply, seconds = reply_and_seconds("CARD 1 V1 2Y")
     print(f"a year of birthdays for {count} hard groups of {size}: {seconds:.3f} s")
     lines = reply.splitlines()
@@ -57,30 +58,24 @@ def hard_groups_share_the_steps_for_trying_birthdays(count, size):
 def the_most_groups_and_the_most_doubts():
     names = [longest_name(n) for n in range(99)] + ["A"]
     series = {name: {"doses": [rule(0)]} for name in names}
-    with serving(series, [(name, [name]) for name in names], partial_plans=True):
-        lines = timed("99 doubts", " ".join(["CARD 1 V1 999D", *names[:-1]])).splitlines()
+    with serving(series, own_vaccines(names), partial_plans=True):
+        lines = timed("99 doubts", " ".join([BLANK_CARD, *names[:-1]])).splitlines()
         referred = [f"REFER {name} see a clinician: {name} has no date" for name in names]
         assert lines[1:101] == referred[:-1] + ["DUE A"], lines
 
-        lines = timed("2,040 doses with no date", "CARD 1 V1 999D" + " A" * 2040).splitlines()
+        lines = timed("2,040 doses with no date", BLANK_CARD + " A" * 2040).splitlines()
         assert lines[1:3] == [referred[-1], " ".join(["DUE", *names[:-1]])], lines
 
 
 def one_doubt_beside_the_largest_group(series_count):
-    names = [longest_name(n) for n in range(series_count)]
-    series = {
-        name: {
-            "doses": [rule(1000 + 3 * n, 40 + n)] * (99 // series_count),
-            "extra": rule(0),
-            "min_days_after": spaced_ring(names, n, 2),
-        }
-        for n, name in enumerate(names)
-    }
+    names, series = spaced_ring(
+        series_count,
+        lambda n: {"doses": [rule(1000 + 3 * n, 40 + n)] * (99 // series_count), "extra": rule(0)},
+    )
     series[names[0]]["doses"] = [rule(0)]
-    vaccines = [(name, [name]) for name in names]
+    vaccines = own_vaccines(names)
     vaccines += [(longest_name(n), names[-10:]) for n in range(series_count, 99)]
-    past = [datetime.date.today() - datetime.timedelta(days=5 + n) for n in range(369)]
-    request = " ".join(["CARD 1 V1 999D", names[0], *map(str, past)])
+    request = long_card(names[0])
     with serving(series, vaccines, 14):
         alone, _ = reply_and_seconds(request)
 
