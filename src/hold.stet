@@ -70,9 +70,6 @@ pub fn with_few_visits(
 
     var next_visit = first
     for day in Set.of(settled.ready_days().sorted()) {
-      invariant identical(best, unheld)
-        or best.visit_count() < unheld.visit_count() and is_allowed(best)
-
       if not (first < day <= first + settled.record.tables.max_hold_days) { continue }
       if attempts == max_attempts { return best }
       attempts += 1

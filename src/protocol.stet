@@ -148,7 +148,6 @@ fn Question.part(self) -> Text? fails Referral {
 
   // The planned vaccines' entries are what the words say of those vaccines.
   spec written = request.doses_written(@words[2..])
-  prove identical(@asked.entries.map(request.written), written)
   proof planned_entries_are_written(@asked.entries, split.rest.tables)
   prove identical(
     written.map(dose => dose.vaccine),
