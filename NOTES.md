@@ -28,7 +28,7 @@ There are none.
 
 ### Choosing the doses
 - Among the vaccines that are allowed on a day and spoil nothing, the one that fills the most needs is preferred, then the one with the fewest components, and then the first in the tables.
-- A hold has to leave fewer visits than the soonest calendar that spoils no series. Bringing another dose forward isn't enough, and neither is putting off all the remaining visits until after the last clinic day.
+- A dose isn't held just to bring another forward. Nor is it a saving to put off all the remaining visits until after the last clinic day.
 - A vaccine puts off a combined one if giving it at the next clinic would rule that one out on the day that the calendar has it, even if it would rule it out for good.
 - Several vaccines may wait, if they save a visit only together, and a lesser vaccine that puts nothing off is given in place of one that waits. A wait never causes or lifts a referral.
 - A clash changes only DUE, and never causes or lifts a referral. A less preferred vaccine may take the place of one that clashes, and a vaccine may be due only along with another that avoids the clash.
