@@ -94,7 +94,7 @@ type Question {
   today: Date,
   tag: Str,
   words: [Str],
-  asked: Request,
+  asked: read Request,
   village: read Village,
 }
   claim were_asked(@tables, @today, @words, @asked, @village)
