@@ -62,7 +62,7 @@ fn has_a_calendar(history: Record, village: Village, today: DayNumber, edit mete
   if not soonest.way.spoiled.is_empty() { return false }
   _ = outline.decide(history, village, today, soonest, edit stages) catch _ {
     // This counts the soonest way's steps a second time. Without that, more birthdays would be
-    // tried, and some referrals would change.
+    // tried before the steps ran out, and a referral could change.
     meter.charge(stages.steps())
     return false
   }
